@@ -1,0 +1,38 @@
+import ./reference { Sample, Texture, to_reference }
+
+test "an Int survives the round trip" (n: Int) {
+  expect to_reference(Big(n)).to_int() == n
+  expect Big(n).to_int() == if n == Int.min_value() { none } else { some(n) }
+}
+
+test "sums, products and order match the reference" (first: Sample, second: Sample) {
+  (a, b) = (first.number(), second.number())
+  (x, y) = (to_reference(a), to_reference(b))
+  expect to_reference(a.plus(b)) == x.add(y)
+  expect to_reference(a.minus(b)) == x.sub(y)
+  expect to_reference(a.times(b)) == x.mul(y)
+  expect a.is_below(b) == (x.compare(y) < 0)
+  expect a.minus(a) == zero and not a.is_below(a)
+}
+
+test "products are right on both sides of each change of method" {
+  texture = each(Texture.all)
+  a = Sample { is_negative: false, limb_count: each(31, 32, 33, 64, 65, 129), texture, seed: 1 }
+  b = Sample { is_negative: true, limb_count: each(1, 32, 33, 65, 66), texture, seed: 2 }
+  expect to_reference(a.number().times(b.number()))
+    == to_reference(a.number()).mul(to_reference(b.number()))
+}
+
+test "shifts match the reference" (sample: Sample, bits: u8) {
+  a = sample.number()
+  x = to_reference(a)
+  expect a.bit_length() == x.magnitude.bit_length()
+  expect to_reference(a.shifted(bits)) == x.shl(bits)
+  expect to_reference(a.shifted(-Int(bits))).magnitude == x.magnitude.shr(bits)
+  expect to_reference(a.shifted_to_nearest(-Int(bits)))
+    == x.div_rounded(to_reference(power_of_two(bits)), :half_up)
+}
+
+test "powers match the reference" (base: i32, exponent: u8) {
+  expect to_reference(Big(base).power(exponent)) == to_reference(Big(base)).pow(exponent)
+}

@@ -1,0 +1,170 @@
+// The inner loops of big arithmetic. A number here is a slice of 64-bit limbs, with the least
+// significant first, and may have zeros at its top.
+
+// Below this many limbs, long multiplication beats Karatsuba's method.
+const karatsuba_threshold = 32
+
+// Returns the sum and the carry out of it. A carry is 0 or 1.
+inline fn add_with_carry(a: u64, b: u64, carry: u64) -> (u64, u64) {
+  partial = a +% b
+  sum = partial +% carry
+  (sum, u64(partial < a) | u64(sum < partial))
+}
+
+// Returns the difference and the borrow out of it. A borrow is 0 or 1.
+inline fn subtract_with_borrow(a: u64, b: u64, borrow: u64) -> (u64, u64) {
+  partial = a -% b
+  (partial -% borrow, u64(a < b) | u64(partial < borrow))
+}
+
+// Returns the low and high limbs of a * b + c, which always fits in two.
+inline fn multiply_add(a: u64, b: u64, c: u64) -> (u64, u64) {
+  low = (a *% b) +% c
+  (low, a.mul_high(b) +% u64(low < c))
+}
+
+// Returns `xs` without the zeros at its top.
+pub fn trimmed(xs: [u64]) -> [u64] {
+  var size = xs.size
+  while size > 0 and xs[size - 1] == 0 { size -= 1 }
+  xs[..size]
+}
+
+// Returns -1, 0 or 1. Both numbers have to be trimmed.
+pub fn compare(a: [u64], b: [u64]) -> Int {
+  if a.size != b.size { return (a.size - b.size).sign() }
+  for i in reverse 0..a.size {
+    if a[i] != b[i] {
+      return if a[i] < b[i] { -1 } else { 1 }
+    }
+  }
+
+  0
+}
+
+// Returns the carry out of the top of `sum`.
+pub fn add_into(edit sum: [u64], addend: [u64]) -> u64 {
+  require addend.size <= sum.size
+
+  var carry: u64 = 0
+  for i, limb in addend { (sum[i], carry) = add_with_carry(sum[i], limb, carry) }
+  for i in addend.size..sum.size {
+    if carry == 0 { break }
+    (sum[i], carry) = add_with_carry(sum[i], 0, carry)
+  }
+
+  carry
+}
+
+// Returns the borrow out of the top of `rest`.
+pub fn subtract_from(edit rest: [u64], amount: [u64]) -> u64 {
+  require amount.size <= rest.size
+
+  var borrow: u64 = 0
+  for i, limb in amount {
+    (rest[i], borrow) = subtract_with_borrow(rest[i], limb, borrow)
+  }
+
+  for i in amount.size..rest.size {
+    if borrow == 0 { break }
+    (rest[i], borrow) = subtract_with_borrow(rest[i], 0, borrow)
+  }
+
+  borrow
+}
+
+// Returns a + b, which may have a zero at its top.
+pub fn sum(a: [u64], b: [u64]) -> List<u64> {
+  if a.size < b.size { return sum(b, a) }
+  var total = List<u64>()
+  total.reserve(a.size + 1)
+  total.extend(a)
+  carry = add_into(edit total, b)
+  total.push(carry)
+  total
+}
+
+// Adds xs * factor to `total`, and returns the limb that's carried out.
+fn add_multiple(edit total: [u64], xs: [u64], factor: u64) -> u64 {
+  require total.size == xs.size
+
+  var carry: u64 = 0
+  for i, limb in xs {
+    (low, high) = multiply_add(limb, factor, total[i])
+    total[i] = low +% carry
+    carry = high +% u64(total[i] < low)
+  }
+
+  carry
+}
+
+// Returns a * b, in exactly a.size + b.size limbs.
+pub fn product(a: [u64], b: [u64]) -> List<u64> {
+  var out = List.filled(a.size + b.size, u64(0))
+  multiply_into(edit out, a, b)
+  out
+}
+
+// `out` has to start as zeros.
+fn multiply_into(edit out: [u64], a: [u64], b: [u64]) {
+  require out.size == a.size + b.size
+
+  if a.size < b.size { return multiply_into(edit out, b, a) }
+  if b.size < karatsuba_threshold {
+    for i, limb in b {
+      out[i + a.size] = add_multiple(edit out[i..i + a.size], a, limb)
+    }
+
+    return
+  }
+
+  // Every partial sum below is at most the whole product, so nothing is carried or borrowed out.
+  half = a.size.ceil_div(2)
+  if b.size <= half {
+    multiply_into(edit out[..half + b.size], a[..half], b)
+    _ = add_into(edit out[half..], product(a[half..], b))
+    return
+  }
+
+  // Karatsuba's method gets both cross terms from one product of sums.
+  multiply_into(edit out[..2 * half], a[..half], b[..half])
+  multiply_into(edit out[2 * half..], a[half..], b[half..])
+  var cross = product(sum(a[..half], a[half..]), sum(b[..half], b[half..]))
+  _ = subtract_from(edit cross, out[..2 * half])
+  _ = subtract_from(edit cross, out[2 * half..])
+  _ = add_into(edit out[half..], trimmed(cross))
+}
+
+// Returns xs * 2^bits, in exactly xs.size + bits / 64 + 1 limbs.
+pub fn shifted_left(xs: [u64], bits: Size) -> List<u64> {
+  (whole, offset) = (bits / 64, bits % 64)
+  var out = List.filled(xs.size + whole + 1, u64(0))
+  if offset == 0 {
+    out[whole..whole + xs.size].copy_from(xs)
+    return out
+  }
+
+  var spilled: u64 = 0
+  for i, limb in xs {
+    out[whole + i] = (limb <<% offset) | spilled
+    spilled = limb >> (64 - offset)
+  }
+
+  out[whole + xs.size] = spilled
+  out
+}
+
+// Returns xs / 2^bits, rounded down.
+pub fn shifted_right(xs: [u64], bits: Size) -> List<u64> {
+  (whole, offset) = (bits / 64, bits % 64)
+  if whole >= xs.size { return [] }
+  var out = copy xs[whole..]
+  if offset == 0 { return out }
+
+  for i in 1..out.size {
+    out[i - 1] = (out[i - 1] >> offset) | (out[i] <<% (64 - offset))
+  }
+
+  out[out.size - 1] >>= offset
+  out
+}
