@@ -1,6 +1,9 @@
 // Signed integers of any size.
 import ./limbs
 
+// If the quotient or the divisor has fewer limbs than this, long division is the faster method.
+const recursive_division_threshold = 64
+
 // Each number has just one form, so `==` compares values.
 pub type Big { pub readonly is_negative: Bool, pub readonly magnitude: List<u64> }
   where if magnitude.is_empty() { not is_negative } else { magnitude[magnitude.size - 1] != 0 }
@@ -95,4 +98,109 @@ pub fn Big.shifted(self, bits: Int) -> Big {
 pub fn Big.shifted_to_nearest(self, bits: Int) -> Big {
   if bits >= 0 { return @shifted(bits) }
   @shifted(bits + 1).plus(Big(@sign())).shifted(-1)
+}
+
+// The quotient is rounded toward zero, so the remainder has the dividend's sign.
+pub fn Big.divided_with_remainder(self, divisor: Big) -> (Big, Big) {
+  require not divisor.is_zero()
+
+  (quotient, remainder) = divide(@magnitude, divisor.magnitude)
+  (
+    from_limbs(@is_negative != divisor.is_negative, take quotient.magnitude),
+    from_limbs(@is_negative, take remainder.magnitude),
+  )
+}
+
+// Rounds toward zero.
+pub fn Big.divided_by(self, divisor: Big) -> Big { @divided_with_remainder(divisor).0 }
+
+// Divides by halves, so that most of the work is done by fast products. Both have to be trimmed.
+fn divide(dividend: [u64], divisor: [u64]) -> (Big, Big) {
+  quotient_size = dividend.size - divisor.size
+  if min(quotient_size, divisor.size) < recursive_division_threshold {
+    (quotient, remainder) = limbs.long_division(dividend, divisor)
+    return (from_limbs(false, quotient), from_limbs(false, remainder))
+  }
+
+  // A short quotient depends almost wholly on the top limbs. They give it, or one too many.
+  dropped = divisor.size - quotient_size - 2
+  if dropped > 0 {
+    (quotient, top_rest) = divide(dividend[dropped..], divisor[dropped..])
+    rest = joined(top_rest, dividend[..dropped])
+      .minus(quotient.times(from_limbs(false, divisor[..dropped])))
+    if not rest.is_negative { return (quotient, rest) }
+    return (quotient.minus(one), rest.plus_signed(false, divisor))
+  }
+
+  half = quotient_size / 2
+  (high, high_rest) = divide(dividend[half..], divisor)
+  (low, rest) = divide(joined(high_rest, dividend[..half]).magnitude, divisor)
+  (high.shifted(64 * half).plus(low), rest)
+}
+
+// Returns the number whose limbs are those of `low`, with those of `high` above them.
+fn joined(high: Big, low: [u64]) -> Big {
+  var magnitude = copy low
+  magnitude.extend(high.magnitude)
+  from_limbs(false, magnitude)
+}
+
+// Returns the root, rounded down.
+pub fn Big.root(self, degree: Size) -> Big {
+  require not @is_negative, degree >= 1
+
+  root_bits = @bit_length().ceil_div(degree)
+  if root_bits <= 1 { return Big(@sign()) }
+
+  // The root of the top half, rounded up, is a close start from above. Newton's method then falls
+  // toward the root, and never passes it. A higher degree needs a closer start.
+  missing = max((root_bits - u64(degree).bit_width()) / 2, 1)
+  var estimate = @shifted(-missing * degree).root(degree).plus(one).shifted(missing)
+  var lower_power = estimate.power(degree - 1)
+  while @is_below(lower_power.times(estimate)) {
+    estimate =
+      estimate.times(Big(degree - 1)).plus(@divided_by(lower_power)).divided_by(Big(degree))
+    lower_power = estimate.power(degree - 1)
+  }
+
+  estimate
+}
+
+// Returns the greatest common divisor, by Lehmer's method.
+pub fn Big.gcd(self, other: Big) -> Big {
+  var larger = @abs(), smaller = other.abs()
+  if larger.is_below(smaller) { swap(edit larger, edit smaller) }
+  while not smaller.is_zero() {
+    [a, b, c, d] = euclid_steps(larger, smaller)
+    (larger, smaller) = if b == 0 {
+      (smaller, larger.divided_with_remainder(smaller).1)
+    } else {
+      (
+        larger.times(Big(a)).plus(smaller.times(Big(b))),
+        larger.times(Big(c)).plus(smaller.times(Big(d))),
+      )
+    }
+  }
+
+  larger
+}
+
+// Runs Euclid's algorithm on the top bits alone, for as long as the rest can't change a quotient.
+// Returns the matrix of those steps, by rows.
+fn euclid_steps(larger: Big, smaller: Big) -> [Int; 4] {
+  dropped = max(larger.bit_length() - 61, 0)
+  var x = larger.bits_from(dropped), y = smaller.bits_from(dropped)
+  var a = 1, b = 0, c = 0, d = 1
+  while y + c != 0 and y + d != 0 {
+    quotient = (x + a) / (y + c)
+    if quotient != (x + b) / (y + d) { break }
+    (a, b, c, d) = (c, d, a - quotient * c, b - quotient * d)
+    (x, y) = (y, x - quotient * y)
+  }
+
+  [a, b, c, d]
+}
+
+fn Big.bits_from(self, lowest: Size) -> Int {
+  @shifted(-lowest).to_int() else panic("the caller leaves at most 61 bits")
 }

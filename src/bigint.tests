@@ -36,3 +36,57 @@ test "shifts match the reference" (sample: Sample, bits: u8) {
 test "powers match the reference" (base: i32, exponent: u8) {
   expect to_reference(Big(base).power(exponent)) == to_reference(Big(base)).pow(exponent)
 }
+
+fn expect_right_division(a: Big, b: Big) {
+  (quotient, remainder) = a.divided_with_remainder(b)
+  expected = to_reference(a).div_rem_truncated(to_reference(b)) else panic("b isn't zero")
+  expect to_reference(quotient) == expected.quotient
+  expect to_reference(remainder) == expected.remainder
+}
+
+test "division matches the reference" (first: Sample, second: Sample) {
+  (a, b) = (first.number(), second.number())
+  if b.is_zero() { return }
+  expect_right_division(a, b)
+  expect_right_division(a.times(b), b)
+}
+
+// A remainder just below the divisor is what makes an estimate of the quotient too high.
+test "division corrects its estimates, at every size" {
+  a = Sample {
+    is_negative: false,
+    limb_count: each(1, 64, 140),
+    texture: each(Texture.all),
+    seed: 3,
+  }
+
+  b = Sample {
+    is_negative: false,
+    limb_count: each(2, 70, 200),
+    texture: each(Texture.all),
+    seed: 4,
+  }
+
+  divisor = b.number().plus(Big(2))
+  expect_right_division(a.number().times(divisor).minus(one), divisor)
+}
+
+type Degree = Int where 1 <= it <= 9
+
+test "a root is the largest number whose power fits" (sample: Sample, degree: Degree) {
+  n = to_reference(sample.number().abs())
+  root = to_reference(sample.number().abs().root(degree))
+  expect root.pow(degree).compare(n) <= 0 and root.add_int(1).pow(degree).compare(n) > 0
+}
+
+test "a root is right at an exact power, and just below it" (base: u32, degree: Degree) {
+  root = Big(base).power(3).plus(one)
+  expect root.power(degree).root(degree) == root
+  expect root.power(degree).minus(one).root(degree) == root.minus(one)
+}
+
+test "gcd matches the reference" (first: Sample, second: Sample, shared: Int) {
+  (a, b) = (first.number().times(Big(shared)), second.number().times(Big(shared)))
+  expect to_reference(a.gcd(b))
+    == to_reference(a).magnitude.gcd(to_reference(b).magnitude).to_integer()
+}

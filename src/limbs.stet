@@ -135,6 +135,53 @@ fn multiply_into(edit out: [u64], a: [u64], b: [u64]) {
   _ = add_into(edit out[half..], trimmed(cross))
 }
 
+// Subtracts xs * factor from `rest`, and returns the limb that's borrowed.
+fn subtract_multiple(edit rest: [u64], xs: [u64], factor: u64) -> u64 {
+  require rest.size == xs.size
+
+  var borrow: u64 = 0
+  for i, limb in xs {
+    (low, high) = multiply_add(limb, factor, borrow)
+    borrow = high +% u64(rest[i] < low)
+    rest[i] = rest[i] -% low
+  }
+
+  borrow
+}
+
+// Returns the quotient and the remainder, by Knuth's algorithm D. The divisor has to be trimmed.
+pub fn long_division(dividend: [u64], divisor: [u64]) -> (List<u64>, List<u64>) {
+  require divisor.size > 0
+
+  if dividend.size < divisor.size { return ([], copy dividend) }
+
+  // Once the divisor's top bit is set, each estimate is at most 2 too high, and never too low.
+  size = divisor.size
+  shift = divisor[size - 1].leading_zeros()
+  padded = shifted_left(divisor, shift)
+  scaled = padded[..size]
+  var rest = shifted_left(dividend, shift)
+  var quotient = List.filled(rest.size - size, u64(0))
+  for at in reverse 0..quotient.size {
+    top = rest[at + size]
+    var estimate = u64.max_value()
+    if top < scaled[size - 1] {
+      estimate = top.div_wide(rest[at + size - 1], scaled[size - 1]).0
+    }
+
+    // The top limb wraps while the estimate is too high, and comes back to zero when it's right.
+    rest[at + size] = top -% subtract_multiple(edit rest[at..at + size], scaled, estimate)
+    while rest[at + size] != 0 {
+      estimate -= 1
+      _ = add_into(edit rest[at..at + size + 1], scaled)
+    }
+
+    quotient[at] = estimate
+  }
+
+  (quotient, shifted_right(rest[..size], shift))
+}
+
 // Returns xs * 2^bits, in exactly xs.size + bits / 64 + 1 limbs.
 pub fn shifted_left(xs: [u64], bits: Size) -> List<u64> {
   (whole, offset) = (bits / 64, bits % 64)
