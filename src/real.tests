@@ -1,0 +1,123 @@
+import big { Integer }
+import ./plain
+import ./reference { to_reference }
+
+// Each step makes a number from the latest, and perhaps from an earlier one.
+type Step =
+  | constant(i16, u8)
+  | pi
+  | sum(u8)
+  | product(u8)
+  | inverse
+  | square_root
+  | exponential
+  | logarithm
+  | sine
+  | cosine
+  | arctangent
+
+type Steps = List<Step> where it.size <= 8
+type Precision = Int where -20 <= it <= 200
+
+data Pair { real: Real, truth: Integer }
+
+fn start(edit reals: Reals, numerator: Int, denominator: Int) -> Pair {
+  Pair {
+    real: reals.make(:constant(Fraction(numerator, denominator))),
+    truth: plain.over(plain.whole(numerator), plain.whole(denominator)),
+  }
+}
+
+// Returns none for a step that's undefined, or beyond what the model can follow.
+fn take_step(edit reals: Reals, made: [Pair], step: Step) -> Pair? {
+  Pair { real: x, truth } = made[made.size - 1]
+  magnitude = truth.magnitude.bit_length() - plain.bits
+  if magnitude > 24 { return none }
+  nonzero = if magnitude > -24 { reals.separate(x) } else { none }
+  positive = if nonzero is some(found) { Positive.of(found) } else { none }
+  (operation, expected): (Operation, Integer) = match step {
+    :constant(n, d) => return start(edit reals, n, Int(d) + 1)
+    :pi => (:pi, plain.pi())
+    :sum(i) => (:sum(x, made[i % made.size].real), truth.add(made[i % made.size].truth))
+    :product(i) =>
+      (:product(x, made[i % made.size].real), plain.times(truth, made[i % made.size].truth))
+    :inverse => (:inverse(try nonzero), plain.over(plain.whole(1), truth))
+    :square_root => (:square_root(try positive), plain.square_root(truth))
+    :logarithm => (:logarithm(try positive), plain.logarithm(truth))
+    :arctangent => (:arctangent(x), plain.arctangent(truth))
+    :exponential | :sine | :cosine if magnitude > 5 => return none
+    :exponential => (:exponential(x), plain.exponential(truth))
+    :sine => (:sine(x), plain.sine(truth))
+    :cosine => (:cosine(x), plain.cosine(truth))
+  }
+
+  Pair { real: reals.make(operation), truth: expected }
+}
+
+test "every approximation, cached or fresh, is within one unit" (
+  first: i8,
+  steps: Steps,
+  precisions: [Precision; 4],
+) {
+  var reals = Reals(100)
+  var made: List<Pair> = [start(edit reals, first, 7)]
+  for step in steps {
+    if take_step(edit reals, made, step) is some(pair) { made.push(pair) }
+  }
+
+  for precision in precisions {
+    for pair in reverse made {
+      expect plain.holds(reals.enclose(pair.real, precision), pair.truth)
+    }
+  }
+}
+
+test "each operation is within one unit as the precision climbs, and as it falls again" {
+  var reals = Reals(100)
+  operand = start(edit reals, each(1, 900, 30_001), 1000)
+  step = each(
+    Step.sum(0),
+    :product(0),
+    :inverse,
+    :square_root,
+    :exponential,
+    :logarithm,
+    :sine,
+    :cosine,
+    :arctangent,
+  )
+  pair = take_step(edit reals, [operand], step) else panic("the operand suits every step")
+  for precision in -50..70 {
+    expect plain.holds(reals.enclose(pair.real, precision), pair.truth)
+  }
+
+  for precision in reverse -50..70 {
+    expect plain.holds(reals.enclose(pair.real, precision), pair.truth)
+  }
+}
+
+test "the best approximation is kept, and is shared by a repeated operation" {
+  var reals = Reals(100)
+  pi = reals.make(:pi)
+  _ = reals.enclose(pi, 300)
+  _ = reals.enclose(pi, 20)
+  expect reals.make(:pi) == pi and reals.nodes[pi].best?.precision == 300
+}
+
+test "the search for a sign stops at the effort that's allowed" {
+  var reals = Reals(100)
+  zero = reals.make(:sine(reals.make(:pi)))
+  expect reals.separate(zero) is none
+  expect reals.nodes[zero].best is some(best) and 333 <= best.precision <= 333 + guard_bits
+
+  tiny = reals.make(:constant(Fraction(-1, 10).power(99)))
+  expect reals.separate(reals.make(:sum(zero, tiny)))?.is_negative == true
+}
+
+test "a huge exponential is refused, and a tiny one is zero to any precision" {
+  var reals = Reals(100)
+  huge = Fraction(10).power(each(7, 30))
+  expect reals.make(:exponential(reals.make(:constant(huge)))) fails TooLarge {}
+  tiny = reals.make(:exponential(reals.make(:constant(huge.negated()))))
+  expect reals.approximate(tiny, 100_000).is_zero()
+}
