@@ -36,7 +36,7 @@ pub fn Value.fraction(self) -> Fraction? {
 pub fn Value.negated(self) -> Value { Value { ..self, coefficient: @coefficient.negated() } }
 
 // A coefficient that has grown too long to keep exactly is approximated from here on.
-fn scaled(edit reals: Reals, coefficient: Fraction, factor: Factor) -> Value {
+pub fn scaled(edit reals: Reals, coefficient: Fraction, factor: Factor) -> Value {
   if coefficient.is_zero() { return zero }
   value = Value { coefficient, factor }
   if coefficient.bit_length() <= real.max_magnitude {
