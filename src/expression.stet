@@ -1,0 +1,191 @@
+// Reads an expression, and works out its value.
+import scan { Scanner }
+import ./decimal
+import ./fraction { Fraction }
+import ./functions
+import ./real { Reals }
+import ./value { Problem, Value }
+
+// How deep brackets, signs and powers may nest, which keeps the stack from overflowing.
+pub const max_nesting = 200
+
+const digit_set = ascii_set("0123456789")
+const letter_set = ascii_set_where(c => c.is_letter())
+const name_set = ascii_set_where(c => c.is_letter() or c.is_digit())
+
+pub type Constant = pi | e | deg
+
+pub table Function | min_arguments: Size | max_arguments: Size {
+  sqrt             | 1                   | 1
+  cbrt             | 1                   | 1
+  root             | 2                   | 2
+  exp              | 1                   | 1
+  ln               | 1                   | 1
+  log              | 1                   | 2
+  sin              | 1                   | 1
+  cos              | 1                   | 1
+  tan              | 1                   | 1
+  asin             | 1                   | 1
+  acos             | 1                   | 1
+  atan             | 1                   | 1
+}
+
+// Sums and products are lists, so that a long one doesn't make a deep tree.
+pub type Expression =
+  | number(Fraction)
+  | constant(Constant)
+  | negative(Expression)
+  | sum(List<Expression>)
+  | product(factors: List<Expression>, divisors: List<Expression>)
+  | power(Expression, Expression)
+  | call(Function, List<Expression>)
+
+pub fn parse(text: Str) -> Expression {
+  var input = scan.new(text)
+  expression = parse_sum(edit input) catch TooDeep(_) {
+    fail input.error("the expression is nested more than {max_nesting} deep")
+  }
+
+  if input.skip_to_token() is not none { fail input.error("expected an operator") }
+  expression
+}
+
+fn parse_sum(edit input: Scanner) -> Expression {
+  var terms: List<Expression> = [parse_product(edit input)]
+  loop {
+    if input.eat_token("+") {
+      terms.push(parse_product(edit input))
+    } else if input.eat_token("-") {
+      terms.push(:negative(parse_product(edit input)))
+    } else {
+      return :sum(terms)
+    }
+  }
+}
+
+fn parse_product(edit input: Scanner) -> Expression {
+  var factors: List<Expression> = [parse_power(edit input)], divisors = List<Expression>()
+  loop {
+    if input.eat_token("*") {
+      factors.push(parse_power(edit input))
+    } else if input.eat_token("/") {
+      divisors.push(parse_power(edit input))
+    } else {
+      return :product(factors, divisors)
+    }
+  }
+}
+
+// A power binds tighter than a sign and groups from the right: -2^2 is -4, and 2^3^2 is 2^9.
+fn parse_power(edit input: Scanner) -> Expression {
+  max_depth max_nesting
+
+  if input.eat_token("-") { return :negative(parse_power(edit input)) }
+  if input.eat_token("+") { return parse_power(edit input) }
+  base = parse_operand(edit input)
+  if input.eat_token("^") { :power(base, parse_power(edit input)) } else { base }
+}
+
+fn parse_operand(edit input: Scanner) -> Expression {
+  match input.skip_to_token() {
+    some(c) if c.is_digit() or c == '.' => parse_number(edit input)
+    some(c) if letter_set.has(c) => parse_name(edit input)
+    else => {
+      if not input.eat("(") { fail input.error("expected a number, a name or (") }
+      inner = parse_sum(edit input)
+      close_bracket(edit input)
+      inner
+    }
+  }
+}
+
+fn close_bracket(edit input: Scanner) {
+  if not input.eat_token(")") { fail input.error("expected an operator or )") }
+}
+
+fn parse_number(edit input: Scanner) -> Expression {
+  whole = input.eat_while(digit_set)
+  places = if input.eat(".") { input.eat_while(digit_set) } else { "" }
+  if whole.is_empty() and places.is_empty() { fail input.error("expected a digit") }
+  number = Expression.number(
+    fraction.ratio(decimal.parse(whole + places), decimal.power_of_ten(places.size))
+  )
+  if not input.eat("e") and not input.eat("E") { return number }
+
+  is_negative = not input.eat("+") and input.eat("-")
+  digits = input.eat_while(digit_set)
+  if digits.is_empty() { fail input.error("expected the digits of an exponent") }
+  exponent = fraction.whole(decimal.parse(digits))
+  scale = Expression.power(
+    :number(Fraction(10)),
+    :number(if is_negative { exponent.negated() } else { exponent }),
+  )
+  :product([number, scale], [])
+}
+
+fn parse_name(edit input: Scanner) -> Expression {
+  start = input.offset()
+  name = input.eat_while(name_set)
+  if Constant.from_name(name) is some(constant) { return :constant(constant) }
+  function = Function.from_name(name) else fail input.error_at(start, "nothing is named {name}")
+  if not input.eat_token("(") { fail input.error("expected ( after {name}") }
+
+  var arguments: List<Expression> = [parse_sum(edit input)]
+  while arguments.size < function.max_arguments and input.eat_token(",") {
+    arguments.push(parse_sum(edit input))
+  }
+
+  if arguments.size < function.min_arguments {
+    fail input.error("expected a comma and another argument")
+  }
+
+  close_bracket(edit input)
+  :call(function, arguments)
+}
+
+// Every part is worked out, so 0 * (1/0) is undefined and not zero.
+pub fn evaluate(edit reals: Reals, expression: Expression) -> Value {
+  match expression {
+    :number(x) => value.exact(x)
+    :constant(:pi) => value.pi
+    :constant(:e) => value.power_of_e(fraction.one)
+    :constant(:deg) => Value { coefficient: Fraction(1, 180), factor: :pi }
+    :negative(inner) => evaluate(edit reals, inner).negated()
+    :sum(terms) => value.sum(edit reals, evaluate_all(edit reals, terms))
+    :product(factors, divisors) => {
+      dividend = value.product(edit reals, evaluate_all(edit reals, factors))
+      value.divide(
+        edit reals,
+        dividend,
+        value.product(edit reals, evaluate_all(edit reals, divisors)),
+      )
+    }
+    :power(base, exponent) =>
+      functions.power(edit reals, evaluate(edit reals, base), evaluate(edit reals, exponent))
+    :call(function, arguments) => call(edit reals, function, evaluate_all(edit reals, arguments))
+  }
+}
+
+fn evaluate_all(edit reals: Reals, expressions: [Expression]) -> List<Value> {
+  expressions.map(expression => evaluate(edit reals, expression))
+}
+
+fn call(edit reals: Reals, function: Function, arguments: [Value]) -> Value {
+  require function.min_arguments <= arguments.size <= function.max_arguments
+
+  x = arguments[0]
+  match function {
+    :sqrt => functions.square_root(edit reals, x)
+    :cbrt => functions.power(edit reals, x, value.exact(Fraction(1, 3)))
+    :root => functions.power(edit reals, x, value.divide(edit reals, value.one, arguments[1]))
+    :exp => functions.exponential(edit reals, x)
+    :ln => functions.natural_logarithm(edit reals, x)
+    :log => functions.logarithm(edit reals, x, arguments.get(1) else value.exact(Fraction(10)))
+    :sin => functions.sine(edit reals, x)
+    :cos => functions.cosine(edit reals, x)
+    :tan => functions.tangent(edit reals, x)
+    :asin => functions.arcsine(edit reals, x)
+    :acos => functions.arccosine(edit reals, x)
+    :atan => functions.arctangent(edit reals, x)
+  }
+}

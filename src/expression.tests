@@ -1,0 +1,59 @@
+fn exact_text(text: Str) -> Text {
+  var reals = Reals(100)
+  if evaluate(edit reals, parse(text)).fraction() is some(x) { "{x}" } else { "inexact" }
+}
+
+test exact_text {
+  "1 + 2 * 3"                    => "7"
+  "(1 + 2) * 3"                  => "9"
+  "10 - 2 - 3"                   => "5"
+  "12 / 2 / 3 * 5"               => "10"
+  "-2^2"                         => "-4"
+  "2^3^2"                        => "512"
+  "2^-2 * 3"                     => "3/4"
+  "1 - -+1"                      => "2"
+  "0.1 + .2 + 3."                => "33/10"
+  "1.5e3 + 25E-2 + 1e+1"         => "6041/4"
+  "0^0"                          => "1"
+  "sqrt(2) * sqrt(2)"            => "2"
+  "sqrt(8) - 2 * sqrt(2)"        => "0"
+  "cbrt(-27) + root(16, 4)"      => "-1"
+  "log(1000) + log(2, 8)"        => "10/3"
+  "ln(e^3 / exp(1))"             => "2"
+  "sin(30 * deg) + cos(pi)"      => "-1/2"
+  "tan(pi / 3)^2"                => "3"
+  "(asin(1/2) + acos(-1)) / deg" => "210"
+  "atan(1) * 180 / pi"           => "45"
+  "sin(1) + 2 - sin(1)"          => "2"
+  "sqrt(2)"                      => "inexact"
+}
+
+fn complaint(text: Str) -> Text {
+  _ = parse(text) catch e { return "{e.column}: {e.message}" }
+  "none"
+}
+
+test complaint {
+  ""          => "1: expected a number, a name or ("
+  "1 +"       => "4: expected a number, a name or ("
+  "2 pi"      => "3: expected an operator"
+  "(1"        => "3: expected an operator or )"
+  "."         => "2: expected a digit"
+  "2e"        => "3: expected the digits of an exponent"
+  "1 + log2"  => "5: nothing is named log2"
+  "sin 1"     => "5: expected ( after sin"
+  "sin(1, 2)" => "6: expected an operator or )"
+  "root(2)"   => "7: expected a comma and another argument"
+}
+
+test "an undefined part spoils the whole" {
+  expect exact_text(
+    each("0 * (1/0)", "(1/0)^0", "1/0 - 1/0", "root(2, 0)")
+  ) fails Problem.undefined(_)
+}
+
+test "nesting is limited, but length isn't" {
+  expect exact_text("(".repeat(max_nesting - 1) + "1" + ")".repeat(max_nesting - 1)) == "1"
+  expect complaint(each("(", "-", "2^").repeat(max_nesting) + "1").ends_with("more than 200 deep")
+  expect exact_text("1+".repeat(2000) + "1") == "2001"
+}
