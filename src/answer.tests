@@ -1,0 +1,91 @@
+fn shown(text: Str, places: Size) -> Text {
+  var answer = Answer(text, 100) catch refusal { return "{refusal}" }
+  answer.reach(places)
+  if answer.ending is :stuck(refusal) {
+    "{answer.text(places)} {refusal}"
+  } else {
+    answer.text(places)
+  }
+}
+
+test shown {
+  "2/3", 5                  => "0.66666..."
+  "-1/8", 5                 => "-0.125"
+  "-1/8", 2                 => "-0.12..."
+  "1/8", 3                  => "0.125"
+  "1200", 5                 => "1200"
+  "0", 5                    => "0"
+  "pi", 0                   => "3..."
+  "-pi / 1000", 2           => "-0.00..."
+  "e", 30                   => "2.718281828459045235360287471352..."
+  "exp(pi * sqrt(163))", 14 => "262537412640768743.99999999999925..."
+  "sin(10^22)", 16          => "-0.8522008497671888..."
+  "(1 + 1e-50)^1e50", 20    => "2.71828182845904523536..."
+  "-exp(-100000)", 5        => "-0.00000..."
+  "1/0", 5                  => "undefined: division by zero"
+  "10^10^10", 5             => "too large: a value has over a million digits before the point"
+  "1 +", 5                  => "can't read: column 4: expected a number, a name or ("
+}
+
+const hidden_zero = "(sin(1)^2 + cos(1)^2 - 1)"
+
+fn too_close(digits_before: Str, boundary: Str) -> Text {
+  "{digits_before} undecided: the value is within 10^-110 of {boundary}, too close to tell which side it's on"
+}
+
+test "a value on a digit boundary shows only the digits before it" {
+  expect shown(hidden_zero, 10) == too_close("", "0")
+  expect shown("100 + {hidden_zero}", 10) == too_close("", "100")
+  expect shown("120 + {hidden_zero}", 10) == too_close("", "120")
+  expect shown("-0.125 + {hidden_zero}", 10) == too_close("-0.12...", "-0.125")
+  expect shown("0.125 + {hidden_zero}", 2) == "0.12..."
+  expect shown("1/3 + {hidden_zero}", 10) == "0.3333333333..."
+  expect shown("1 / {hidden_zero}", 10) == "undecided: a divisor can't be told from zero"
+}
+
+// However close it is, what's shown is on the right side of the boundary, or else nothing is.
+test "a value near a boundary is settled if it's within reach, and is never guessed" {
+  distance = each(11, 40, 105, 110, 114, 115, 116, 117, 118, 130, 400)
+  (sign, expected) = each(("+", "1.0000000000..."), ("-", "0.9999999999..."))
+  text = shown("1 {sign} 1e-{distance} + {hidden_zero}", 10)
+  if distance <= 110 { expect text == expected }
+  if distance >= 130 { expect text == too_close("", "1") }
+  expect text == expected or text == too_close("", "1")
+}
+
+test "asking for more places looks further for the sign too" {
+  expect shown("sin(-1e-300 / 3)", 302) == "-0.{"0".repeat(300)}33..."
+}
+
+table Example | text: Str {
+  long_nines  | "1 - pi / 10^60"
+  long_zeros  | "-1 - sqrt(2) / 10^60"
+  repeating   | "22/7"
+  terminating | "2^-100"
+  stuck       | "2^-100 + ln(exp(ln(2)) / 2)"
+  ordinary    | "atan(2) * 1000"
+}
+
+type Requests = List<u8> where it.size <= 6
+
+test "scrolling only ever adds to what's shown" (example: Example, requests: Requests) {
+  var direct = Answer(example.text, 100), scrolled = Answer(example.text, 100)
+  direct.reach(600)
+  for wanted in requests {
+    before = copy scrolled.places()
+    scrolled.reach(wanted)
+    expect not scrolled.needs_work(wanted)
+    expect scrolled.whole_part() == direct.whole_part()
+    expect scrolled.places().starts_with(before) and direct.places().starts_with(scrolled.places())
+  }
+}
+
+test "scrolling a row at a time seldom has to work" {
+  var answer = Answer("sqrt(2) + pi", 100), strides = 0
+  for wanted in 50..=3200 by 50 {
+    strides += Int(answer.needs_work(wanted))
+    answer.reach(wanted)
+  }
+
+  expect strides == 7
+}
