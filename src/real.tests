@@ -1,6 +1,5 @@
 import big { Integer }
 import ./plain
-import ./reference { to_reference }
 
 // Each step makes a number from the latest, and perhaps from an earlier one.
 type Step =

@@ -1,0 +1,31 @@
+// These tests run the real main on a simulated machine.
+import server/scenarios { CommandResult, run_command }
+
+fn with_tool(scene: fn()) { scenarios.run(main, autostart: false, scene) }
+
+test "an answer is printed to the places that are asked" with scenarios {
+  with_tool(() => {
+    expect run_command("pi")
+      == CommandResult { stdout: "3.14159265358979323846264338327950288419716939937510...\n" }
+    expect run_command("-d 5 -sqrt(2)") == CommandResult { stdout: "-1.41421...\n" }
+    expect run_command("-d 5 1/3+1/2") == CommandResult { stdout: "0.83333...\nexactly 5/6\n" }
+    expect run_command("2^64") == CommandResult { stdout: "18446744073709551616\n" }
+  })
+}
+
+test "each kind of refusal has its exit code" with scenarios {
+  with_tool(() => {
+    expect run_command("1/0")
+      == CommandResult { exit_code: 1, stderr: "undefined: division by zero\n" }
+    expect run_command("1)")
+      == CommandResult { exit_code: 2, stderr: "can't read: column 2: expected an operator\n" }
+    expect run_command("-d -1 pi").exit_code == 2
+    expect run_command("--effort 20 1/(exp(ln(2))-2)")
+      == CommandResult { exit_code: 3, stderr: "undecided: a divisor can't be told from zero\n" }
+    expect run_command("--effort 20 exp(ln(0.25))") == CommandResult {
+      exit_code: 3,
+      stdout: "0.2...\n",
+      stderr: "undecided: the value is within 10^-70 of 0.25, too close to tell which side it's on\n",
+    }
+  })
+}
