@@ -12,7 +12,13 @@ import ./fraction { Fraction }
 import ./series
 
 // Operands are asked for this many more bits than the result needs.
-const guard_bits = 16
+const guard_bits = 8
+
+// The series count places after the point, so they need a few even for a rough answer.
+const min_places = 16
+
+// An angle of a larger magnitude than this has its whole turns taken away.
+const max_direct_angle = 3
 
 // No number may have many more than a million digits before the point.
 pub const max_magnitude = decimal.bits_for(1_000_000)
@@ -44,6 +50,7 @@ pub type Operation =
   | cosine(Real)
   | arctangent(Real)
 
+data Request { real: Real, precision: Int }
 data Approximation { units: Big, precision: Int }
 
 // The number's size is below 2^magnitude.
@@ -57,7 +64,14 @@ pub type Reals {
   known: Map<Operation, Real> = Map(),
 }
 
-pub fn Reals.new(effort: Places) -> Reals { Reals { effort } }
+pub fn Reals.new(effort: Places) -> Reals {
+  var reals = Reals { effort }
+  _ = reals.make(:pi) catch TooLarge(_) { panic("pi is small") }
+  reals
+}
+
+// Pi is made first, so that any angle can be reduced by it.
+fn Reals.pi(self) -> Real { Real.at(@nodes, 0) }
 
 pub fn Reals.make(edit self, operation: Operation) -> Real {
   if @known.get(operation) is some(real) { return real }
@@ -131,49 +145,108 @@ pub fn Reals.enclose(edit self, real: Real, precision: Int) -> Ball {
 }
 
 fn Reals.approximate(edit self, real: Real, precision: Int) -> Big {
-  if @magnitude(real) + precision <= 0 { return bigint.zero }
+  for request in reverse @plan(Request { real, precision }) { @refresh(request) }
+  @cached(Request { real, precision }) else panic("the plan meets its request")
+}
+
+// Returns none if the request needs work.
+fn Reals.cached(self, request: Request) -> Big? {
+  if @is_negligible(request) { return bigint.zero }
+  best = try @nodes[request.real].best
+  if best.precision < request.precision { return none }
 
   // With fewer bits, the old error is at most half a unit, and rounding adds at most another half.
-  if @nodes[real].best is some(best) and best.precision >= precision {
-    return best.units.shifted_to_nearest(precision - best.precision)
+  best.units.shifted_to_nearest(request.precision - best.precision)
+}
+
+// Says whether the number is smaller than one unit, so that zero approximates it.
+fn Reals.is_negligible(self, request: Request) -> Bool {
+  @magnitude(request.real) + request.precision <= 0
+}
+
+fn Reals.needs_work(self, request: Request) -> Bool {
+  if @nodes[request.real].best is some(best) and best.precision >= request.precision {
+    return false
   }
 
-  // The precisions in `compute` are chosen to make the ball narrow enough, but aren't trusted to.
-  units = @compute(real, precision + guard_bits).to_units(precision)
+  not @is_negligible(request)
+}
+
+// Lists the numbers that need work to meet a request, each before its operands. A number that has
+// several users is listed once, with the most that any of them asks, so it's only worked out once.
+fn Reals.plan(self, goal: Request) -> List<Request> {
+  var planned = List<Request>(), waiting = Heap<Request>()
+  waiting.push(goal, is_more_urgent)
+  while waiting.pop(is_more_urgent) is some(request) {
+    if planned.last()?.real == request.real or not @needs_work(request) { continue }
+    planned.push(request)
+    for operand in @operand_requests(request) { waiting.push(operand, is_more_urgent) }
+  }
+
+  planned
+}
+
+// A number is made after its operands, so all its users have made their requests before its turn.
+fn is_more_urgent(a: Request, b: Request) -> Bool {
+  (Int(a.real), a.precision) > (Int(b.real), b.precision)
+}
+
+// Returns what an operation asks of its operands, so that the error of each moves the result by
+// only a few units of the working precision.
+fn Reals.operand_requests(self, request: Request) -> List<Request> {
+  working = request.precision + guard_bits
+  places = max(working, min_places)
+  needs: List<(Real, Int)> = match @nodes[request.real].operation {
+    :constant(_) | :pi => []
+    :sum(a, b) => [(a, working), (b, working)]
+    :product(a, b) => [(a, working + @magnitude(b)), (b, working + @magnitude(a))]
+    :inverse(x) => [(x.real, working - 2 * x.floor)]
+    :square_root(x) => [(x.real, working - x.floor.floor_div(2))]
+    :exponential(x) => [(x, working + @magnitude(request.real))]
+    :logarithm(x) => [(x.real, places - x.floor)]
+    :sine(x) | :cosine(x) if @magnitude(x) > max_direct_angle => [
+      (x, places),
+      (@pi(), places + @magnitude(x)),
+    ]
+    :sine(x) | :cosine(x) | :arctangent(x) => [(x, places)]
+  }
+
+  needs.map(((real, precision)) => Request { real, precision })
+}
+
+fn Reals.refresh(edit self, request: Request) {
+  operands = @operand_requests(request).map(operand => {
+    ball.within_one_unit(@cached(operand) else panic("operands come first"), operand.precision)
+  })
+
+  // The precisions are chosen to make the ball narrow enough, but they aren't trusted to.
+  units = compute(@nodes[request.real], operands, request.precision + guard_bits)
+      .to_units(request.precision)
     else panic("an approximation is within one unit")
-  @nodes[real].best = Approximation { units, precision }
-  units
+  @nodes[request.real].best = Approximation { units, precision: request.precision }
 }
 
-// Returns a ball that holds the number, and is at most a few hundred units wide.
-fn Reals.compute(edit self, real: Real, precision: Int) -> Ball {
-  // The series count places after the point, so they need a few even for a rough answer.
-  places = max(precision, guard_bits)
-  match @nodes[real].operation {
-    :constant(x) => ball.ratio(x.numerator, x.denominator, precision)
+// Returns a ball that holds the number. `operands` are as `operand_requests` lists them.
+fn compute(node: Node, operands: [Ball], working: Int) -> Ball {
+  places = max(working, min_places)
+  match node.operation {
+    :constant(x) => ball.ratio(x.numerator, x.denominator, working)
     :pi => series.pi(places)
-    :sum(a, b) => @enclose(a, precision).plus(@enclose(b, precision))
-    :product(a, b) => {
-      @enclose(a, precision + @magnitude(b)).times(@enclose(b, precision + @magnitude(a)))
-    }
-    :inverse(x) => ball.one.divided_by(@enclose(x.real, precision - 2 * x.floor), precision)
-    :square_root(x) => @enclose(x.real, precision - x.floor.floor_div(2)).square_root(precision)
-    :exponential(x) => {
-      bits = precision + @magnitude(real)
-      elementary.exponential(@enclose(x, bits), bits)
-    }
-    :logarithm(x) => elementary.logarithm(@enclose(x.real, places - x.floor), places)
-    :sine(x) => elementary.direction(@without_whole_turns(x, places), places).sine
-    :cosine(x) => elementary.direction(@without_whole_turns(x, places), places).cosine
-    :arctangent(x) => elementary.arctangent(@enclose(x, places), places)
+    :sum(_, _) => operands[0].plus(operands[1])
+    :product(_, _) => operands[0].times(operands[1])
+    :inverse(_) => ball.one.divided_by(operands[0], working)
+    :square_root(_) => operands[0].square_root(working)
+    :exponential(_) => elementary.exponential(operands[0], working + node.magnitude)
+    :logarithm(_) => elementary.logarithm(operands[0], places)
+    :sine(_) => elementary.direction(without_whole_turns(operands), places).sine
+    :cosine(_) => elementary.direction(without_whole_turns(operands), places).cosine
+    :arctangent(_) => elementary.arctangent(operands[0], places)
   }
 }
 
-fn Reals.without_whole_turns(edit self, angle: Real, precision: Size) -> Ball {
-  around = @enclose(angle, precision)
-  if around.magnitude() <= 3 { return around }
-  pi = @make(:pi) catch TooLarge(_) { panic("pi is small") }
-  turn = @enclose(pi, precision + around.magnitude()).scaled(1)
-  turns = ball.exact(around.divided_by(turn, 0).center)
-  around.minus(turn.times(turns))
+// Takes an angle, followed by pi if the angle may be large.
+fn without_whole_turns(operands: [Ball]) -> Ball {
+  [angle, pi] = operands else return operands[0]
+  turn = pi.scaled(1)
+  angle.minus(turn.times(ball.exact(angle.divided_by(turn, 0).center)))
 }

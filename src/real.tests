@@ -120,3 +120,16 @@ test "a huge exponential is refused, and a tiny one is zero to any precision" {
   tiny = reals.make(:exponential(reals.make(:constant(huge.negated()))))
   expect reals.approximate(tiny, 100_000).is_zero()
 }
+
+test "a number that has several users is worked out once for each request" {
+  var reals = Reals(100)
+  var x = reals.make(:constant(fraction.one))
+  for _ in 0..30 {
+    x = reals.make(:product(reals.make(:sine(x)), reals.make(:cosine(x))))
+  }
+
+  expect reals.plan(Request { real: x, precision: 200 }).size == 1 + 3 * 30
+
+  _ = reals.enclose(x, 200)
+  expect reals.plan(Request { real: x, precision: 200 }).is_empty()
+}
