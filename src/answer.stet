@@ -48,7 +48,7 @@ pub type Answer {
 
 pub fn Answer.new(text: Str, effort: Places) -> Answer {
   var reals = Reals(effort)
-  source = evaluate(edit reals, text) catch e {
+  (source, is_negative) = evaluate(edit reals, text) catch e {
     fail match e {
       scan.ParseError(error) => Refusal {
         verdict: :unreadable,
@@ -66,17 +66,20 @@ pub fn Answer.new(text: Str, effort: Places) -> Answer {
     }
   }
 
-  is_negative = match source {
-    :fraction(x) => some(x.sign() < 0)
-    :real(x) => reals.separate(x)?.is_negative
-  }
-
   Answer { reals, source, is_negative }
 }
 
-fn evaluate(edit reals: Reals, text: Str) -> Source {
+// Also returns whether the value is negative. If that's undecided, more places may yet settle it.
+fn evaluate(edit reals: Reals, text: Str) -> (Source, Bool?) {
   result = expression.evaluate(edit reals, expression.parse(text))
-  if result.fraction() is some(x) { :fraction(x) } else { :real(value.to_real(edit reals, result)) }
+  source: Source = if result.fraction() is some(x) {
+    :fraction(x)
+  } else {
+    :real(value.to_real(edit reals, result))
+  }
+
+  sign = value.sign(edit reals, result, "the answer") catch Problem(_) { return (source, none) }
+  (source, sign < 0)
 }
 
 // Returns the sign and the digits before the point, or nothing if those aren't settled.

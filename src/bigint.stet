@@ -127,7 +127,7 @@ fn divide(dividend: [u64], divisor: [u64]) -> (Big, Big) {
   if dropped > 0 {
     (quotient, top_rest) = divide(dividend[dropped..], divisor[dropped..])
     rest = joined(top_rest, dividend[..dropped])
-      .minus(quotient.times(from_limbs(false, divisor[..dropped])))
+      .minus(quotient.times(from_limbs(false, copy divisor[..dropped])))
     if not rest.is_negative { return (quotient, rest) }
     return (quotient.minus(one), rest.plus_signed(false, divisor))
   }
