@@ -29,3 +29,10 @@ test "each kind of refusal has its exit code" with scenarios {
     }
   })
 }
+
+test "scrolling needs a terminal" with scenarios {
+  with_tool(() => {
+    result = run_command(each("", "--scroll pi"))
+    expect result.exit_code == 2 and result.stderr.starts_with("can't use the terminal")
+  })
+}

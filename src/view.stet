@@ -1,0 +1,151 @@
+// The calculator's screen and its keys.
+import extra/term_ui as ui
+import extra/tui { Frame, Key, Style }
+import ./answer { Answer }
+import ./desk { Outcome, Request }
+import ./effort { Places }
+import ./sheet { Sheet }
+
+const max_fraction_bits = 200  // A longer fraction wouldn't fit beside its expression.
+
+const keys = "Up/Down PgUp/PgDn scroll   @N go to place N   Ctrl-P recall   Esc quit"
+const introduction = """
+  Type an expression, such as exp(pi * sqrt(163)), and press Enter.
+
+  + - * / ^ ( )   pi e deg
+  sqrt cbrt root(x, n)   exp ln log log(x, base)
+  sin cos tan asin acos atan
+  """
+
+const quiet = Style { dim: true }
+const alarm = Style { color: :yellow, bold: true }
+
+pub type App {
+  typed: Text = "",
+  history: List<Text> = [],
+  // What the screen needs in order to be filled.
+  pub readonly request: Request? = none,
+  // A place in the top row, or none for the start of the answer. It isn't a row's number, as
+  // those change with the terminal's width.
+  top: Int? = none,
+  marked: Places? = none,
+  notice: Text = "",
+}
+
+pub fn App.new() -> App { App {} }
+
+// Takes an expression, or @ and a place to go to.
+pub fn App.enter(edit self, line: Str) {
+  @notice.clear()
+  if line.strip_prefix("@") is some(number) { return @go_to(number.trim()) }
+  if line.is_empty() { return }
+  @history.push(line)
+  (@request, @top, @marked) = (Request { expression: line, places: 0 }, none, none)
+}
+
+fn App.go_to(edit self, number: Str) {
+  if number.to_int() is some(n) and Places.of(n) is some(place) {
+    (@top, @marked) = (place, place)
+  } else {
+    @notice = "@ needs a decimal place, as in @1000"
+  }
+}
+
+// `outcome` is the outcome so far of the app's request.
+pub fn show(edit app: App, outcome: Outcome) {
+  ui.panel("Endless digits", () => {
+    if ui.text_input("expression", edit app.typed, history: app.history) {
+      app.enter(replace(edit app.typed, "").trim())
+    }
+  })
+
+  if app.request is some(request) {
+    ui.label(heading(request.expression, outcome), style: Style { bold: true })
+    if outcome is :answered(answer) { digit_rows(edit app, answer.value) } else { ui.spacer() }
+  } else {
+    ui.text(introduction)
+    ui.spacer()
+  }
+
+  status(app, outcome)
+  ui.label(keys, style: quiet)
+  if ui.is_pressed(:escape) { ui.quit() }
+}
+
+fn heading(expression: Str, outcome: Outcome) -> Text {
+  if outcome is :answered(answer)
+      and answer.value.fraction() is some(x)
+      and x.bit_length() <= max_fraction_bits {
+    return "{expression} = {x} exactly"
+  }
+
+  expression
+}
+
+fn digit_rows(edit app: App, answer: Answer) {
+  whole = answer.whole_part()
+  ui.with_size((columns, rows) => {
+    page = Sheet { whole, places: answer.places(), row_size: sheet.row_size(columns) }
+    has_end = answer.ending is not :goes_on
+    top = nearest_top(
+      page,
+      if app.top is some(place) { page.row_of(place) } else { page.first_row() },
+      rows,
+      has_end,
+    )
+
+    // The input would take Up and Down for its history.
+    ui.intercept_keys(event => {
+      :key(key, :plain) = event else return false
+      distance = scroll_distance(key, rows) else return false
+      app.top = page.first_place(nearest_top(page, top + distance, rows, has_end))
+      true
+    })
+
+    if edit app.request is some(request) { request.places = max((top + rows) * page.row_size, 0) }
+    ui.canvas((edit frame) => draw(edit frame, page, top, app.marked))
+  })
+}
+
+// Returns the nearest row to `row` that can be at the top of a screen of this many rows.
+fn nearest_top(page: Sheet, row: Int, rows: Size, has_end: Bool) -> Int {
+  max(if has_end { min(row, page.last_row() - rows + 1) } else { row }, page.first_row())
+}
+
+fn scroll_distance(key: Key, rows: Size) -> Int? {
+  match key {
+    :up => -1
+    :down => 1
+    :page_up => -rows
+    :page_down => rows
+    else => none
+  }
+}
+
+fn draw(edit frame: Frame, page: Sheet, top: Int, marked: Places?) {
+  for line in 0..min(frame.rows, page.last_row() - top + 1) {
+    frame.put(0, line, page.label(top + line).pad_start(sheet.margin - 2), quiet)
+    frame.put(sheet.margin, line, page.digits(top + line), Style {})
+  }
+
+  if marked is some(place) and place >= 1 and page.digit_at(place) is some(digit) {
+    column = sheet.margin + page.column_of(place)
+    frame.put(column, page.row_of(place) - top, "{Char(digit)}", Style { reverse: true })
+  }
+}
+
+fn status(app: App, outcome: Outcome) {
+  if not app.notice.is_empty() { return ui.text(app.notice, style: alarm) }
+  request = app.request else return
+  match outcome {
+    :pending => ui.spinner(title: "Working")
+    :refused(refusal) => ui.text("{refusal}", style: alarm)
+    :answered(answer) => match answer.value.ending {
+      :stuck(refusal) => ui.text("{refusal}", style: alarm)
+      :exact => ui.label("Exact: the digits end.")
+      :goes_on if answer.value.needs_work(request.places) => ui.spinner(title: "Working")
+      :goes_on =>
+        ui.label("{answer.value.places().size.with_noun("place", "places")} settled so far.")
+    }
+  }
+}

@@ -1,0 +1,113 @@
+// A Session runs the view with no terminal, and the jobs are run as soon as they're asked for.
+import ./desk { Board }
+
+const up = "\x1b[A"
+const down = "\x1b[B"
+const page_down = "\x1b[6~"
+const recall = "\x10"
+
+type Calculator { app: App, board: Board, session: ui.Session }
+
+fn calculator(columns: Int = 80, rows: Int = 10) -> Calculator {
+  Calculator { app: App(), board: Board(), session: ui.Session.new((columns, rows)) }
+}
+
+fn render(edit session: ui.Session, edit app: App, board: Board) -> Frame {
+  session.render((edit provider) => with ui.View = edit provider {
+    show(
+      edit app,
+      if app.request is some(request) { board.outcome_of(request.expression) } else { :pending },
+    )
+  })
+}
+
+fn Calculator.press(edit self, pressed: Str) -> Frame {
+  @session.send_keys(pressed)
+  loop {
+    frame = render(edit @session, edit @app, @board)
+    if @app.request is some(request) { @board.ask(request) }
+    job = @board.next_job() else return frame
+    @board.finish(job.request.expression, job.run(100))
+  }
+}
+
+// Returns the lines between the input and the list of keys.
+fn body(frame: Frame) -> List<Text> {
+  frame.text().lines()[3..frame.rows - 1].map(line => "{line.trim()}")
+}
+
+test "an answer fills the screen, and scrolls by rows and by pages" {
+  var screen = calculator()
+  first = body(screen.press("pi\r"))
+  expect first[..5] == [
+    "pi",
+    "3.",
+    "1  1415926535 8979323846 2643383279 5028841971 6939937510",
+    "51  5820974944 5923078164 0628620899 8628034825 3421170679",
+    "101  8214808651 3282306647 0938446095 5058223172 5359408128",
+  ]
+  expect body(screen.press(down))[1..4] == first[2..5]
+  expect body(screen.press(page_down))[1].starts_with("201  4428810975")
+  expect body(screen.press(up.repeat(9)))[..5] == first[..5]
+}
+
+test "going to a place marks its digit" {
+  var screen = calculator()
+  _ = screen.press("pi\r")
+  frame = screen.press("@762\r")
+  expect body(frame)[1] == "751  5187072113 4999999837 2978049951 0597317328 1609631859"
+  expect ui.highlighted_text(frame) == "9"
+  expect screen.press("@x\r").text().contains("@ needs a decimal place")
+}
+
+test "an exact answer says so, and doesn't scroll past its end" {
+  var screen = calculator()
+  expected: List<Text> = ["0.5^3 = 1/8 exactly", "0.", "1  125", "", "", "Exact: the digits end."]
+  expect body(screen.press("0.5^3\r")) == expected
+  expect body(screen.press(page_down)) == expected and body(screen.press("@5000\r")) == expected
+}
+
+test "scrolling stops at a digit that's undecided, and keeps those before it" {
+  var screen = calculator()
+  first = body(screen.press("exp(ln(2^-300))\r"))
+  expect first[5].contains("settled")
+  last = screen.press("@1000\r").text()
+  expect last.contains("undecided") and last.contains("251  ") and not last.contains("301  ")
+  expect body(screen.press(up.repeat(9)))[..4] == first[..4]
+}
+
+test "a mistake is explained, and can be recalled and mended" {
+  var screen = calculator()
+  expect screen.press("sqrt(4\r").text().contains("can't read: column 7")
+  expect body(screen.press("{recall})\r"))[..2] == ["sqrt(4)", "2"]
+}
+
+table Action | pressed: Str {
+  row_up     | up
+  row_down   | down
+  next_page  | page_down
+  last_page  | "\x1b[5~"
+  jump       | "@333\r"
+  start      | "@0\r"
+}
+
+type Actions = List<Action> where it.size <= 10
+type Columns = Int where 0 <= it <= 130
+type Rows = Int where 0 <= it <= 14
+
+// The digits of 1/7 repeat, so every row can be checked against its label.
+test "at any size, every row that's shown has the right digits" (
+  actions: Actions,
+  columns: Columns,
+  rows: Rows,
+) {
+  var screen = calculator(columns, rows)
+  _ = screen.press("1/7\r")
+  for action in actions {
+    for line in screen.press(action.pressed).text().lines() {
+      (label, some(digits)) = line.trim().cut_text("  ") else continue
+      place = label.to_int() else continue
+      expect "142857".repeat(20)[(place - 1) % 6..].starts_with(digits.replace(" ", ""))
+    }
+  }
+}
