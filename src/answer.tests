@@ -23,6 +23,8 @@ test shown {
   "(1 + 1e-50)^1e50", 20    => "2.71828182845904523536..."
   "-exp(-100000)", 5        => "-0.00000..."
   "exp(-1e100)", 5          => "0.00000..."
+  "(-2)^(2/3)", 10          => "1.5874010519..."
+  "cos(pi / 5)", 10         => "0.8090169943..."
   "1/0", 5                  => "undefined: division by zero"
   "10^10^10", 5             => "too large: a value has over a million digits before the point"
   "1 +", 5                  => "can't read: column 4: expected a number, a name or ("
