@@ -46,8 +46,8 @@ pub fn Big.is_below(self, other: Big) -> Bool {
   if @is_negative { order > 0 } else { order < 0 }
 }
 
-pub fn Big.negated(take self) -> Big { from_limbs(not @is_negative, take @magnitude) }
-pub fn Big.abs(take self) -> Big { from_limbs(false, take @magnitude) }
+pub fn Big.negated(self) -> Big { from_limbs(not @is_negative, copy @magnitude) }
+pub fn Big.abs(self) -> Big { from_limbs(false, copy @magnitude) }
 
 pub fn Big.plus(self, other: Big) -> Big { @plus_signed(other.is_negative, other.magnitude) }
 pub fn Big.minus(self, other: Big) -> Big { @plus_signed(not other.is_negative, other.magnitude) }
