@@ -11,3 +11,15 @@
 4. When a digit can't be settled, or a divisor can't be told from zero, I'm told "undecided" after a bounded effort, and I get no guess.
 5. Arithmetic on fractions is exact.
 6. A few thousand digits arrive within seconds, and scrolling seldom repeats work.
+
+## Other rules that a user would notice
+- The sign is settled like a digit. A value that can't be told from zero shows nothing, not even 0.000.
+- Nothing is shown until all the digits before the point are settled.
+- Once an answer is undecided, scrolling doesn't try again.
+- An argument that can't be told from the edge of a function's domain is undecided, as in `sqrt(x)` for an x that can't be told from zero.
+- Every part of an expression has to have a value, so `0 * (1/0)` is undefined. `0^0` is 1.
+- A negative number can only be raised to an exact fraction with an odd denominator, so `(-8)^(1/3)` is -2.
+- A fraction with more than about a million digits above or below its line is approximated instead of kept exact. A value below about 10^-1000000 may not be told from zero.
+- In `a * b / c * d`, the factors are multiplied before they're divided, which matters only for the limit on size.
+- An expression nests up to 200 deep, counting itself and each bracket, sign or power. A sum or a product may be any length.
+- `--digits` is only for printing, and has no effect on the screen.
