@@ -1,5 +1,6 @@
 // Signed integers of any size.
 import ./limbs
+import ./products
 
 // If the quotient or the divisor has fewer limbs than this, long division is the faster method.
 const recursive_division_threshold = 64
@@ -71,13 +72,15 @@ fn difference(larger: [u64], smaller: [u64]) -> List<u64> {
 }
 
 pub fn Big.times(self, other: Big) -> Big {
-  from_limbs(@is_negative != other.is_negative, limbs.product(@magnitude, other.magnitude))
+  from_limbs(@is_negative != other.is_negative, products.product(@magnitude, other.magnitude))
 }
+
+pub fn Big.squared(self) -> Big { from_limbs(false, products.square(@magnitude)) }
 
 pub fn Big.power(self, exponent: Size) -> Big {
   var total = one
   for bit in reverse 0..u64(exponent).bit_width() {
-    total = total.times(total)
+    total = total.squared()
     if (exponent >> bit) % 2 == 1 { total = total.times(self) }
   }
 

@@ -1,9 +1,6 @@
 // The inner loops of big arithmetic. A number here is a slice of 64-bit limbs, with the least
 // significant first, and may have zeros at its top.
 
-// Below this many limbs, long multiplication beats Karatsuba's method.
-const karatsuba_threshold = 32
-
 // Returns the sum and the carry out of it. A carry is 0 or 1.
 inline fn add_with_carry(a: u64, b: u64, carry: u64) -> (u64, u64) {
   partial = a +% b
@@ -98,41 +95,13 @@ fn add_multiple(edit total: [u64], xs: [u64], factor: u64) -> u64 {
   carry
 }
 
-// Returns a * b, in exactly a.size + b.size limbs.
-pub fn product(a: [u64], b: [u64]) -> List<u64> {
-  var out = List.filled(a.size + b.size, u64(0))
-  multiply_into(edit out, a, b)
-  out
-}
-
-// `out` has to start as zeros.
-fn multiply_into(edit out: [u64], a: [u64], b: [u64]) {
-  require out.size == a.size + b.size
-
-  if a.size < b.size { return multiply_into(edit out, b, a) }
-  if b.size < karatsuba_threshold {
-    for i, limb in b {
-      out[i + a.size] = add_multiple(edit out[i..i + a.size], a, limb)
-    }
-
-    return
+// Writes as much of a * b as fits in `out`, which has to start as zeros.
+pub fn long_multiplication(edit out: [u64], a: [u64], b: [u64]) {
+  for i, limb in b.first_items(out.size) {
+    end = min(i + a.size, out.size)
+    carry = add_multiple(edit out[i..end], a[..end - i], limb)
+    if end < out.size { out[end] = carry }
   }
-
-  // Every partial sum below is at most the whole product, so nothing is carried or borrowed out.
-  half = a.size.ceil_div(2)
-  if b.size <= half {
-    multiply_into(edit out[..half + b.size], a[..half], b)
-    _ = add_into(edit out[half..], product(a[half..], b))
-    return
-  }
-
-  // Karatsuba's method gets both cross terms from one product of sums.
-  multiply_into(edit out[..2 * half], a[..half], b[..half])
-  multiply_into(edit out[2 * half..], a[half..], b[half..])
-  var cross = product(sum(a[..half], a[half..]), sum(b[..half], b[half..]))
-  _ = subtract_from(edit cross, out[..2 * half])
-  _ = subtract_from(edit cross, out[2 * half..])
-  _ = add_into(edit out[half..], trimmed(cross))
 }
 
 // Subtracts xs * factor from `rest`, and returns the limb that's borrowed.
