@@ -47,40 +47,43 @@ pub fn Big.is_below(self, other: Big) -> Bool {
   if @is_negative { order > 0 } else { order < 0 }
 }
 
-pub fn Big.negated(self) -> Big { from_limbs(not @is_negative, copy @magnitude) }
-pub fn Big.abs(self) -> Big { from_limbs(false, copy @magnitude) }
+pub fn Big.negated(take self) -> Big { from_limbs(not @is_negative, take @magnitude) }
+pub fn Big.abs(take self) -> Big { from_limbs(false, take @magnitude) }
 
-pub fn Big.plus(self, other: Big) -> Big { @plus_signed(other.is_negative, other.magnitude) }
-pub fn Big.minus(self, other: Big) -> Big { @plus_signed(not other.is_negative, other.magnitude) }
+pub fn Big.plus(take self, other: Big) -> Big { @plus_signed(other.is_negative, other.magnitude) }
 
-fn Big.plus_signed(self, is_negative: Bool, magnitude: [u64]) -> Big {
-  if @is_negative == is_negative {
-    return from_limbs(is_negative, limbs.sum(@magnitude, magnitude))
-  }
-
-  if limbs.compare(@magnitude, magnitude) >= 0 {
-    from_limbs(@is_negative, difference(@magnitude, magnitude))
-  } else {
-    from_limbs(is_negative, difference(magnitude, @magnitude))
-  }
+pub fn Big.minus(take self, other: Big) -> Big {
+  @plus_signed(not other.is_negative, other.magnitude)
 }
 
-fn difference(larger: [u64], smaller: [u64]) -> List<u64> {
-  var rest = copy larger
-  _ = limbs.subtract_from(edit rest, smaller)
-  rest
+fn Big.plus_signed(take self, is_negative: Bool, magnitude: [u64]) -> Big {
+  was_negative = @is_negative
+  var total = take @magnitude
+  total.grow_to(magnitude.size, 0)
+  if was_negative == is_negative {
+    if limbs.add_into(edit total, magnitude) == 1 { total.push(1) }
+  } else if limbs.subtract_from(edit total, magnitude) == 1 {
+    limbs.negate(edit total)
+    return from_limbs(is_negative, total)
+  }
+
+  from_limbs(was_negative, total)
 }
+
+pub fn product(is_negative: Bool, a: [u64], b: [u64]) -> Big {
+  from_limbs(is_negative, products.product(a, b))
+}
+
+pub fn square(magnitude: [u64]) -> Big { from_limbs(false, products.square(magnitude)) }
 
 pub fn Big.times(self, other: Big) -> Big {
-  from_limbs(@is_negative != other.is_negative, products.product(@magnitude, other.magnitude))
+  product(@is_negative != other.is_negative, @magnitude, other.magnitude)
 }
-
-pub fn Big.squared(self) -> Big { from_limbs(false, products.square(@magnitude)) }
 
 pub fn Big.power(self, exponent: Size) -> Big {
   var total = one
   for bit in reverse 0..u64(exponent).bit_width() {
-    total = total.squared()
+    total = square(total.magnitude)
     if (exponent >> bit) % 2 == 1 { total = total.times(self) }
   }
 
@@ -171,7 +174,7 @@ pub fn Big.root(self, degree: Size) -> Big {
 
 // Returns the greatest common divisor, by Lehmer's method.
 pub fn Big.gcd(self, other: Big) -> Big {
-  var larger = @abs(), smaller = other.abs()
+  var larger = (copy self).abs(), smaller = (copy other).abs()
   if larger.is_below(smaller) { swap(edit larger, edit smaller) }
   while not smaller.is_zero() {
     [a, b, c, d] = euclid_steps(larger, smaller)
@@ -204,6 +207,11 @@ fn euclid_steps(larger: Big, smaller: Big) -> [Int; 4] {
   [a, b, c, d]
 }
 
-fn Big.bits_from(self, lowest: Size) -> Int {
-  @shifted(-lowest).to_int() else panic("the caller leaves at most 61 bits")
+// Returns the absolute value over 2^lowest, rounded down, which has to fit in an Int.
+pub fn Big.bits_from(self, lowest: Size) -> Int {
+  require @bit_length() - lowest <= 63
+
+  (at, offset) = (lowest / 64, lowest % 64)
+  (low, high) = (@magnitude.get(at) else 0, @magnitude.get(at + 1) else 0)
+  Int((low >> offset) | ((high <<% 1) <<% (63 - offset)))
 }

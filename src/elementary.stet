@@ -2,6 +2,8 @@
 // also good to that precision, apart from the error that its argument came with.
 import ./ball { Ball }
 import ./bigint { Big }
+import ./bound { Bound }
+import ./newton
 import ./series
 
 // These are extra bits to work with, which rounding uses up.
@@ -32,36 +34,34 @@ fn halvings_for(x: Ball) -> Size { max(x.magnitude() + 1, 0) }
 pub fn exponential(x: Ball, bits: Size) -> Ball {
   halvings = halvings_for(x)
   working = bits + halvings + guard_bits
-  small = x.scaled(-halvings).at_precision(working)
+  small = x.scaled(-halvings).cut_to(working)
   var total = ball.one
   for piece in pieces(small) {
-    total = total.times(series.exponential(piece, working)).trimmed(working)
+    total = total.times_to_bits(series.exponential(piece, working), working)
   }
 
   // The slope is at most e^(1/2) here.
   total = total.widened_by(small, 2)
-  for _ in 0..halvings { total = total.times(total).trimmed(working) }
+  for _ in 0..halvings { total = total.squared_to_bits(working) }
   total
 }
 
 pub fn logarithm(x: Ball, precision: Size) -> Ball {
-  require x.low().sign() > 0
+  require x.is_positive()
 
   guess = if precision <= float_guess_bits {
-    (mantissa, exponent) = float_parts(x)
-    from_float(mantissa.ln() + F64(exponent) * F64(2).ln())
+    (mantissa, exponent) = x.float_parts()
+    ball.from_float(mantissa.ln() + F64(exponent) * F64(2).ln(), float_guess_bits)
   } else {
-    center_of(logarithm(x, precision / 2 + 2))
+    logarithm(x, precision / 2 + 2).midpoint()
   }
 
   // ln x is guess + ln(1 + z). If z is below 1/2 in size, then ln(1 + z) is within z^2 of z.
   working = precision + guard_bits
-  z = x.trimmed(working)
-    .times(exponential(guess.negated(), working))
-    .minus(ball.one)
-    .at_precision(working)
+  z = x.times(exponential(guess.negated(), working), working).minus(ball.one)
   if z.magnitude() > -1 { panic("the guess at a logarithm is close") }
-  guess.plus(z).widened(2 * z.magnitude())
+
+  guess.plus(z).widened(z.greatest().times(z.greatest()))
 }
 
 // A point on the unit circle.
@@ -69,8 +69,8 @@ pub data Direction { sine: Ball, cosine: Ball }
 
 fn Direction.turned_by(self, other: Direction, precision: Size) -> Direction {
   Direction {
-    sine: @sine.times(other.cosine).plus(@cosine.times(other.sine)).at_precision(precision),
-    cosine: @cosine.times(other.cosine).minus(@sine.times(other.sine)).at_precision(precision),
+    sine: @sine.times(other.cosine, precision).plus(@cosine.times(other.sine, precision)),
+    cosine: @cosine.times(other.cosine, precision).minus(@sine.times(other.sine, precision)),
   }
 }
 
@@ -78,11 +78,11 @@ fn Direction.turned_by(self, other: Direction, precision: Size) -> Direction {
 pub fn direction(angle: Ball, precision: Size) -> Direction {
   halvings = halvings_for(angle)
   working = precision + 2 * halvings + guard_bits
-  small = angle.scaled(-halvings).at_precision(working)
+  small = angle.scaled(-halvings).cut_to(working)
   var total = Direction { sine: ball.exact(bigint.zero), cosine: ball.one }
   for piece in pieces(small) {
     sine = series.sine(piece, working)
-    cosine = ball.one.minus(sine.times(sine)).square_root(working)
+    cosine = newton.square_root(sine.squared(working).negated().plus(ball.one), working)
     total = total.turned_by(Direction { sine, cosine }, working)
   }
 
@@ -97,35 +97,21 @@ pub fn direction(angle: Ball, precision: Size) -> Direction {
 
 pub fn arctangent(x: Ball, precision: Size) -> Ball {
   guess = if precision <= float_guess_bits {
-    (mantissa, exponent) = float_parts(x)
-    from_float((mantissa * F64(2).pow(F64(exponent))).atan())
+    (mantissa, exponent) = x.float_parts()
+    ball.from_float((mantissa * F64(2).pow(F64(exponent))).atan(), float_guess_bits)
   } else {
-    center_of(arctangent(x, precision / 3 + 2))
+    arctangent(x, precision / 3 + 2).midpoint()
   }
 
   // Turning the point (1, x) back by the guess leaves it at the angle that's missing. The test
   // shows that this is under a quarter turn, so it's atan z, which is within |z|^3 of z.
   working = precision + guard_bits
-  slope = x.at_precision(working)
   back = direction(guess, working)
-  across = back.cosine.plus(slope.times(back.sine))
-  if across.low().sign() <= 0 or guess.magnitude() > 1 {
+  across = back.cosine.plus(x.times(back.sine, working))
+  if not across.is_positive() or guess.magnitude() > 1 {
     panic("the guess at an arctangent is close")
   }
 
-  z = slope.times(back.cosine).minus(back.sine).divided_by(across.trimmed(working), working)
-  guess.plus(z).widened(3 * z.magnitude())
-}
-
-fn center_of(x: Ball) -> Ball { ball.exact(x.center, x.precision) }
-
-// Returns m and e for which x is about m * 2^e.
-fn float_parts(x: Ball) -> (F64, Int) {
-  short = x.trimmed(53)
-  (F64(short.center.to_int() else panic("53 bits fit in an Int")), -short.precision)
-}
-
-fn from_float(x: F64) -> Ball {
-  units = (x * F64(1 << float_guess_bits)).to_int() else panic("a guess is far below 2^47")
-  ball.exact(Big(units), float_guess_bits)
+  z = newton.quotient(x.times(back.cosine, working).minus(back.sine), across, working)
+  guess.plus(z).widened(z.greatest().times(z.greatest()).times(z.greatest()))
 }

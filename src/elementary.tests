@@ -8,7 +8,11 @@ type Precision = Int where 0 <= it <= 300
 data Argument { top: i16, rest: u32, radius: u8, is_at_low_end: Bool }
 
 fn Argument.ball(self) -> Ball {
-  Ball { center: Big(@top).shifted(32).plus(Big(@rest)), radius: Big(@radius), precision: 43 }
+  Ball {
+    center: Big(@top).shifted(32).plus(Big(@rest)),
+    precision: 43,
+    radius: Bound(@radius, -43),
+  }
 }
 
 fn Argument.truth(self) -> Integer {
@@ -29,7 +33,7 @@ test "an exact argument gives the precision that was asked" (
   argument: Argument,
   precision: Precision,
 ) {
-  x = center_of(argument.ball())
+  x = argument.ball().midpoint()
   power = exponential(x, precision)
   expect power.to_units(precision - power.magnitude()) is not none
   expect direction(x, precision).sine.to_units(precision) is not none

@@ -73,7 +73,7 @@ fn power_by_logarithm(edit reals: Reals, base: Value, exponent: Value) -> Value 
 fn whole_power(edit reals: Reals, base: Value, exponent: Big) -> Value {
   if exponent.is_zero() { return value.one }
   if exponent.is_negative {
-    return whole_power(edit reals, divide(edit reals, value.one, base), exponent.negated())
+    return whole_power(edit reals, divide(edit reals, value.one, base), (copy exponent).negated())
   }
 
   if exponent == bigint.one or base == value.zero { return base }

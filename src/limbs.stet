@@ -70,6 +70,12 @@ pub fn subtract_from(edit rest: [u64], amount: [u64]) -> u64 {
   borrow
 }
 
+// Subtracts a number that isn't zero from 2^(64 * xs.size).
+pub fn negate(edit xs: [u64]) {
+  for edit limb in xs { limb = ~limb }
+  _ = add_into(edit xs, [1])
+}
+
 // Returns a + b, which may have a zero at its top.
 pub fn sum(a: [u64], b: [u64]) -> List<u64> {
   if a.size < b.size { return sum(b, a) }
@@ -118,11 +124,25 @@ fn subtract_multiple(edit rest: [u64], xs: [u64], factor: u64) -> u64 {
   borrow
 }
 
+// Returns the remainder.
+pub fn divide_by_limb(edit xs: [u64], divisor: u64) -> u64 {
+  require divisor > 0
+
+  var rest: u64 = 0
+  for i in reverse 0..xs.size { (xs[i], rest) = rest.div_wide(xs[i], divisor) }
+  rest
+}
+
 // Returns the quotient and the remainder, by Knuth's algorithm D. The divisor has to be trimmed.
 pub fn long_division(dividend: [u64], divisor: [u64]) -> (List<u64>, List<u64>) {
   require divisor.size > 0
 
   if dividend.size < divisor.size { return ([], copy dividend) }
+  if divisor.size == 1 {
+    var quotient = copy dividend
+    rest = divide_by_limb(edit quotient, divisor[0])
+    return (quotient, [rest])
+  }
 
   // Once the divisor's top bit is set, each estimate is at most 2 too high, and never too low.
   size = divisor.size
@@ -155,18 +175,13 @@ pub fn long_division(dividend: [u64], divisor: [u64]) -> (List<u64>, List<u64>) 
 pub fn shifted_left(xs: [u64], bits: Size) -> List<u64> {
   (whole, offset) = (bits / 64, bits % 64)
   var out = List.filled(xs.size + whole + 1, u64(0))
-  if offset == 0 {
+  if offset == 0 or xs.is_empty() {
     out[whole..whole + xs.size].copy_from(xs)
-    return out
+  } else {
+    out[whole] = xs[0] <<% offset
+    shift_down(edit out[whole + 1..], xs, 64 - offset)
   }
 
-  var spilled: u64 = 0
-  for i, limb in xs {
-    out[whole + i] = (limb <<% offset) | spilled
-    spilled = limb >> (64 - offset)
-  }
-
-  out[whole + xs.size] = spilled
   out
 }
 
@@ -174,13 +189,15 @@ pub fn shifted_left(xs: [u64], bits: Size) -> List<u64> {
 pub fn shifted_right(xs: [u64], bits: Size) -> List<u64> {
   (whole, offset) = (bits / 64, bits % 64)
   if whole >= xs.size { return [] }
-  var out = copy xs[whole..]
-  if offset == 0 { return out }
-
-  for i in 1..out.size {
-    out[i - 1] = (out[i - 1] >> offset) | (out[i] <<% (64 - offset))
-  }
-
-  out[out.size - 1] >>= offset
+  if offset == 0 { return copy xs[whole..] }
+  var out = List.filled(xs.size - whole, u64(0))
+  shift_down(edit out, xs[whole..], offset)
   out
+}
+
+simd fn shift_down(edit out: [u64], xs: [u64], bits: Int) {
+  require out.size == xs.size, xs.size >= 1, 0 < bits < 64
+
+  for i in 0..xs.size - 1 { out[i] = (xs[i] >> bits) | (xs[i + 1] <<% (64 - bits)) }
+  out[xs.size - 1] = xs[xs.size - 1] >> bits
 }

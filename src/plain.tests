@@ -73,6 +73,6 @@ pub fn from_units(units: Integer, precision: Int) -> Integer {
 // Allows for the model's own error, which is far below any unit that the tests ask for.
 pub fn holds(around: Ball, truth: Integer) -> Bool {
   distance = from_units(to_reference(around.center), around.precision).sub(truth).abs()
-  radius = from_units(to_reference(around.radius), around.precision)
+  radius = from_units(Integer.from_int(around.radius.mantissa), -around.radius.exponent)
   distance.compare(radius.add(Integer.from_int(1).shl(bits - 500))) <= 0
 }

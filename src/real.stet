@@ -9,6 +9,7 @@ import ./decimal
 import ./effort { Places }
 import ./elementary
 import ./fraction { Fraction }
+import ./newton
 import ./series
 
 // Operands are asked for this many more bits than the result needs.
@@ -131,7 +132,7 @@ pub fn Reals.separate(edit self, real: Real) -> Nonzero? {
   for extra in effort.attempts(decimal.bits_for(@effort)) {
     around = @enclose(real, start + extra)
     if around.excludes_zero() {
-      floor = around.center.abs().minus(around.radius).bit_length() - 1 - around.precision
+      floor = around.center.abs().minus(bigint.one).bit_length() - 1 - around.precision
       return Nonzero { real, is_negative: around.center.is_negative, floor }
     }
   }
@@ -230,12 +231,12 @@ fn Reals.refresh(edit self, request: Request) {
 fn compute(node: Node, operands: [Ball], working: Int) -> Ball {
   places = max(working, min_places)
   match node.operation {
-    :constant(x) => ball.ratio(x.numerator, x.denominator, working)
+    :constant(x) => newton.ratio(x.numerator, x.denominator, working)
     :pi => series.pi(places)
     :sum(_, _) => operands[0].plus(operands[1])
-    :product(_, _) => operands[0].times(operands[1])
-    :inverse(_) => ball.one.divided_by(operands[0], working)
-    :square_root(_) => operands[0].square_root(working)
+    :product(_, _) => operands[0].times(operands[1], working)
+    :inverse(_) => newton.quotient(ball.one, operands[0], working)
+    :square_root(_) => newton.square_root(operands[0], working)
     :exponential(_) => elementary.exponential(operands[0], working + node.magnitude)
     :logarithm(_) => elementary.logarithm(operands[0], places)
     :sine(_) => elementary.direction(without_whole_turns(operands), places).sine
@@ -248,5 +249,5 @@ fn compute(node: Node, operands: [Ball], working: Int) -> Ball {
 fn without_whole_turns(operands: [Ball]) -> Ball {
   [angle, pi] = operands else return operands[0]
   turn = pi.scaled(1)
-  angle.minus(turn.times(ball.exact(angle.divided_by(turn, 0).center)))
+  angle.minus(turn.times(newton.quotient(angle, turn, 0).cut_to(0).midpoint(), turn.precision))
 }

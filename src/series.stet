@@ -2,6 +2,8 @@
 // splitting, which adds the terms as one exact fraction and divides only at the end.
 import ./ball { Ball }
 import ./bigint { Big }
+import ./bound { Bound }
+import ./newton
 
 // Term k is weight(k) times the product of the ratios 1 to k.
 type Series =
@@ -63,7 +65,7 @@ fn Series.split(self, from: Int, to: Int) -> (Ratio, Big) {
 // Adds the terms from 0 to `last`.
 fn Series.sum(self, last: Size, precision: Size) -> Ball {
   (product, total) = @split(1, last + 1)
-  rest = ball.ratio(total, product.denominator, precision - product.shift).scaled(-product.shift)
+  rest = newton.ratio(total, product.denominator, precision - product.shift).scaled(-product.shift)
   ball.exact(@weight(0)).plus(rest)
 }
 
@@ -84,20 +86,21 @@ fn last_degree(x: Ball, precision: Size) -> Size {
 
 // x has to be exact, and below 1/2 in size. It's fast if x has few significant bits.
 pub fn exponential(x: Ball, precision: Size) -> Ball {
-  Series.exponential(x).sum(last_degree(x, precision), precision).widened(-precision)
+  Series.exponential(x).sum(last_degree(x, precision), precision).widened(Bound(1, -precision))
 }
 
 // x has to be exact, and below 1/2 in size. It's fast if x has few significant bits.
 pub fn sine(x: Ball, precision: Size) -> Ball {
-  over_x = Series.sine(x.times(x).negated()).sum(last_degree(x, precision).ceil_div(2), precision)
-  over_x.times(x).at_precision(precision).widened(-precision)
+  over_x = Series.sine(x.squared(2 * x.precision).negated())
+    .sum(last_degree(x, precision).ceil_div(2), precision)
+  over_x.times(x, precision).widened(Bound(1, -precision))
 }
 
 // Uses the Chudnovskys' formula.
 pub fn pi(precision: Size) -> Ball {
   // Each ratio is below 2^-47 and weight(k) is below 2^30 (k + 1), so the two extra terms outweigh
   // any weight.
-  total = Series.chudnovsky.sum(precision / 47 + 2, precision).widened(-precision)
-  root = ball.exact(Big(10_005)).square_root(precision)
-  root.times(ball.exact(Big(426_880))).divided_by(total, precision)
+  total = Series.chudnovsky.sum(precision / 47 + 2, precision).widened(Bound(1, -precision))
+  root = newton.square_root(ball.whole(10_005), precision)
+  newton.quotient(root.times(ball.whole(426_880), precision), total, precision)
 }
