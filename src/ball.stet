@@ -44,6 +44,10 @@ pub fn Ball.negated(take self) -> Ball {
   Ball { center: (take @center).negated(), precision: @precision, radius: @radius }
 }
 
+pub fn Ball.times_sign(take self, sign: Int) -> Ball {
+  if sign < 0 { @negated() } else { self }
+}
+
 // Multiplies by 2^bits.
 pub fn Ball.scaled(take self, bits: Int) -> Ball {
   Ball { ..self, precision: @precision - bits, radius: @radius.scaled(bits) }
@@ -52,12 +56,6 @@ pub fn Ball.scaled(take self, bits: Int) -> Ball {
 // Allows for a further error.
 pub fn Ball.widened(take self, error: Bound) -> Ball {
   Ball { ..self, radius: @radius.plus(error) }
-}
-
-// Allows for the error in a function's argument, if that function was only worked out at the
-// argument's center, and is never steeper than `slope`.
-pub fn Ball.widened_by(take self, argument: Ball, slope: Size) -> Ball {
-  @widened(argument.radius.times(Bound(slope)))
 }
 
 // Drops any bits that are finer than this precision.

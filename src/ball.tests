@@ -1,6 +1,5 @@
 // These check each operation against exact fractions, at the ends of its operands' balls, which is
 // where the error is largest. Small numbers make every lost unit count.
-import ./fraction { Fraction }
 import ./operands { Operand, Precision, holds }
 
 test "a sum and a product hold the truth" (a: Operand, b: Operand, precision: Precision) {
@@ -23,10 +22,6 @@ test "rounding holds the truth" (a: Operand, precision: Precision) {
   expect holds(a.ball().trimmed(precision.abs()), a.truth())
   expect holds(zero.widened(a.ball().greatest()), a.truth())
   expect holds(zero.widened(Bound(1, max(a.ball().magnitude(), -100))), a.truth())
-  expect holds(
-    exact(Big(3 * Int(a.center)), a.precision).widened_by(a.ball(), 3),
-    a.truth().times(Fraction(3)),
-  )
   if a.ball().to_units(precision) is some(units) {
     expect holds(within_one_unit(units, precision), a.truth())
   }

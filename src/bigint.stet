@@ -14,7 +14,7 @@ pub const one = Big(1)
 
 pub fn Big.new(n: Int) -> Big { from_limbs(n < 0, [u64(i128(n).abs())]) }
 
-fn from_limbs(is_negative: Bool, take magnitude: List<u64>) -> Big {
+pub fn from_limbs(is_negative: Bool, take magnitude: List<u64>) -> Big {
   magnitude.truncate(limbs.trimmed(magnitude).size)
   Big { is_negative: is_negative and not magnitude.is_empty(), magnitude }
 }
@@ -78,6 +78,20 @@ pub fn square(magnitude: [u64]) -> Big { from_limbs(false, products.square(magni
 
 pub fn Big.times(self, other: Big) -> Big {
   product(@is_negative != other.is_negative, @magnitude, other.magnitude)
+}
+
+// Multiplies in place, if the factor fits in a limb.
+pub fn Big.times_small(take self, factor: i128) -> Big {
+  is_negative = @is_negative != (factor < 0)
+  (low, high) = (u64.wrap(factor.abs()), u64(factor.abs() >> 64))
+  if high != 0 { return product(is_negative, @magnitude, [low, high]) }
+  var magnitude = take @magnitude
+  if low != 1 {
+    carry = limbs.multiply_by_limb(edit magnitude, low)
+    if carry != 0 { magnitude.push(carry) }
+  }
+
+  from_limbs(is_negative, magnitude)
 }
 
 pub fn Big.power(self, exponent: Size) -> Big {

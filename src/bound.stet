@@ -57,6 +57,10 @@ pub fn Bound.to_units(self, precision: Int) -> Big {
 // Returns n / 2^bits, rounded up.
 fn shifted_up(n: Int, bits: Size) -> Int { ((n - 1) >> min(bits, 63)) + 1 }
 
+pub fn Bound.larger(self, other: Bound) -> Bound {
+  if other.minus(self) is none { self } else { other }
+}
+
 pub fn Bound.plus(self, other: Bound) -> Bound {
   if @is_zero() { return other }
   if other.is_zero() { return self }

@@ -1,6 +1,7 @@
 import big { Integer }
 import ./plain
 import ./reference { to_reference }
+import ./bound { Bound }
 
 type Precision = Int where 0 <= it <= 300
 
@@ -49,4 +50,22 @@ test "the first guesses cope with arguments beyond the range of a float" {
   x = ball.one.scaled(shift)
   expect plain.holds(logarithm(x, 200), plain.logarithm(plain.whole(2)).mul_int(shift))
   expect plain.holds(arctangent(x, 200), if shift > 0 { plain.pi().shr(1) } else { plain.whole(0) })
+}
+
+type Part = i32 where it != 0 and it != i32.min_value()
+
+test "the functions of a short fraction hold the truth, and are precise" (
+  numerator: Part,
+  denominator: Part,
+  precision: Precision,
+) {
+  x = ShortRatio { numerator, denominator: i32(denominator.abs()) }
+  if Int(numerator).abs() > 30 * Int(x.denominator) { return }
+  truth = plain.over(plain.whole(numerator), plain.whole(x.denominator))
+  (power, point) = (exponential_of_ratio(x, precision), direction_of_ratio(x, precision))
+  expect plain.holds(power, plain.exponential(truth))
+  expect plain.holds(point.sine, plain.sine(truth))
+    and plain.holds(point.cosine, plain.cosine(truth))
+  expect power.to_units(precision - power.magnitude()) is not none
+  expect point.sine.to_units(precision) is not none and point.cosine.to_units(precision) is not none
 }

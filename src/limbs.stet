@@ -87,6 +87,40 @@ pub fn sum(a: [u64], b: [u64]) -> List<u64> {
   total
 }
 
+// Returns the limb that's carried out.
+pub fn multiply_by_limb(edit xs: [u64], factor: u64) -> u64 {
+  var carry: u64 = 0
+  for edit limb in xs { (limb, carry) = multiply_add(limb, factor, carry) }
+  carry
+}
+
+// Two steps of Horner's rule in one pass: `total` becomes total * factor + a * a_factor, plus or
+// minus b. The result has to fit, and not be negative.
+pub fn horner_step(
+  edit total: [u64],
+  factor: u64,
+  a: [u64],
+  a_factor: u64,
+  b: [u64],
+  is_subtracted: Bool,
+) {
+  require a.size == b.size, a.size < total.size, factor < 1 << 62, a_factor < 1 << 62
+
+  // To subtract b, this adds its complement and one, and then takes one from above its top.
+  flip = if is_subtracted { u64.max_value() } else { 0 }
+  var carry = u64(is_subtracted)
+  for i in 0..a.size {
+    (low, high) = multiply_add(a[i], a_factor, b[i] ^ flip)
+    (sum, higher) = multiply_add(total[i], factor, low)
+    total[i] = sum +% carry
+    carry = high +% higher +% u64(total[i] < sum)
+  }
+
+  for i in a.size..total.size { (total[i], carry) = multiply_add(total[i], factor, carry) }
+  borrow = subtract_from(edit total[a.size..], [u64(is_subtracted)])
+  if carry != 0 or borrow != 0 { panic("a step of Horner's rule fits") }
+}
+
 // Adds xs * factor to `total`, and returns the limb that's carried out.
 fn add_multiple(edit total: [u64], xs: [u64], factor: u64) -> u64 {
   require total.size == xs.size

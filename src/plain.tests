@@ -4,6 +4,7 @@
 import big { Integer }
 import ./ball { Ball }
 import ./reference { to_reference }
+import ./series { Curve }
 
 pub const bits = 640
 
@@ -35,6 +36,11 @@ fn taylor(x: Integer, signs: [Int]) -> Integer {
 pub fn exponential(x: Integer) -> Integer { taylor(x, [1]) }
 pub fn sine(x: Integer) -> Integer { taylor(x, [0, 1, 0, -1]) }
 pub fn cosine(x: Integer) -> Integer { taylor(x, [1, 0, -1, 0]) }
+
+// Returns the cosine and the sine, or their hyperbolic cousins.
+pub fn point(curve: Curve, x: Integer) -> (Integer, Integer) {
+  if curve is :circle { (cosine(x), sine(x)) } else { (taylor(x, [1, 0]), taylor(x, [0, 1])) }
+}
 
 // Returns x + sign x^3 / 3 + x^5 / 5 + ..., for a small x.
 fn odd_series(x: Integer, sign: Int) -> Integer {

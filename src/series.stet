@@ -1,106 +1,160 @@
-// Infinite series, each with a bound on the terms that it leaves out. They're summed by binary
-// splitting, which adds the terms as one exact fraction and divides only at the end.
+// Infinite series whose terms are fractions. They're summed by binary splitting, which adds the
+// terms as one exact fraction and divides only at the end. What's left out is bounded by the last
+// term that's kept, so nothing relies on the estimate of how many are needed.
 import ./ball { Ball }
 import ./bigint { Big }
 import ./bound { Bound }
 import ./newton
 
-// Term k is weight(k) times the product of the ratios 1 to k.
+// These are extra bits to work with, which rounding uses up.
+const guard_bits = 48
+
+// Terms are added one at a time until their denominator has about this many bits.
+const leaf_bits = 64 * 24
+
+// The circular and the hyperbolic functions differ only in some signs.
+pub table Curve | sign: Int {
+  circle        | -1
+  hyperbola     | 1
+}
+
+// Term k is weight(k) times the product of the ratios 1 to k. Past the first, each is under a third
+// of the one before.
 type Series =
-  | exponential(Ball)  // The terms are x^k / k!. It holds x.
-  | sine(Ball)         // The terms are (-x^2)^k / (2k + 1)!. It holds -x^2.
+  // The terms are x^k / (2k)!, where x is this fraction, and is at most 4 in size.
+  | cosine(numerator: Int, denominator: Int)
+  // The terms are (sign / square)^k / (2k + 1).
+  | arctangent(sign: Int, square: Big)
   | chudnovsky
 
-// Stands for numerator / (denominator * 2^shift).
-data Ratio { numerator: Big, denominator: Big, shift: Int }
+// Some consecutive terms, as if the earlier ratios were 1. The product of their ratios is
+// `numerator` over `denominator`, and their sum is `total` over it.
+data Terms { numerator: Big, denominator: Big, total: Big }
 
-fn Series.ratio(self, k: Int) -> Ratio {
+// Returns the numerator and the denominator of a ratio, apart from an arctangent's square.
+fn Series.ratio(self, k: Int) -> (i128, i128) {
   match self {
-    :exponential(x) => Ratio { numerator: x.center, denominator: Big(k), shift: x.precision }
-    :sine(x) => Ratio {
-      numerator: x.center,
-      denominator: Big(2 * k).times(Big(2 * k + 1)),
-      shift: x.precision,
-    }
-    :chudnovsky => Ratio {
-      numerator: Big(5 - 6 * k).times(Big(2 * k - 1)).times(Big(6 * k - 1)),
-      denominator: Big(k).power(3).times(Big(10_939_058_860_032_000)),
-      shift: 0,
-    }
+    :cosine(numerator, denominator) => (numerator, i128(denominator) * (2 * k - 1) * (2 * k))
+    :arctangent(sign, _) => (sign * (2 * k - 1), 2 * k + 1)
+    :chudnovsky => (i128(5 - 6 * k) * (2 * k - 1) * (6 * k - 1), i128(k) * k * k)
   }
 }
 
-fn Series.weight(self, k: Int) -> Big {
+fn Series.weight(self, k: Int) -> Int {
+  if self is :chudnovsky { 13_591_409 + 545_140_134 * k } else { 1 }
+}
+
+const chudnovsky_factor = Big(10_939_058_860_032_000)
+
+// Returns the factor that every ratio's denominator has, besides what `ratio` gives.
+fn Series.shared_factor(self) -> read Big {
   match self {
-    :exponential(_) | :sine(_) => bigint.one
-    :chudnovsky => Big(13_591_409 + 545_140_134 * k)
+    :cosine(_, _) => bigint.one
+    :arctangent(_, square) => square
+    :chudnovsky => chudnovsky_factor
   }
 }
 
-// Returns the product of the ratios in from..to, and the sum of those terms as if the earlier
-// ratios were 1. The sum is a numerator over the product's denominator.
-fn Series.split(self, from: Int, to: Int) -> (Ratio, Big) {
-  require from < to
+fn Series.is_leaf(self, from: Int, to: Int) -> Bool {
+  bits = bigint.one.times_small(@ratio(to).1).bit_length() + @shared_factor().bit_length()
+  to - from <= max(leaf_bits / bits, 1)
+}
 
-  if to - from == 1 {
-    ratio = @ratio(from)
-    return (ratio, ratio.numerator.times(@weight(from)))
+// Works from the last term to the first, in place.
+fn Series.leaf(self, from: Int, to: Int) -> Terms {
+  var numerator = bigint.one, denominator = bigint.one, total = bigint.zero
+  factor = @shared_factor()
+  for k in reverse from..to {
+    (above, below) = @ratio(k)
+    weight = @weight(k)
+    total = if weight == 1 {
+      total.plus(denominator)
+    } else {
+      total.plus((copy denominator).times_small(weight))
+    }
+
+    total = total.times_small(above)
+    numerator = numerator.times_small(above)
+    denominator = match factor.magnitude {
+      [limb] if below < 1 << 62 => denominator.times_small(below * limb)
+      else => denominator.times_small(below).times(factor)
+    }
   }
 
+  Terms { numerator, denominator, total }
+}
+
+fn Series.split(self, from: Int, to: Int) -> Terms {
+  if @is_leaf(from, to) { return @leaf(from, to) }
   middle = (from + to) / 2
-  (left, left_sum) = @split(from, middle)
-  (right, right_sum) = @split(middle, to)
-  product = Ratio {
+  (left, right) = (@split(from, middle), @split(middle, to))
+  Terms {
     numerator: left.numerator.times(right.numerator),
     denominator: left.denominator.times(right.denominator),
-    shift: left.shift + right.shift,
+    total: left.total.times(right.denominator).plus(left.numerator.times(right.total)),
   }
-
-  (
-    product,
-    left_sum.times(right.denominator).shifted(right.shift).plus(left.numerator.times(right_sum)),
-  )
 }
 
-// Adds the terms from 0 to `last`.
-fn Series.sum(self, last: Size, precision: Size) -> Ball {
-  (product, total) = @split(1, last + 1)
-  rest = newton.ratio(total, product.denominator, precision - product.shift).scaled(-product.shift)
-  ball.exact(@weight(0)).plus(rest)
+// Returns the sum of all the terms from `from` on, as if the earlier ratios were 1. It's a ball
+// over an exact denominator, and is good to this precision if the terms from `to` on don't matter.
+fn Series.tail(self, from: Int, to: Int, precision: Int) -> (Ball, Ball) {
+  if from >= to { return (ball.zero.widened(Bound(@weight(from))), ball.one) }
+  middle = if @is_leaf(from, to) { to } else { (from + to) / 2 }
+  Terms { numerator, denominator, total } = take @split(from, middle)
+
+  // The later terms are smaller, and so need less precision.
+  shrinkage = denominator.bit_length() - numerator.bit_length() - 1
+  (later, later_denominator) = @tail(middle, to, precision - shrinkage)
+  bits = max(precision, 0) + guard_bits
+  below = ball.exact(denominator).times_to_bits(later_denominator, bits)
+  units = bits - below.magnitude()
+  above = ball.exact(total)
+    .times(later_denominator, units)
+    .plus(ball.exact(numerator).times(later, units))
+
+  // The denominator's error is moved to the numerator.
+  slip = below.radius.divided_by(below.least() else panic("a denominator keeps its top bits"))
+  error = above.greatest().times(slip)
+  (above.widened(error), below.midpoint())
 }
 
-// Returns a degree after which the terms |x|^k / k! add up to less than 2^-precision. Each is under
-// half of the one before, so together they're less than the last that's kept.
-fn last_degree(x: Ball, precision: Size) -> Size {
-  require x.radius.is_zero(), x.magnitude() <= -1, x.precision >= 0
+// Estimates a degree n at which x^n / n! is below 2^-precision, where x is below 2^magnitude.
+pub fn degree_for(magnitude: F64, precision: Size) -> Size {
+  (log_x, goal) = (magnitude * F64(2).ln(), F64(precision) * F64(2).ln())
 
-  bits_per_factor = -x.magnitude()
-  var degree = 1, bits = bits_per_factor
-  while bits < precision {
-    degree += 1
-    bits += bits_per_factor + u64(degree).bit_width() - 1
-  }
-
-  degree
+  // This is Newton's method on Stirling's formula, which stays above the solution.
+  var degree = goal + 16.0
+  for _ in 0..4 { degree = (degree + goal) / (degree.ln() - log_x) }
+  (degree.to_int() else panic("a degree is less than the precision")) + 1
 }
 
-// x has to be exact, and below 1/2 in size. It's fast if x has few significant bits.
-pub fn exponential(x: Ball, precision: Size) -> Ball {
-  Series.exponential(x).sum(last_degree(x, precision), precision).widened(Bound(1, -precision))
+// Returns cos(x) - 1 or cosh(x) - 1, for a fraction x that isn't zero and is at most 2 in size.
+pub fn cosine_less_one(curve: Curve, numerator: i32, denominator: i32, precision: Size) -> Ball {
+  require numerator != 0, Int(numerator).abs() <= 2 * Int(denominator)
+
+  series = Series.cosine(curve.sign * numerator * numerator, Int(denominator) * denominator)
+  degree = degree_for((F64(numerator) / F64(denominator)).abs().log2(), precision)
+  (above, below) = series.tail(1, degree / 2 + 2, precision)
+  newton.quotient(above, below, precision)
 }
 
-// x has to be exact, and below 1/2 in size. It's fast if x has few significant bits.
-pub fn sine(x: Ball, precision: Size) -> Ball {
-  over_x = Series.sine(x.squared(2 * x.precision).negated())
-    .sum(last_degree(x, precision).ceil_div(2), precision)
-  over_x.times(x, precision).widened(Bound(1, -precision))
+// Returns atan(1 / n) or atanh(1 / n).
+pub fn arctangent_of_inverse(curve: Curve, n: Big, precision: Size) -> Ball {
+  require n.bit_length() >= 2
+
+  (mantissa, exponent) = ball.exact(n).float_parts()
+  count = (F64(precision) / (2.0 * (mantissa.abs().log2() + F64(exponent)))).to_int()
+    else panic("a count is less than the precision")
+  (above, below) = Series.arctangent(curve.sign, n.times(n)).tail(1, count + 2, precision)
+  newton.quotient(above.plus(below), below.times(ball.exact(n), below.precision), precision)
 }
 
 // Uses the Chudnovskys' formula.
 pub fn pi(precision: Size) -> Ball {
-  // Each ratio is below 2^-47 and weight(k) is below 2^30 (k + 1), so the two extra terms outweigh
-  // any weight.
-  total = Series.chudnovsky.sum(precision / 47 + 2, precision).widened(Bound(1, -precision))
-  root = newton.square_root(ball.whole(10_005), precision)
-  newton.quotient(root.times(ball.whole(426_880), precision), total, precision)
+  // Each ratio is below 2^-47, and the two extra terms outweigh any weight.
+  series = Series.chudnovsky
+  (above, below) = series.tail(1, precision / 47 + 3, precision)
+  total = below.times(ball.whole(series.weight(0)), below.precision).plus(above)
+  root = newton.square_root(ball.whole(10_005 * 426_880 * 426_880), precision)
+  newton.quotient(root.times_to_bits(below, precision + guard_bits), total, precision)
 }

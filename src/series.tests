@@ -2,23 +2,45 @@ import ./plain
 import ./reference { to_reference }
 
 type Precision = Int where 1 <= it <= 400
-type Shift = Int where 17 <= it <= 80
+type Denominator = i32 where it > 0
 
 fn is_within_a_few_units(x: Ball, precision: Int) -> Bool {
   x.radius.to_units(precision).is_below(Big(8))
 }
 
-test "each series holds the truth, within a few units" (
-  n: i16,
-  shift: Shift,
+test "a cosine's series holds the truth, within a few units" (
+  curve: Curve,
+  numerator: i32,
+  denominator: Denominator,
   precision: Precision,
 ) {
-  x = ball.exact(Big(n), shift)
-  truth = plain.from_units(to_reference(x.center), shift)
-  expect plain.holds(exponential(x, precision), plain.exponential(truth))
-  expect plain.holds(sine(x, precision), plain.sine(truth))
-  expect is_within_a_few_units(exponential(x, precision), precision)
-  expect is_within_a_few_units(sine(x, precision), precision)
+  n = i32(Int(numerator) % (2 * Int(denominator) + 1))
+  if n == 0 { return }
+  x = plain.over(plain.whole(n), plain.whole(denominator))
+  found = cosine_less_one(curve, n, denominator, precision)
+  expect plain.holds(found, plain.point(curve, x).0.sub(plain.whole(1)))
+  expect is_within_a_few_units(found, precision)
+}
+
+test "an arctangent's series holds the truth, within a few units" (
+  n: Int,
+  is_long: Bool,
+  precision: Precision,
+) {
+  if -2 < n < 2 or n == Int.min_value() { return }
+  inverse = Big(n).power(if is_long { 3 } else { 1 })
+  x = plain.over(plain.whole(1), plain.from_units(to_reference(inverse), 0))
+  ratio = plain.over(plain.whole(1).add(x), plain.whole(1).sub(x))
+  expect plain.holds(arctangent_of_inverse(:circle, inverse, precision), plain.arctangent(x))
+  found = arctangent_of_inverse(:hyperbola, inverse, precision)
+  expect plain.holds(found, plain.logarithm(ratio).shr(1))
+  expect is_within_a_few_units(found, precision)
+}
+
+test "a series that's stopped too soon still holds the truth" {
+  (above, below) = Series.cosine(4, 1).tail(1, each(2..8), 200)
+  truth = plain.point(:hyperbola, plain.whole(2)).0.sub(plain.whole(1))
+  expect plain.holds(newton.quotient(above, below, 200), truth)
 }
 
 test "pi holds the truth at every precision, within a few units" {
