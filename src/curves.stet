@@ -117,3 +117,37 @@ fn by_turning(curve: Curve, take angle: Ball, precision: Size, goal: Size) -> Ba
     .plus(ball.exact(across.minus(length)))
   newton.quotient(turned, ball.exact(length), precision).widened(radius)
 }
+
+// In these, a point stands for the complex number cosine + i sine.
+pub fn Point.plus(take self, other: Point) -> Point {
+  Point { cosine: (take @cosine).plus(other.cosine), sine: (take @sine).plus(other.sine) }
+}
+
+pub fn Point.scaled_by(self, factor: Ball, precision: Size) -> Point {
+  Point { cosine: @cosine.times(factor, precision), sine: @sine.times(factor, precision) }
+}
+
+pub fn Point.times(self, other: Point, precision: Size) -> Point {
+  Point {
+    cosine: @cosine.times(other.cosine, precision).minus(@sine.times(other.sine, precision)),
+    sine: @cosine.times(other.sine, precision).plus(@sine.times(other.cosine, precision)),
+  }
+}
+
+pub fn Point.squared(self, precision: Size) -> Point {
+  (sum, difference) = ((copy @cosine).plus(@sine), (copy @cosine).minus(@sine))
+  Point {
+    cosine: sum.times(difference, precision),
+    sine: @cosine.times(@sine, precision).scaled(1),
+  }
+}
+
+pub fn Point.power(self, exponent: Size, precision: Size) -> Point {
+  var total = copy self
+  for bit in reverse 0..u64(exponent).bit_width() - 1 {
+    total = total.squared(precision)
+    if (exponent >> bit) % 2 == 1 { total = total.times(self, precision) }
+  }
+
+  total
+}

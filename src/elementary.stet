@@ -19,6 +19,11 @@ const arctangent_order = 11
 pub type ShortRatio { pub numerator: i32, pub denominator: i32 }
   where numerator != 0 and denominator > 0
 
+// Returns the length of the longer of its two parts.
+pub fn ShortRatio.bit_length(self) -> Size {
+  u64(max(Int(@numerator).abs(), @denominator)).bit_width()
+}
+
 // Returns how often x has to be halved to get below 2.
 fn halvings_for(x: Ball) -> Size { max(x.magnitude() - 1, 0) }
 

@@ -61,7 +61,7 @@ pub fn square_root(x: Ball, precision: Int) -> Ball {
 
 // Returns x^(-1 / degree), to this many significant bits. x has to be exact and not zero, and
 // positive unless the degree is 1.
-fn inverse_root(x: Ball, degree: Size, bits: Size) -> Ball {
+pub fn inverse_root(x: Ball, degree: Size, bits: Size) -> Ball {
   degree_bits = u64(degree).bit_width()
   guess = if bits / 3 + degree_bits + 2 <= float_bits {
     float_inverse_root(x, degree)

@@ -1,7 +1,6 @@
 // Like the tests of balls, these put the truth at the ends of small operands, where every lost unit
 // counts.
-import ./fraction { Fraction }
-import ./operands { Operand, Point, Precision, ends, holds, in_units, is_at_most }
+import ./operands { Operand, Point, Precision, holds, holds_root }
 import ./reference { Sample }
 
 test "a quotient holds the truth" (a: Operand, b: Operand, precision: Precision) {
@@ -39,14 +38,6 @@ test "a long quotient holds the truth, within a few units" (a: Sample, b: Sample
   expect found.low().times(unit).minus(scaled).sign()
       * found.high().times(unit).minus(scaled).sign()
     <= 0
-}
-
-// Says whether the ball holds a positive number whose power of this degree is `power`.
-fn holds_root(root: Ball, degree: Size, power: Fraction) -> Bool {
-  (low, high) = ends(root)
-  high.sign() >= 0
-    and is_at_most(power, high.power(degree))
-    and (low.sign() < 0 or is_at_most(low.power(degree), power))
 }
 
 test "a square root holds the truth" (a: Operand, precision: Precision) {

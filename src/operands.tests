@@ -33,3 +33,11 @@ pub fn holds(x: Ball, truth: Fraction) -> Bool {
   (low, high) = ends(x)
   is_at_most(low, truth) and is_at_most(truth, high)
 }
+
+// Says whether the ball holds a positive number whose power of this degree is `power`.
+pub fn holds_root(root: Ball, degree: Size, power: Fraction) -> Bool {
+  (low, high) = ends(root)
+  high.sign() >= 0
+    and is_at_most(power, high.power(degree))
+    and (low.sign() < 0 or is_at_most(low.power(degree), power))
+}

@@ -3,11 +3,15 @@
 //
 // Whatever may be undecidable, such as whether a divisor is zero, is settled before the number is
 // made. So a number that exists can be approximated to any precision, and that never fails.
+part shortcuts
+
+import ./algebraic
 import ./ball { Ball }
 import ./bigint { Big }
 import ./decimal
 import ./effort { Places }
-import ./elementary
+import ./curves { Point }
+import ./elementary { ShortRatio }
 import ./fraction { Fraction }
 import ./newton
 import ./series
@@ -55,7 +59,10 @@ data Request { real: Real, precision: Int }
 data Approximation { units: Big, precision: Int }
 
 // The number's size is below 2^magnitude.
-type Node { operation: Operation, magnitude: Int, best: Approximation? = none }
+type Node { operation: Operation, shortcut: Shortcut?, magnitude: Int, best: Approximation? = none }
+
+// A cosine and its sine are worked out together.
+type Result = one(Ball) | point(Point)
 
 // The numbers of one calculation. An operation that's repeated gets the same number, and so shares
 // its cache.
@@ -76,8 +83,10 @@ fn Reals.pi(self) -> Real { Real.at(@nodes, 0) }
 
 pub fn Reals.make(edit self, operation: Operation) -> Real {
   if @known.get(operation) is some(real) { return real }
+  if operation is :sine(x) { return @sine_beside(@make(:cosine(x))) }
   magnitude = max(@estimate_magnitude(operation), min_magnitude)
   real = @add_node(operation, magnitude)
+  if operation is :cosine(x) { _ = @add_node(:sine(x), magnitude) }
   @measure_magnitude(real)
   if @nodes[real].magnitude > max_magnitude { fail TooLarge {} }
   @known[operation] = real
@@ -85,8 +94,17 @@ pub fn Reals.make(edit self, operation: Operation) -> Real {
 }
 
 fn Reals.add_node(edit self, operation: Operation, magnitude: Int) -> Real {
-  @nodes.push(Node { operation, magnitude })
+  @nodes.push(Node { operation, shortcut: @shortcut_for(operation), magnitude })
   Real.at(@nodes, @nodes.size - 1)
+}
+
+// A sine is made with its cosine, and comes just after it.
+fn Reals.sine_beside(self, cosine: Real) -> Real { Real.at(@nodes, Int(cosine) + 1) }
+
+// Returns the request that does the work for this one, which for a sine is its cosine's.
+fn Reals.delegated(self, request: Request) -> Request {
+  if @nodes[request.real].operation is not :sine(_) { return request }
+  Request { ..request, real: Real.at(@nodes, Int(request.real) - 1) }
 }
 
 fn Reals.magnitude(self, real: Real) -> Int { @nodes[real].magnitude }
@@ -177,11 +195,11 @@ fn Reals.needs_work(self, request: Request) -> Bool {
 // several users is listed once, with the most that any of them asks, so it's only worked out once.
 fn Reals.plan(self, goal: Request) -> List<Request> {
   var planned = List<Request>(), waiting = Heap<Request>()
-  waiting.push(goal, is_more_urgent)
+  waiting.push(@delegated(goal), is_more_urgent)
   while waiting.pop(is_more_urgent) is some(request) {
     if planned.last()?.real == request.real or not @needs_work(request) { continue }
     planned.push(request)
-    for operand in @operand_requests(request) { waiting.push(operand, is_more_urgent) }
+    for operand in @operand_requests(request) { waiting.push(@delegated(operand), is_more_urgent) }
   }
 
   planned
@@ -197,13 +215,15 @@ fn is_more_urgent(a: Request, b: Request) -> Bool {
 fn Reals.operand_requests(self, request: Request) -> List<Request> {
   working = request.precision + guard_bits
   places = max(working, min_places)
-  needs: List<(Real, Int)> = match @nodes[request.real].operation {
+  node = @nodes[request.real]
+  needs: List<(Real, Int)> = match node.operation {
+    _ if node.shortcut is some(shortcut) => shortcut.needs(node.magnitude, working)
     :constant(_) | :pi => []
     :sum(a, b) => [(a, working), (b, working)]
     :product(a, b) => [(a, working + @magnitude(b)), (b, working + @magnitude(a))]
     :inverse(x) => [(x.real, working - 2 * x.floor)]
     :square_root(x) => [(x.real, working - x.floor.floor_div(2))]
-    :exponential(x) => [(x, working + @magnitude(request.real))]
+    :exponential(x) => [(x, working + node.magnitude)]
     :logarithm(x) => [(x.real, places - x.floor)]
     :sine(x) | :cosine(x) if @magnitude(x) > max_direct_angle => [
       (x, places),
@@ -220,17 +240,26 @@ fn Reals.refresh(edit self, request: Request) {
     ball.within_one_unit(@cached(operand) else panic("operands come first"), operand.precision)
   })
 
-  // The precisions are chosen to make the ball narrow enough, but they aren't trusted to.
-  units = compute(@nodes[request.real], operands, request.precision + guard_bits)
-      .to_units(request.precision)
-    else panic("an approximation is within one unit")
+  match take compute(@nodes[request.real], operands, request.precision + guard_bits) {
+    :one(around) => @store(request, around)
+    :point(point) => {
+      @store(request, point.cosine)
+      @store(Request { ..request, real: @sine_beside(request.real) }, point.sine)
+    }
+  }
+}
+
+// The precisions are chosen to make the ball narrow enough, but they aren't trusted to.
+fn Reals.store(edit self, request: Request, around: Ball) {
+  units = around.to_units(request.precision) else panic("an approximation is within one unit")
   @nodes[request.real].best = Approximation { units, precision: request.precision }
 }
 
 // Returns a ball that holds the number. `operands` are as `operand_requests` lists them.
-fn compute(node: Node, operands: [Ball], working: Int) -> Ball {
+fn compute(node: Node, operands: [Ball], working: Int) -> Result {
+  if node.shortcut is some(shortcut) { return shortcut.compute(operands, node.magnitude, working) }
   places = max(working, min_places)
-  match node.operation {
+  :one(match node.operation {
     :constant(x) => newton.ratio(x.numerator, x.denominator, working)
     :pi => series.pi(places)
     :sum(_, _) => operands[0].plus(operands[1])
@@ -239,10 +268,10 @@ fn compute(node: Node, operands: [Ball], working: Int) -> Ball {
     :square_root(_) => newton.square_root(operands[0], working)
     :exponential(_) => elementary.exponential(operands[0], working + node.magnitude)
     :logarithm(_) => elementary.logarithm(operands[0], places)
-    :sine(_) => elementary.direction(without_whole_turns(operands), places).sine
-    :cosine(_) => elementary.direction(without_whole_turns(operands), places).cosine
+    :sine(_) | :cosine(_) =>
+      return :point(elementary.direction(without_whole_turns(operands), places))
     :arctangent(_) => elementary.arctangent(operands[0], places)
-  }
+  })
 }
 
 // Takes an angle, followed by pi if the angle may be large.

@@ -128,8 +128,37 @@ test "a number that has several users is worked out once for each request" {
     x = reals.make(:product(reals.make(:sine(x)), reals.make(:cosine(x))))
   }
 
-  expect reals.plan(Request { real: x, precision: 200 }).size == 1 + 3 * 30
+  // A sine comes with its cosine, and the first cosine has a shortcut that needs no operand.
+  expect reals.plan(Request { real: x, precision: 200 }).size == 2 * 30
 
   _ = reals.enclose(x, 200)
   expect reals.plan(Request { real: x, precision: 200 }).is_empty()
+}
+
+test "a shortcut gives the same number as the long way round" {
+  var reals = Reals(100)
+  ratio = reals.make(:constant(Fraction(each(-700, -3, 1, 22), each(1, 7, 180))))
+  base = reals.make(:sum(reals.make(:pi), reals.make(:constant(Fraction(each(-3, 1000))))))
+  positive = Positive(reals.separate(base) else panic("it isn't zero"))
+  operand = each(
+    ratio,
+    reals.make(:product(ratio, reals.make(:pi))),
+    reals.make(:product(ratio, reals.make(:logarithm(positive)))),
+  )
+
+  // Adding zero hides the operand's form.
+  hidden = reals.make(:sum(operand, reals.make(:constant(fraction.zero))))
+  pairs: List<(Operation, Operation)> = [
+    (:exponential(operand), :exponential(hidden)),
+    (:sine(operand), :sine(hidden)),
+    (:cosine(operand), :cosine(hidden)),
+  ]
+
+  for (short, long) in pairs {
+    for precision in [-5, 3, 60, 1500] {
+      difference = reals.approximate(reals.make(short), precision)
+        .minus(reals.approximate(reals.make(long), precision))
+      expect difference.bit_length() <= 1
+    }
+  }
 }
