@@ -113,31 +113,24 @@ pub fn Answer.reach(edit self, wanted: Size) {
 }
 
 fn Answer.expand_fraction(edit self, x: Fraction, places: Size) {
-  (scaled, rest) =
-    x.numerator.abs().times(decimal.power_of_ten(places)).divided_with_remainder(x.denominator)
-  var text = decimal.digits(scaled, places + 1)
-  whole_size = text.size - places
-  if rest.is_zero() {
-    while text.size > whole_size and text.ends_with("0") { _ = text.pop() }
-    @ending = :exact
-  }
-
-  @record(text, whole_size)
+  (whole, rest) = (copy x.numerator).abs().divided_with_remainder(x.denominator)
+  (after_point, is_exact) = decimal.places_of_ratio(rest, x.denominator, places)
+  before_point = decimal.digits(whole)
+  if is_exact { @ending = :exact }
+  @record(concat([before_point, after_point]), before_point.size)
 }
 
 fn Answer.expand_real(edit self, x: Real, wanted: Size, places: Size) {
-  scale = decimal.power_of_ten(places)
   var boundary = "0"
   for extra in effort.attempts(decimal.bits_for(@reals.effort)) {
     around = @reals.enclose(x, decimal.bits_for(places) + guard_bits + extra)
     if around.excludes_zero() { @is_negative = around.center.is_negative }
     is_negative = @is_negative else continue
-    (low, high) =
-      bounding_digits(if is_negative { around.negated() } else { around }, scale, places)
+    (low, high) = bounding_digits(if is_negative { around.negated() } else { around }, places)
     (count, whole_size) = (digits.settled_count(low, high), high.size - places)
     if count >= whole_size { @record(high[..count], whole_size) }
     if @has(wanted) { return }
-    boundary = boundary_text(is_negative, high[..count + 1], whole_size)
+    boundary = boundary_text(is_negative, high[..count + 1].utf8_lossy(), whole_size)
   }
 
   reason = "the value is within 10^-{places + @reals.effort} of {boundary}, too close to tell which side it's on"
@@ -145,15 +138,14 @@ fn Answer.expand_real(edit self, x: Real, wanted: Size, places: Size) {
 }
 
 // Returns the digits of the two ends of a ball that holds a positive number, cut off at the same
-// place and padded to the same width. `scale` is 10^places.
-fn bounding_digits(around: Ball, scale: Big, places: Size) -> (Text, Text) {
-  low = if around.low().is_negative { bigint.zero } else { around.low() }
-  scaled_low = low.times(scale).shifted(-around.precision)
-  scaled_high = around.high().times(scale).shifted(-around.precision)
-  high_text = decimal.digits(scaled_high, places + 1)
-  (
-    if scaled_low == scaled_high { high_text } else { decimal.digits(scaled_low, high_text.size) },
-    high_text,
+// place and padded to the same width.
+fn bounding_digits(around: Ball, places: Size) -> (List<u8>, List<u8>) {
+  low = around.low()
+  decimal.digits_of_bounds(
+    if low.is_negative { bigint.zero } else { low },
+    around.high(),
+    around.precision,
+    places,
   )
 }
 

@@ -114,10 +114,19 @@ pub fn Big.shifted(self, bits: Int) -> Big {
   from_limbs(@is_negative, limbs.shifted_left(@magnitude, bits))
 }
 
+// Returns the absolute value modulo 2^count.
+pub fn Big.low_bits(self, count: Size) -> Big {
+  var magnitude = copy @magnitude.first_items(count / 64 + 1)
+  if magnitude.size > count / 64 { magnitude[count / 64] &= (u64(1) << (count % 64)) - 1 }
+  from_limbs(false, magnitude)
+}
+
 // Multiplies by 2^bits, and rounds to the nearest integer. A tie goes away from zero.
 pub fn Big.shifted_to_nearest(self, bits: Int) -> Big {
   if bits >= 0 { return @shifted(bits) }
-  @shifted(bits + 1).plus(Big(@sign())).shifted(-1)
+  half = -bits - 1
+  is_rounded_up = ((@magnitude.get(half / 64) else 0) >> (half % 64)) % 2 == 1
+  if is_rounded_up { @shifted(bits).plus(Big(@sign())) } else { @shifted(bits) }
 }
 
 // The quotient is rounded toward zero, so the remainder has the dividend's sign.
