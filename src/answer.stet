@@ -122,8 +122,9 @@ fn Answer.expand_fraction(edit self, x: Fraction, places: Size) {
 
 fn Answer.expand_real(edit self, x: Real, wanted: Size, places: Size) {
   var boundary = "0"
-  for extra in effort.attempts(decimal.bits_for(@reals.effort)) {
-    around = @reals.enclose(x, decimal.bits_for(places) + guard_bits + extra)
+  base = decimal.bits_for(places) + guard_bits
+  for extra in effort.attempts(decimal.bits_for(@reals.effort), base) {
+    around = @reals.enclose(x, base + extra)
     if around.excludes_zero() { @is_negative = around.center.is_negative }
     is_negative = @is_negative else continue
     (low, high) = bounding_digits(if is_negative { around.negated() } else { around }, places)
