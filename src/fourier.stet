@@ -5,8 +5,6 @@
 // is taken modulo x^2m + 1, which is the same as taking it modulo x^m - i with the top m limbs as
 // imaginary parts. Each limb is four signed 16-bit digits, which are transformed separately, and so
 // lie in four planes.
-import arrays
-import hint
 import ./complex_lanes {
   Lanes, conjugate, minus, negated, plus, plus_multiple, plus_product, spread, times, times_i,
   transposed, zeros,
@@ -100,9 +98,8 @@ fn with_groups<R: Owned>(count: Size, work: fn(edit [Lanes]) -> R) -> R {
   }
 }
 
-// This isn't inlined, or every size would need the largest one's stack.
+// As a `simd fn`, this isn't inlined, or every size would need the largest one's stack.
 simd fn on_stack<n, R: Owned>(work: fn(edit [Lanes]) -> R) -> R {
-  hint.no_inline()
   var groups = [zeros; n]
   work(edit groups)
 }
@@ -164,7 +161,7 @@ fn convolve(edit groups: [Lanes], spectrum: [Lanes], nodes: [Node], n: Size) {
 
 // Goes one, two or three levels down the tree, and returns the number of parts.
 simd fn split(edit groups: [Lanes], node: Node) -> Size {
-  w = arrays.map(node.own, spread)
+  w = spread_own(node)
   match groups.size / group_size {
     2 => in_parts<2>(edit groups, (edit x) => { (x[0], x[1]) = butterfly(x[0], x[1], w[0]) })
     4 | 16 => in_parts<4>(edit groups, (edit x) => down_two(edit x, w))
@@ -174,7 +171,7 @@ simd fn split(edit groups: [Lanes], node: Node) -> Size {
 
 // Undoes `split`, apart from a factor of the number of parts.
 simd fn join(edit groups: [Lanes], node: Node) {
-  w = arrays.map(node.own, spread)
+  w = spread_own(node)
   _ = match groups.size / group_size {
     2 => in_parts<2>(edit groups, (edit x) => { (x[0], x[1]) = unbutterfly(x[0], x[1], w[0]) })
     4 | 16 => in_parts<4>(edit groups, (edit x) => up_two(edit x, w))
@@ -232,7 +229,7 @@ simd fn transform_group(edit group: [Lanes], node: Node) {
   for plane in 0..4 {
     var x = [zeros; 8]
     for row in 0..8 { x[row] = group[4 * row + plane] }
-    down_three(edit x, arrays.map(node.own, spread))
+    down_three(edit x, spread_own(node))
     x = transposed(x)
     down_three(edit x, node.below)
     for row in 0..8 { group[4 * row + plane] = x[row] }
@@ -248,9 +245,13 @@ simd fn restore_group(edit group: [Lanes], node: Node) {
     for row in 0..8 { x[row] = group[4 * row + plane] }
     up_three(edit x, node.below)
     x = transposed(x)
-    up_three(edit x, arrays.map(node.own, spread))
+    up_three(edit x, spread_own(node))
     for row in 0..8 { group[4 * row + plane] = x[row] }
   }
+}
+
+inline fn spread_own(node: Node) -> [Lanes; 4] {
+  [spread(node.own[0]), spread(node.own[1]), spread(node.own[2]), spread(node.own[3])]
 }
 
 // Returns the value of x in each lane of a row that has been transformed.
