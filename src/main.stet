@@ -36,8 +36,9 @@ fn print_answer(text: Str, places: Places, effort: Places) {
 }
 
 fn run_screen(edit app: App) {
-  // With the mouse left alone, the terminal can still select digits to copy.
-  options = ui.Options { uses_mouse: false, redraw_on: desk.progressed }
+  // With the mouse left alone, the terminal can still select digits to copy. A stride's digits are
+  // drawn as soon as they're ready, as strides are too few to need gathering into frames.
+  options = ui.Options { uses_mouse: false, frame_interval: 0ms, redraw_on: desk.progressed }
   _ = ui.run(edit app, options, (edit draft, edit provider) => with ui.View = edit provider {
     view.show(
       edit draft,

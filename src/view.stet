@@ -1,6 +1,6 @@
 // The calculator's screen and its keys.
 import extra/term_ui as ui
-import extra/tui { Frame, Key, Style }
+import extra/tui { Key, Run, Style }
 import ./answer { Answer }
 import ./desk { Outcome, Request }
 import ./effort { Places }
@@ -95,15 +95,22 @@ fn digit_rows(edit app: App, answer: Answer) {
     )
 
     // The input would take Up and Down for its history.
+    var is_scrolled = false
     ui.intercept_keys(event => {
       :key(key, :plain) = event else return false
       distance = scroll_distance(key, rows) else return false
       app.top = page.first_place(nearest_top(page, top + distance, rows, has_end))
+      is_scrolled = true
       true
     })
 
     if edit app.request is some(request) { request.places = max((top + rows) * page.row_size, 0) }
-    ui.canvas((edit frame) => draw(edit frame, page, top, app.marked))
+
+    // The view runs again after each key, so these rows would never be seen.
+    if is_scrolled { return }
+    for row in top..min(top + rows, page.last_row() + 1) {
+      ui.styled_text(row_runs(page, row, columns, app.marked), wraps: false)
+    }
   })
 }
 
@@ -122,16 +129,25 @@ fn scroll_distance(key: Key, rows: Size) -> Int? {
   }
 }
 
-fn draw(edit frame: Frame, page: Sheet, top: Int, marked: Places?) {
-  for line in 0..min(frame.rows, page.last_row() - top + 1) {
-    frame.put(0, line, page.label(top + line).pad_start(sheet.margin - 2), quiet)
-    frame.put(sheet.margin, line, page.digits(top + line), Style {})
+// A row is cut off at the screen's edge, where the library would put an ellipsis.
+fn row_runs(page: Sheet, row: Int, columns: Size, marked: Places?) -> List<Run> {
+  label = page.label(row).pad_start(sheet.margin - 2).pad_end(sheet.margin)
+  all_digits = page.digits(row)
+  digits = all_digits.first_bytes(max(columns - sheet.margin, 0))
+  var runs: List<Run> = [Run { text: label.first_bytes(columns), style: quiet }]
+  if marked is some(place)
+      and 1 <= place <= page.places.size
+      and page.row_of(place) == row
+      and page.column_of(place) < digits.size {
+    at = page.column_of(place)
+    runs.push(Run { text: digits[..at] })
+    runs.push(Run { text: digits[at..at + 1], style: Style { reverse: true } })
+    runs.push(Run { text: digits[at + 1..] })
+  } else {
+    runs.push(Run { text: digits })
   }
 
-  if marked is some(place) and place >= 1 and page.digit_at(place) is some(digit) {
-    column = sheet.margin + page.column_of(place)
-    frame.put(column, page.row_of(place) - top, "{Char(digit)}", Style { reverse: true })
-  }
+  runs
 }
 
 fn status(app: App, outcome: Outcome) {

@@ -1,4 +1,5 @@
 // A Session runs the view with no terminal, and the jobs are run as soon as they're asked for.
+import extra/tui { Frame }
 import ./desk { Board }
 
 const up = "\x1b[A"
@@ -58,6 +59,14 @@ test "going to a place marks its digit" {
   expect body(frame)[1] == "751  5187072113 4999999837 2978049951 0597317328 1609631859"
   expect ui.highlighted_text(frame) == "9"
   expect screen.press("@x\r").text().contains("@ needs a decimal place")
+}
+
+test "a narrow screen cuts a row off, and marks only a digit that fits" {
+  var screen = calculator(columns: 17)
+  _ = screen.press("pi\r")
+  expect ui.highlighted_text(screen.press("@15\r")) == "3"
+  frame = screen.press("@16\r")
+  expect body(frame)[1] == "11  89793" and ui.highlighted_text(frame) == ""
 }
 
 test "an exact answer says so, and doesn't scroll past its end" {
