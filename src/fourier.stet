@@ -9,6 +9,7 @@ import ./complex_lanes {
   Lanes, conjugate, minus, negated, plus, plus_multiple, plus_product, spread, times, times_i,
   transposed, zeros,
 }
+import ./limbs
 import ./twiddles { Node }
 
 // A transform has a whole number of groups, each with room for this many limbs.
@@ -32,31 +33,55 @@ const counting_bits = counting_floats.bits()
 const digit_bias = (1 << 48) - (1 << 32)
 const carry_bias = 1 << 32
 
-// A number that has been transformed, so that it can be a factor of several products. Its energy is
-// the sum of the squares of its digits.
-pub type Spectrum { groups: [Lanes], energy: F64 }
+// A number that has been transformed. Its energy is the sum of the squares of its digits.
+type Spectrum { groups: [Lanes], limb_count: Size, energy: F64 }
+
+// What to do with some groups of zeros.
+type Job =
+  | square([u64])
+  | transform(factor: [u64], others: [u64], chunk_size: Size)
+  | multiply(Spectrum, [u64])
 
 // Stands for limbs + carry * 2^(64 * limbs.size), which is the product modulo one more than that
 // power. It's the product itself if the factors leave a limb of the transform to spare.
 pub data Residue { limbs: List<u64>, carry: Int }
 
-// The number has to leave a limb of the transform to spare, and so does each that it multiplies.
-pub fn with_spectrum<R: Owned>(xs: [u64], group_count: Size, work: fn(Spectrum) -> R) -> R {
-  with_groups(group_count, (edit groups) => {
-    energy = load(edit groups, xs)
-    for_each_tree(edit groups, (edit part, _, nodes, n) => transform(edit part, nodes, n))
-    work(Spectrum { groups, energy })
-  })
+// These three return none if the rounding errors could be too large. Each factor, or each chunk of
+// one, has to leave a limb of the transform to spare.
+pub fn square(xs: [u64], group_count: Size) -> Residue? { run(:square(xs), group_count) }
+
+pub fn product(a: [u64], b: [u64], group_count: Size) -> Residue? {
+  run(:transform(b, a, a.size), group_count)
 }
 
-// Returns none if the rounding errors could be too large.
-pub fn Spectrum.times(self, xs: [u64]) -> Residue? {
-  with_groups(@groups.size / group_size, (edit groups) => residue(edit groups, xs, self))
+// Transforms the short factor only once, and returns the whole product.
+pub fn product_in_chunks(long: [u64], short: [u64], group_count: Size) -> List<u64>? {
+  chunk_size = group_count * group_limbs - short.size - 1
+  var out = take (try run(:transform(short, long, chunk_size), group_count)).limbs
+  out.truncate(long.size + short.size)
+  out
 }
 
-// Returns none if the rounding errors could be too large.
-pub fn square(xs: [u64], group_count: Size) -> Residue? {
-  with_groups(group_count, (edit groups) => residue(edit groups, xs, none))
+fn Job.run_in(self, edit groups: [Lanes]) -> Residue? {
+  match self {
+    :square(xs) => residue(edit groups, xs, none)
+    :multiply(spectrum, xs) => residue(edit groups, xs, spectrum)
+    :transform(factor, others, chunk_size) => {
+      energy = load(edit groups, factor)
+      for_each_tree(edit groups, (edit part, _, nodes, n) => transform(edit part, nodes, n))
+      spectrum = Spectrum { groups, limb_count: factor.size, energy }
+      count = groups.size / group_size
+      if others.size <= chunk_size { return run(:multiply(spectrum, others), count) }
+      var total = List.filled(others.size + factor.size, u64(0))
+      for at in 0..others.size by chunk_size {
+        chunk = others[at..].first_items(chunk_size)
+        part = try run(:multiply(spectrum, chunk), count)
+        _ = limbs.add_into(edit total[at..], part.limbs[..chunk.size + factor.size])
+      }
+
+      Residue { limbs: total, carry: 0 }
+    }
+  }
 }
 
 // Multiplies by the factor, or squares if there's none. `groups` has to start as zeros.
@@ -68,40 +93,44 @@ fn residue(edit groups: [Lanes], xs: [u64], factor: Spectrum?) -> Residue? {
   })
 
   if groups.size % 3 == 0 { join_three(edit groups) }
-  var limbs = List.filled(4 * groups.size, u64(0))
-  half = limbs.size / 2
-  middle = store(edit limbs[..half], groups, carry_bias, lanes => lanes.real)
-  top = store(edit limbs[half..], groups, middle, lanes => lanes.imaginary)
-  Residue { limbs, carry: Int(top) - carry_bias }
+
+  // A product that wraps around gets room to be unwrapped.
+  var out = List<u64>()
+  out.reserve_exact(max(4 * groups.size, xs.size + (factor?.limb_count else xs.size) + 1))
+  out.grow_to(4 * groups.size, 0)
+  half = out.size / 2
+  middle = store(edit out[..half], groups, carry_bias, lanes => lanes.real)
+  top = store(edit out[half..], groups, middle, lanes => lanes.imaginary)
+  Residue { limbs: out, carry: Int(top) - carry_bias }
 }
 
-// Lends this many groups of zeros. They're on the stack, which unlike the heap is aligned for
+// Gives a job this many groups of zeros. They're on the stack, which unlike the heap is aligned for
 // vectors, and has the same pages serve every size.
-fn with_groups<R: Owned>(count: Size, work: fn(edit [Lanes]) -> R) -> R {
+fn run(job: Job, count: Size) -> Residue? {
   match count {
-    1 => on_stack<32, R>(work)
-    2 => on_stack<64, R>(work)
-    3 => on_stack<96, R>(work)
-    4 => on_stack<128, R>(work)
-    6 => on_stack<192, R>(work)
-    8 => on_stack<256, R>(work)
-    12 => on_stack<384, R>(work)
-    16 => on_stack<512, R>(work)
-    24 => on_stack<768, R>(work)
-    32 => on_stack<1024, R>(work)
-    48 => on_stack<1536, R>(work)
-    64 => on_stack<2048, R>(work)
-    96 => on_stack<3072, R>(work)
-    128 => on_stack<4096, R>(work)
-    192 => on_stack<6144, R>(work)
+    1 => on_stack<32>(job)
+    2 => on_stack<64>(job)
+    3 => on_stack<96>(job)
+    4 => on_stack<128>(job)
+    6 => on_stack<192>(job)
+    8 => on_stack<256>(job)
+    12 => on_stack<384>(job)
+    16 => on_stack<512>(job)
+    24 => on_stack<768>(job)
+    32 => on_stack<1024>(job)
+    48 => on_stack<1536>(job)
+    64 => on_stack<2048>(job)
+    96 => on_stack<3072>(job)
+    128 => on_stack<4096>(job)
+    192 => on_stack<6144>(job)
     else => panic("the count is one of `group_counts`")
   }
 }
 
 // As a `simd fn`, this isn't inlined, or every size would need the largest one's stack.
-simd fn on_stack<n, R: Owned>(work: fn(edit [Lanes]) -> R) -> R {
+simd fn on_stack<n>(job: Job) -> Residue? {
   var groups = [zeros; n]
-  work(edit groups)
+  job.run_in(edit groups)
 }
 
 // Says whether each digit of a product is sure to be within 1/2 of the truth.
@@ -224,9 +253,7 @@ simd fn join_three(edit groups: [Lanes]) {
 
 // Does the last six levels. The lanes are swapped with the rows, so that no butterfly mixes lanes.
 simd fn transform_group(edit group: [Lanes], node: Node) {
-  require group.size == group_size
-
-  for plane in 0..4 {
+  for plane in 0..group.size / 8 {
     var x = [zeros; 8]
     for row in 0..8 { x[row] = group[4 * row + plane] }
     down_three(edit x, spread_own(node))
@@ -238,9 +265,7 @@ simd fn transform_group(edit group: [Lanes], node: Node) {
 
 // Undoes `transform_group`, apart from a factor of 64.
 simd fn restore_group(edit group: [Lanes], node: Node) {
-  require group.size == group_size
-
-  for plane in 0..4 {
+  for plane in 0..group.size / 8 {
     var x = [zeros; 8]
     for row in 0..8 { x[row] = group[4 * row + plane] }
     up_three(edit x, node.below)
@@ -263,9 +288,9 @@ inline fn root_of(node: Node, row: Size) -> Lanes {
 
 // A limb is a polynomial in y = 2^16, and y^4 is x.
 simd fn multiply_group(edit group: [Lanes], other: [Lanes], node: Node) {
-  require group.size == group_size, other.size == group_size
+  require other.size == group.size
 
-  for row in 0..8 {
+  for row in 0..group.size / 4 {
     x = root_of(node, row)
     (a, b, c, d) = limb_at(group, row)
     (e, f, g, h) = limb_at(other, row)
@@ -288,9 +313,7 @@ inline fn dot(a: [Lanes; 4], b: [Lanes; 4]) -> Lanes {
 }
 
 simd fn square_group(edit group: [Lanes], node: Node) {
-  require group.size == group_size
-
-  for row in 0..8 {
+  for row in 0..group.size / 4 {
     x = root_of(node, row)
     (a, b, c, d) = limb_at(group, row)
     (twice_a, twice_b, xd) = (plus(a, a), plus(b, b), times(x, d))
@@ -310,24 +333,24 @@ simd fn load(edit groups: [Lanes], xs: [u64]) -> F64 {
 
   // A digit is from -2^15 to 2^15, so the top limb may carry into one more.
   for row in 0..=xs.size / 8 {
-    var limbs = [u64(0); 8]
+    var words = [u64(0); 8]
     if 8 * row + 8 <= xs.size {
-      for k in 0..8 { limbs[k] = xs[8 * row + k] }
+      for k in 0..8 { words[k] = xs[8 * row + k] }
     } else {
-      limbs = padded(xs[8 * row..])
+      words = padded(xs[8 * row..])
     }
 
     var carried = [u64(0); 8], digits = [[0.0; 8]; 4]
     for k in 0..8 {
-      carried[k] = if k == 0 { before[7] } else { limbs[(k + 7) % 8] }
+      carried[k] = if k == 0 { before[7] } else { words[(k + 7) % 8] }
     }
 
     for k in 0..8 {
-      low = (limbs[k] & 0xffff_ffff_ffff) + 0x8000_8000_8000 + (carried[k] >> 63)
+      low = (words[k] & 0xffff_ffff_ffff) + 0x8000_8000_8000 + (carried[k] >> 63)
       digits[0][k] = signed_digit(low & 0xffff)
       digits[1][k] = signed_digit((low >> 16) & 0xffff)
       digits[2][k] = signed_digit((low >> 32) & 0xffff)
-      digits[3][k] = signed_digit(((limbs[k] >> 48) ^ 0x8000) + (low >> 48))
+      digits[3][k] = signed_digit(((words[k] >> 48) ^ 0x8000) + (low >> 48))
     }
 
     for plane in 0..4 {
@@ -342,7 +365,7 @@ simd fn load(edit groups: [Lanes], xs: [u64]) -> F64 {
       for plane in 0..4 { groups[4 * (row - half) + plane].imaginary = digits[plane] }
     }
 
-    before = limbs
+    before = words
   }
 
   var total = [0.0; 8]
@@ -354,9 +377,9 @@ simd fn load(edit groups: [Lanes], xs: [u64]) -> F64 {
 }
 
 inline fn padded(xs: [u64]) -> [u64; 8] {
-  var limbs = [u64(0); 8]
-  limbs[..xs.size].copy_from(xs)
-  limbs
+  var words = [u64(0); 8]
+  words[..xs.size].copy_from(xs)
+  words
 }
 
 // Returns n - 2^15.

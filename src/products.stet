@@ -16,11 +16,11 @@ pub fn product(a: [u64], b: [u64]) -> List<u64> {
   if b.size >= min_transformed_size and (a[0] == 0 or b[0] == 0) { return without_low_zeros(a, b) }
   match method_for(a.size, b.size) {
     :long => long_product(a, b, a.size + b.size)
-    :whole(count) => match fourier.with_spectrum(b, count, spectrum => spectrum.times(a)) {
+    :whole(count) => match fourier.product(a, b, count) {
       some(residue) => unwrapped(residue, a, b)
       none => by_halves(a, b)
     }
-    :in_chunks(count) => in_chunks(a, b, count) else by_halves(a, b)
+    :in_chunks(count) => fourier.product_in_chunks(a, b, count) else by_halves(a, b)
     :by_halves => by_halves(a, b)
   }
 }
@@ -99,7 +99,6 @@ fn unwrapped(take residue: Residue, a: [u64], b: [u64]) -> List<u64> {
     _ = limbs.subtract_from(edit multiple, out[..excess])
 
     // The carry and the multiple are signed, and all of this wraps at the product's top.
-    out.reserve_exact(excess)
     out.push(u64.wrap(residue.carry))
     out.grow_to(size + 1, u64.wrap(residue.carry >> 63))
     _ = limbs.add_into(edit out, multiple)
@@ -116,21 +115,6 @@ fn lowest_limbs(a: [u64], b: [u64], size: Size) -> List<u64> {
   var out = product(a.first_items(size), b.first_items(size))
   out.truncate(size)
   out
-}
-
-// Transforms the short factor only once. Returns none if a transform can't promise to be exact.
-fn in_chunks(long: [u64], short: [u64], group_count: Size) -> List<u64>? {
-  step = group_count * group_limbs - short.size - 1
-  fourier.with_spectrum(short, group_count, spectrum => {
-    var out = List.filled(long.size + short.size, u64(0))
-    for at in 0..long.size by step {
-      chunk = long[at..].first_items(step)
-      part = try spectrum.times(chunk)
-      _ = limbs.add_into(edit out[at..], part.limbs[..chunk.size + short.size])
-    }
-
-    some(out)
-  })
 }
 
 // This is for factors that are too long to transform.

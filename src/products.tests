@@ -51,7 +51,7 @@ test "every size of transform is right" {
   set_time_limit(120s)
   count = each(fourier.group_counts)
   (a, b) = (sample(count * group_limbs - 100, :noise, 1), sample(99, :noise, 2))
-  residue = fourier.with_spectrum(a, count, spectrum => spectrum.times(b)) else panic("it's exact")
+  residue = fourier.product(b, a, count) else panic("it's exact")
   expect_product(unwrapped(residue, a, b), a, b)
 }
 
