@@ -121,6 +121,33 @@ pub fn horner_step(
   if carry != 0 or borrow != 0 { panic("a step of Horner's rule fits") }
 }
 
+// In one pass, `total` becomes base * base_factor plus or minus total * factor, and `base` is
+// multiplied by `scale`. Returns the limbs that are carried out of them. The total mustn't become
+// negative.
+pub fn combine(
+  edit total: [u64],
+  factor: u64,
+  is_subtracted: Bool,
+  edit base: [u64],
+  base_factor: u64,
+  scale: u64,
+) -> (u64, u64) {
+  require total.size == base.size, factor < 1 << 63, base_factor < 1 << 63
+
+  // To subtract, this uses the complement plus one, and then takes the factor from above the top.
+  (flip, lent) = if is_subtracted { (u64.max_value(), factor) } else { (u64(0), u64(0)) }
+  var carry = lent, base_carry: u64 = 0
+  for i in 0..total.size {
+    (low, high) = multiply_add(base[i], base_factor, 0)
+    (sum, higher) = multiply_add(total[i] ^ flip, factor, low)
+    total[i] = sum +% carry
+    carry = high +% higher +% u64(total[i] < sum)
+    (base[i], base_carry) = multiply_add(base[i], scale, base_carry)
+  }
+
+  (carry - lent, base_carry)
+}
+
 // Adds xs * factor to `total`, and returns the limb that's carried out.
 fn add_multiple(edit total: [u64], xs: [u64], factor: u64) -> u64 {
   require total.size == xs.size

@@ -4,13 +4,18 @@
 import ./ball { Ball }
 import ./bigint { Big }
 import ./bound { Bound }
+import ./limbs
 import ./newton
 
 // These are extra bits to work with, which rounding uses up.
 const guard_bits = 48
 
 // Terms are added one at a time until their denominator has about this many bits.
-const leaf_bits = 64 * 24
+const leaf_bits = 64 * 40
+const max_leaf_limbs = leaf_bits / 64 + 2
+
+// Terms are gathered in Ints while their denominator has at most this many bits.
+const run_bits = 61
 
 // The circular and the hyperbolic functions differ only in some signs.
 pub table Curve | sign: Int {
@@ -55,13 +60,19 @@ fn Series.shared_factor(self) -> read Big {
   }
 }
 
+fn Series.denominator_bits(self, k: Int) -> Size {
+  below = @ratio(k).1
+  high = u64(below >> 64)
+  own = if high == 0 { u64(below).bit_width() } else { 64 + high.bit_width() }
+  own + @shared_factor().bit_length()
+}
+
 fn Series.is_leaf(self, from: Int, to: Int) -> Bool {
-  bits = bigint.one.times_small(@ratio(to).1).bit_length() + @shared_factor().bit_length()
-  to - from <= max(leaf_bits / bits, 1)
+  to - from <= max(leaf_bits / @denominator_bits(to), 1)
 }
 
 // Works from the last term to the first, in place.
-fn Series.leaf(self, from: Int, to: Int) -> Terms {
+fn Series.long_leaf(self, from: Int, to: Int) -> Terms {
   var numerator = bigint.one, denominator = bigint.one, total = bigint.zero
   factor = @shared_factor()
   for k in reverse from..to {
@@ -84,8 +95,56 @@ fn Series.leaf(self, from: Int, to: Int) -> Terms {
   Terms { numerator, denominator, total }
 }
 
+// The same, for ratios that are short and all have one sign, and weights of 1. Each pass over the
+// limbs takes in a run of as many terms as fit in an Int.
+fn Series.short_leaf(self, from: Int, to: Int) -> Terms {
+  factor = @shared_factor().to_int() else panic("the ratios are short")
+  var numerator = [u64(0); max_leaf_limbs], denominator = copy numerator, total = copy numerator
+  var size = 1, numerator_size = 1, k = to
+  (numerator[0], denominator[0]) = (1, 1)
+  while k > from {
+    var run_above = 1, run_below = 1, run_total = 0
+    while k > from {
+      (above, below) = @ratio(k - 1)
+      wider = i128(run_below) * (Int(below) * factor)
+      if wider >= 1 << run_bits { break }
+      (run_above, run_below, run_total) =
+        (Int(above) * run_above, Int(wider), Int(above) * (run_below + run_total))
+      k -= 1
+    }
+
+    // Every total has the sign of its first term, so only their sizes are kept.
+    (total[size], denominator[size]) = limbs.combine(
+      edit total[..size],
+      u64(run_above.abs()),
+      is_subtracted: run_above < 0,
+      edit denominator[..size],
+      u64(run_total.abs()),
+      u64(run_below),
+    )
+    size += Int((total[size] | denominator[size]) != 0)
+    numerator[numerator_size] =
+      limbs.multiply_by_limb(edit numerator[..numerator_size], u64(run_above.abs()))
+    numerator_size += Int(numerator[numerator_size] != 0)
+  }
+
+  is_negative = @ratio(from).0 < 0
+  Terms {
+    numerator: bigint.from_limbs(
+      is_negative and (to - from) % 2 == 1,
+      copy numerator[..numerator_size],
+    ),
+    denominator: bigint.from_limbs(false, copy denominator[..size]),
+    total: bigint.from_limbs(is_negative, copy total[..size]),
+  }
+}
+
 fn Series.split(self, from: Int, to: Int) -> Terms {
-  if @is_leaf(from, to) { return @leaf(from, to) }
+  if @is_leaf(from, to) {
+    is_short = self is not :chudnovsky and @denominator_bits(to) <= run_bits
+    return if is_short { @short_leaf(from, to) } else { @long_leaf(from, to) }
+  }
+
   middle = (from + to) / 2
   (left, right) = (@split(from, middle), @split(middle, to))
   Terms {

@@ -37,6 +37,24 @@ test "an arctangent's series holds the truth, within a few units" (
   expect is_within_a_few_units(found, precision)
 }
 
+type Count = Int where 1 <= it <= 40
+
+test "a leaf by runs equals the same terms added one at a time" (
+  curve: Curve,
+  n: u16,
+  start: u16,
+  count: Count,
+) {
+  m = Int(n) + 2
+  series = each(
+    Series.cosine(curve.sign * m * 4, m),
+    :cosine(curve.sign, m),
+    :arctangent(curve.sign, Big(m * m)),
+  )
+  (from, to) = (Int(start) + 1, Int(start) + 1 + count)
+  expect series.short_leaf(from, to) == series.long_leaf(from, to)
+}
+
 test "a series that's stopped too soon still holds the truth" {
   (above, below) = Series.cosine(4, 1).tail(1, each(2..8), 200)
   truth = plain.point(:hyperbola, plain.whole(2)).0.sub(plain.whole(1))
