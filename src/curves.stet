@@ -73,7 +73,7 @@ fn doubled(take less_one: Ball, bits: Size) -> Ball {
 // x has to be exact, and not zero. This counts significant bits.
 fn cosine_less_one(curve: Curve, x: Ball, bits: Size) -> Ball {
   is_turned = bits >= min_turning_bits and x.magnitude() > -small_enough(bits)
-  goal = if is_turned { halvings_before_turning } else { bits.isqrt() / 5 + 2 }
+  goal = if is_turned { halvings_before_turning } else { bits.isqrt() / 6 + 2 }
   halvings = max(x.magnitude() + goal, 0)
   small = (copy x).scaled(-halvings)
   var less_one = if is_turned {

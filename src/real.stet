@@ -54,6 +54,7 @@ pub type Operation =
   | sine(Real)
   | cosine(Real)
   | arctangent(Real)
+  | inverse_tanh(Int)  // atanh(1 / n), for an n of at least 2
 
 data Request { real: Real, precision: Int }
 data Approximation { units: Big, precision: Int }
@@ -74,7 +75,7 @@ pub type Reals {
 
 pub fn Reals.new(effort: Places) -> Reals {
   var reals = Reals { effort }
-  _ = reals.make(:pi) catch TooLarge(_) { panic("pi is small") }
+  _ = reals.make_small(:pi)
   reals
 }
 
@@ -93,8 +94,14 @@ pub fn Reals.make(edit self, operation: Operation) -> Real {
   real
 }
 
+fn Reals.make_small(edit self, operation: Operation) -> Real {
+  @make(operation) catch TooLarge(_) { panic("the number is small") }
+}
+
 fn Reals.add_node(edit self, operation: Operation, magnitude: Int) -> Real {
-  @nodes.push(Node { operation, shortcut: @shortcut_for(operation), magnitude })
+  // A shortcut may make operands of its own, which have to come first.
+  shortcut = @shortcut_for(operation)
+  @nodes.push(Node { operation, shortcut, magnitude })
   Real.at(@nodes, @nodes.size - 1)
 }
 
@@ -119,7 +126,7 @@ fn Reals.estimate_magnitude(edit self, operation: Operation) -> Int {
     :square_root(x) => (@magnitude(x.real) + 1).floor_div(2)
     :exponential(x) => exponential_magnitude(@approximate(x, 0).plus(bigint.one))
     :logarithm(x) => u64(max(@magnitude(x.real).abs(), x.floor.abs())).bit_width()
-    :sine(_) | :cosine(_) | :arctangent(_) => 1
+    :sine(_) | :cosine(_) | :arctangent(_) | :inverse_tanh(_) => 1
   }
 }
 
@@ -218,7 +225,7 @@ fn Reals.operand_requests(self, request: Request) -> List<Request> {
   node = @nodes[request.real]
   needs: List<(Real, Int)> = match node.operation {
     _ if node.shortcut is some(shortcut) => shortcut.needs(node.magnitude, working)
-    :constant(_) | :pi => []
+    :constant(_) | :pi | :inverse_tanh(_) => []
     :sum(a, b) => [(a, working), (b, working)]
     :product(a, b) => [(a, working + @magnitude(b)), (b, working + @magnitude(a))]
     :inverse(x) => [(x.real, working - 2 * x.floor)]
@@ -271,6 +278,7 @@ fn compute(node: Node, operands: [Ball], working: Int) -> Result {
     :sine(_) | :cosine(_) =>
       return :point(elementary.direction(without_whole_turns(operands), places))
     :arctangent(_) => elementary.arctangent(operands[0], places)
+    :inverse_tanh(n) => series.arctangent_of_inverse(:hyperbola, Big(n), places)
   })
 }
 

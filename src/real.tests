@@ -162,3 +162,21 @@ test "a shortcut gives the same number as the long way round" {
     }
   }
 }
+
+type Exponent = Int where -2 <= it <= 2
+
+test "the logarithm of a product of small primes is within one unit" (
+  exponents: [Exponent; 5],
+  precision: Precision,
+) {
+  var reals = Reals(100), numerator = 1, denominator = 1
+  for k, prime in [2, 3, 5, 7, 11] {
+    numerator *= prime.pow(max(exponents[k], 0))
+    denominator *= prime.pow(max(-exponents[k], 0))
+  }
+
+  x = start(edit reals, numerator, denominator)
+  pair = take_step(edit reals, [x], :logarithm) else panic("the operand is positive")
+  expect plain.holds(reals.enclose(pair.real, precision), pair.truth)
+  expect (reals.nodes[pair.real].shortcut is none) == (exponents[4] != 0)
+}
