@@ -128,7 +128,10 @@ fn Answer.expand_real(edit self, x: Real, wanted: Size, places: Size) {
     if around.excludes_zero() { @is_negative = around.center.is_negative }
     is_negative = @is_negative else continue
     (low, high) = bounding_digits(if is_negative { around.negated() } else { around }, places)
-    (count, whole_size) = (digits.settled_count(low, high), high.size - places)
+    (count, whole_size) = (
+      digits.settled_count(if low is some(other) { other } else { high }, high),
+      high.size - places,
+    )
     if count >= whole_size { @record(high[..count], whole_size) }
     if @has(wanted) { return }
     boundary = boundary_text(is_negative, high[..count + 1].utf8_lossy(), whole_size)
@@ -139,8 +142,8 @@ fn Answer.expand_real(edit self, x: Real, wanted: Size, places: Size) {
 }
 
 // Returns the digits of the two ends of a ball that holds a positive number, cut off at the same
-// place and padded to the same width.
-fn bounding_digits(around: Ball, places: Size) -> (List<u8>, List<u8>) {
+// place and padded to the same width. The lower end's are none if they're the same as the higher's.
+fn bounding_digits(around: Ball, places: Size) -> (List<u8>?, List<u8>) {
   low = around.low()
   decimal.digits_of_bounds(
     if low.is_negative { bigint.zero } else { low },

@@ -22,17 +22,17 @@ const halvings_before_turning = 22
 pub data Point { cosine: Ball, sine: Ball }
 
 // The angle has to be below 2 in size.
-pub fn point_at(curve: Curve, angle: Ball, precision: Size) -> Point {
+pub fn point_at(curve: Curve, take angle: Ball, precision: Size) -> Point {
   require angle.magnitude() <= 1
 
-  short = angle.cut_to(precision + guard_bits)
-  radius = short.radius
-  x = short.midpoint()
+  radius = angle.radius
+  x = angle.midpoint()
+  sign = x.center.sign()
   bits = max(precision + x.magnitude(), 0) + guard_bits
-  point = if x.center.is_zero() {
+  point = if sign == 0 {
     Point { cosine: ball.one, sine: ball.zero }
   } else {
-    completed(curve, cosine_less_one(curve, x, bits), x.center.sign(), precision)
+    completed(curve, cosine_less_one(curve, x, bits), sign, precision)
   }
 
   // No slope is above cosh(2).
@@ -71,13 +71,14 @@ fn doubled(take less_one: Ball, bits: Size) -> Ball {
 }
 
 // x has to be exact, and not zero. This counts significant bits.
-fn cosine_less_one(curve: Curve, x: Ball, bits: Size) -> Ball {
+fn cosine_less_one(curve: Curve, take x: Ball, bits: Size) -> Ball {
   is_turned = bits >= min_turning_bits and x.magnitude() > -small_enough(bits)
   goal = if is_turned { halvings_before_turning } else { bits.isqrt() / 6 + 2 }
   halvings = max(x.magnitude() + goal, 0)
-  small = (copy x).scaled(-halvings)
+  small = x.scaled(-halvings)
   var less_one = if is_turned {
-    by_turning(curve, small, bits - 2 * small.magnitude(), small_enough(bits))
+    precision = bits - 2 * small.magnitude()
+    by_turning(curve, small, precision, small_enough(bits))
   } else {
     taylor.cosine_less_one(curve, small, bits)
   }

@@ -42,15 +42,15 @@ pub fn digits(n: Big, min_width: Size = 1) -> Text {
   all[all.skip(0, "0")..].utf8_lossy().pad_start(min_width, '0')
 }
 
-// Returns the digits of two numbers in units of 2^-precision, cut off after this many places and
-// with no point. They have the same width. The numbers mustn't be negative, and have to be less
-// than one in the last place apart.
+// Takes two numbers in units of 2^-precision, which aren't negative and are less than one in the
+// last place apart. Returns the higher one's digits, cut off after this many places and with no
+// point. If the lower one's differ, it also returns those, at the same width.
 pub fn digits_of_bounds(
   low: Big,
   high: Big,
   precision: Size,
   places: Size,
-) -> (List<u8>, List<u8>) {
+) -> (List<u8>?, List<u8>) {
   require precision >= bits_for(places) + guard_bits
 
   // This is what's cut off the higher number, in units of 2^-(precision - places) of the last
@@ -61,16 +61,15 @@ pub fn digits_of_bounds(
   if gap.is_negative or gap.bit_length() > precision - places { panic("the bounds are close") }
 
   var upper = digits(high.shifted(-precision)).into_bytes()
-  upper.reserve(places + 1)
+  upper.reserve_exact(places + chunk_digits)
   safe = padded(fraction, precision, places, fives.whole, rest)
   write(edit upper, safe, precision, places, fives.unit, fives.halves)
-  var lower = copy upper
-  if rest.is_below(gap) {
-    last = lower.find_last_where(digit => digit != '0') else panic("the lower bound isn't negative")
-    lower[last] -= 1
-    lower[last + 1..].fill('9')
-  }
+  if not rest.is_below(gap) { return (none, upper) }
 
+  var lower = copy upper
+  last = lower.find_last_where(digit => digit != '0') else panic("the lower bound isn't negative")
+  lower[last] -= 1
+  lower[last + 1..].fill('9')
   (lower, upper)
 }
 

@@ -30,7 +30,8 @@ fn expect_right_bounds(high: Big, precision: Size, places: Size) {
   low = if high.bit_length() > 1 { (copy high).minus(Big(2)) } else { bigint.zero }
   upper = cut_off(high, precision, places, places + 1)
   lower = cut_off(low, precision, places, upper.size)
-  expect digits_of_bounds(low, high, precision, places) == (lower.into_bytes(), upper.into_bytes())
+  expect digits_of_bounds(low, high, precision, places)
+    == (if lower == upper { none } else { some(lower.into_bytes()) }, upper.into_bytes())
 }
 
 type Places = Int where 0 <= it <= 4000

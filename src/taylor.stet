@@ -8,6 +8,9 @@ import ./limbs
 import ./newton
 import ./series { Curve }
 
+// The table of powers is most of the memory that's used, and a longer one would gain very little.
+const max_block_size = 16
+
 // The powers of a number from the first up, each in `width` limbs that are all after the point.
 type Powers { limbs: List<u64>, width: Size, count: Size, error: Bound, last: Ball }
 
@@ -80,7 +83,7 @@ pub fn cosine_less_one(curve: Curve, x: Ball, bits: Size) -> Ball {
 
   square = x.squared_to_bits(bits)
   term_count = series.degree_for(F64(x.magnitude()), bits) / 2 + 1
-  block_size = 2 * max(term_count.isqrt() / 2, 1)
+  block_size = 2 * (term_count.isqrt() / 2).clamp(1, max_block_size / 2)
   powers = Powers(square, block_size, bits.ceil_div(64))
 
   // Each block needs less precision than the one before.
