@@ -21,7 +21,7 @@ const halvings_before_turning = 22
 
 pub data Point { cosine: Ball, sine: Ball }
 
-// The angle has to be below 2 in size.
+// The angle has to be below 2 in size. That keeps the sine's sign the same as the angle's.
 pub fn point_at(curve: Curve, take angle: Ball, precision: Size) -> Point {
   require angle.magnitude() <= 1
 

@@ -14,6 +14,16 @@ repeat() { python3 -c 'import sys; print(sys.argv[1] * int(sys.argv[2]), end="")
 # These are the last ten of the first million places.
 ends_with 5779458151... --digits 1000000 pi
 
+# Each function's method for long answers. These digits came from an earlier build, which summed
+# other series and had no Fourier transform.
+ends_with 6098995697... --digits 100000 'exp(sqrt(2))'
+ends_with 3172897269... --digits 100000 'acos(2/3)'
+ends_with 3264340089... --digits 100000 'log(5, 3)'
+ends_with 1228610125... --digits 100000 'ln(pi)'
+ends_with 1509012730... --digits 100000 'sin(37 * deg)'
+ends_with 1018481166... --digits 100000 'tan(0.7)'
+ends_with 5883948641... --digits 100000 '2^0.3'
+
 # The largest values are exact, and anything larger is refused.
 ends_with 0000000001 '10^1000000 + 1'
 status=0
