@@ -1,8 +1,13 @@
 // The inner loops of big arithmetic. A number here is a slice of 64-bit limbs, with the least
 // significant first, and may have zeros at its top.
+import ./meaning { is_quotient, is_trimmed, place, value }
 
 // Returns the sum and the carry out of it. A carry is 0 or 1.
 inline fn add_with_carry(a: u64, b: u64, carry: u64) -> (u64, u64) {
+  claim if carry <= 1 {
+    result.1 <= 1 and result.0 + (result.1 << 64) == a + b + carry
+  }
+
   partial = a +% b
   sum = partial +% carry
   (sum, u64(partial < a) | u64(sum < partial))
@@ -10,28 +15,59 @@ inline fn add_with_carry(a: u64, b: u64, carry: u64) -> (u64, u64) {
 
 // Returns the difference and the borrow out of it. A borrow is 0 or 1.
 inline fn subtract_with_borrow(a: u64, b: u64, borrow: u64) -> (u64, u64) {
+  claim if borrow <= 1 {
+    result.1 <= 1 and result.0 - (result.1 << 64) == a - b - borrow
+  }
+
   partial = a -% b
   (partial -% borrow, u64(a < b) | u64(partial < borrow))
 }
 
 // Returns the low and high limbs of a * b + c, which always fits in two.
 inline fn multiply_add(a: u64, b: u64, c: u64) -> (u64, u64) {
+  claim result.0 + (result.1 << 64) == a * b + c
+
   low = (a *% b) +% c
   (low, a.mul_high(b) +% u64(low < c))
 }
 
 // Returns `xs` without the zeros at its top.
 pub fn trimmed(xs: [u64]) -> [u64] {
+  claim result.is_prefix_of(xs) and is_trimmed(result) and value(result) == value(xs)
+
   var size = xs.size
-  while size > 0 and xs[size - 1] == 0 { size -= 1 }
+  while size > 0 and xs[size - 1] == 0 {
+    invariant value(xs[..size]) == value(xs)
+
+    size -= 1
+  }
+
   xs[..size]
 }
 
-// Returns -1, 0 or 1. Both numbers have to be trimmed.
+// Returns -1, 0 or 1.
 pub fn compare(a: [u64], b: [u64]) -> Int {
+  proved require is_trimmed(a), is_trimmed(b)
+  claim (result < 0) == (value(a) < value(b)) and (result > 0) == (value(a) > value(b))
+
+  proof {
+    meaning.top_limb_counts(a)
+    meaning.top_limb_counts(b)
+    if a.size < b.size { meaning.place_grows(a.size, b.size - 1) }
+    if b.size < a.size { meaning.place_grows(b.size, a.size - 1) }
+  }
+
   if a.size != b.size { return (a.size - b.size).sign() }
   for i in reverse 0..a.size {
+    invariant a[i..] == b[i..]
+
     if a[i] != b[i] {
+      proof if a[i] < b[i] {
+        meaning.top_difference_decides(a, b, i)
+      } else {
+        meaning.top_difference_decides(b, a, i)
+      }
+
       return if a[i] < b[i] { -1 } else { 1 }
     }
   }
@@ -42,12 +78,24 @@ pub fn compare(a: [u64], b: [u64]) -> Int {
 // Returns the carry out of the top of `sum`.
 pub fn add_into(edit sum: [u64], addend: [u64]) -> u64 {
   require addend.size <= sum.size
+  claim result <= 1 and value(sum) + result * place(sum.size) == value(old sum) + value(addend)
 
   var carry: u64 = 0
-  for i, limb in addend { (sum[i], carry) = add_with_carry(sum[i], limb, carry) }
+  for i, limb in addend {
+    invariant carry <= 1 and sum[i..] == (old sum)[i..]
+    invariant value(sum[..i]) + carry * place(i) == value((old sum)[..i]) + value(addend[..i])
+
+    (sum[i], carry) = add_with_carry(sum[i], limb, carry)
+  }
+
+  proof meaning.part_changes(old sum, sum, 0, addend.size)
   for i in addend.size..sum.size {
+    invariant carry <= 1 and value(sum) + carry * place(i) == value(old sum) + value(addend)
+
     if carry == 0 { break }
+    spec before = sum
     (sum[i], carry) = add_with_carry(sum[i], 0, carry)
+    proof meaning.limb_changes(before, sum, i)
   }
 
   carry
@@ -56,15 +104,24 @@ pub fn add_into(edit sum: [u64], addend: [u64]) -> u64 {
 // Returns the borrow out of the top of `rest`.
 pub fn subtract_from(edit rest: [u64], amount: [u64]) -> u64 {
   require amount.size <= rest.size
+  claim result <= 1 and value(rest) - result * place(rest.size) == value(old rest) - value(amount)
 
   var borrow: u64 = 0
   for i, limb in amount {
+    invariant borrow <= 1 and rest[i..] == (old rest)[i..]
+    invariant value(rest[..i]) - borrow * place(i) == value((old rest)[..i]) - value(amount[..i])
+
     (rest[i], borrow) = subtract_with_borrow(rest[i], limb, borrow)
   }
 
+  proof meaning.part_changes(old rest, rest, 0, amount.size)
   for i in amount.size..rest.size {
+    invariant borrow <= 1 and value(rest) - borrow * place(i) == value(old rest) - value(amount)
+
     if borrow == 0 { break }
+    spec before = rest
     (rest[i], borrow) = subtract_with_borrow(rest[i], 0, borrow)
+    proof meaning.limb_changes(before, rest, i)
   }
 
   borrow
@@ -72,12 +129,21 @@ pub fn subtract_from(edit rest: [u64], amount: [u64]) -> u64 {
 
 // Subtracts a number that isn't zero from 2^(64 * xs.size).
 pub fn negate(edit xs: [u64]) {
-  for edit limb in xs { limb = ~limb }
+  claim if value(old xs) > 0 { value(xs) == place(xs.size) - value(old xs) }
+
+  for i, edit limb in xs {
+    invariant xs[i..] == (old xs)[i..] and value(xs[..i]) == place(i) - 1 - value((old xs)[..i])
+
+    limb = ~limb
+  }
+
   _ = add_into(edit xs, [1])
 }
 
 // Returns a + b, which may have a zero at its top.
 pub fn sum(a: [u64], b: [u64]) -> List<u64> {
+  claim value(result) == value(a) + value(b)
+
   if a.size < b.size { return sum(b, a) }
   var total = List<u64>()
   total.reserve(a.size + 1)
@@ -89,8 +155,16 @@ pub fn sum(a: [u64], b: [u64]) -> List<u64> {
 
 // Returns the limb that's carried out.
 pub fn multiply_by_limb(edit xs: [u64], factor: u64) -> u64 {
+  claim value(xs) + result * place(xs.size) == value(old xs) * factor
+
   var carry: u64 = 0
-  for edit limb in xs { (limb, carry) = multiply_add(limb, factor, carry) }
+  for i, edit limb in xs {
+    invariant xs[i..] == (old xs)[i..]
+    invariant value(xs[..i]) + carry * place(i) == value((old xs)[..i]) * factor
+
+    (limb, carry) = multiply_add(limb, factor, carry)
+  }
+
   carry
 }
 
@@ -232,33 +306,93 @@ pub fn long_division(dividend: [u64], divisor: [u64]) -> (List<u64>, List<u64>) 
   (quotient, shifted_right(rest[..size], shift))
 }
 
-// Returns xs * 2^bits, in exactly xs.size + bits / 64 + 1 limbs.
 pub fn shifted_left(xs: [u64], bits: Size) -> List<u64> {
+  claim result.size == xs.size + bits / 64 + 1 and value(result) == value(xs) * pow2(bits)
+
   (whole, offset) = (bits / 64, bits % 64)
   var out = List.filled(xs.size + whole + 1, u64(0))
   if offset == 0 or xs.is_empty() {
     out[whole..whole + xs.size].copy_from(xs)
+    prove value(out[whole..]) == value(xs) * pow2(offset) by { prove out[whole..] == xs + [0] }
   } else {
     out[whole] = xs[0] <<% offset
     shift_down(edit out[whole + 1..], xs, 64 - offset)
+    prove value(out[whole..]) == value(xs) * pow2(offset) by {
+      meaning.value_splits(out[whole..], 1)
+      low_bits_move_up(xs[0], 64 - offset)
+      pow2_of_sum(offset, 64 - offset)
+      pow2_is_shift(64)
+    }
+  }
+
+  proof {
+    meaning.value_splits(out, whole)
+    meaning.value_of_zeros(out[..whole])
+    meaning.place_and_offset(bits)
   }
 
   out
 }
 
-// Returns xs / 2^bits, rounded down.
 pub fn shifted_right(xs: [u64], bits: Size) -> List<u64> {
+  claim is_quotient(value(result), value(xs), pow2(bits))
+
   (whole, offset) = (bits / 64, bits % 64)
-  if whole >= xs.size { return [] }
+  proof meaning.place_and_offset(bits)
+  if whole >= xs.size {
+    proof meaning.place_grows(xs.size, whole)
+    return []
+  }
+
+  proof meaning.value_splits(xs, whole)
   if offset == 0 { return copy xs[whole..] }
   var out = List.filled(xs.size - whole, u64(0))
   shift_down(edit out, xs[whole..], offset)
+  proof meaning.quotient_of_quotient(
+    value(out),
+    value(xs[whole..]),
+    value(xs),
+    pow2(offset),
+    place(whole),
+  )
   out
 }
 
 simd fn shift_down(edit out: [u64], xs: [u64], bits: Int) {
   require out.size == xs.size, xs.size >= 1, 0 < bits < 64
+  claim value(out) * pow2(bits) + xs[0] % pow2(bits) == value(xs)
 
-  for i in 0..xs.size - 1 { out[i] = (xs[i] >> bits) | (xs[i + 1] <<% (64 - bits)) }
+  for i in 0..xs.size - 1 {
+    invariant value(out[..i]) * pow2(bits) + xs[0] % pow2(bits)
+      == value(xs[..i]) + xs[i] % pow2(bits) * place(i)
+
+    spec before = out
+    out[i] = (xs[i] >> bits) | (xs[i + 1] <<% (64 - bits))
+    proof limbs_shift_down(xs[i], xs[i + 1], bits)
+    prove out[..i] == before[..i]
+  }
+
+  spec before = out
   out[xs.size - 1] = xs[xs.size - 1] >> bits
+  prove out[..xs.size - 1] == before[..xs.size - 1]
+  proof limbs_shift_down(xs[xs.size - 1], 0, bits)
+}
+
+proof fn low_bits_move_up(limb: u64, bits: Int) {
+  require 0 < bits < 64
+  claim (limb <<% (64 - bits)) * pow2(bits) == (limb % pow2(bits)) << 64
+
+  pow2_is_shift(bits)
+  cases bits
+}
+
+proof fn limbs_shift_down(low: u64, high: u64, bits: Int) {
+  require 0 < bits < 64
+  claim ((low >> bits) | (high <<% (64 - bits))) * pow2(bits) + low % pow2(bits)
+    == low + ((high % pow2(bits)) << 64)
+
+  pow2_is_shift(bits)
+  low_bits_move_up(high, bits)
+  prove (low >> bits) | (high <<% (64 - bits)) == (low >> bits) + (high <<% (64 - bits)) by bits
+  prove (low >> bits) * pow2(bits) + low % pow2(bits) == low
 }
