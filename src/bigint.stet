@@ -1,5 +1,8 @@
 // Signed integers of any size.
+part proofs/bigint
+
 import ./limbs
+import ./meaning { is_quotient, place, signed, size_of, value, value_from }
 import ./products
 
 // If the quotient or the divisor has fewer limbs than this, long division is the faster method.
@@ -9,61 +12,120 @@ const recursive_division_threshold = 64
 pub type Big { pub readonly is_negative: Bool, pub readonly magnitude: List<u64> }
   where if magnitude.is_empty() { not is_negative } else { magnitude[magnitude.size - 1] != 0 }
 
+pub spec fn Big.value(self) -> Int {
+  opaque
+
+  claim size_of(result) == value(@magnitude)
+  claim (result < 0) == @is_negative and (result == 0) == @magnitude.is_empty() by {
+    meaning.top_limb_counts(@magnitude)
+  }
+
+  signed(@is_negative, value(@magnitude))
+}
+
+pub spec fn Big.size(self) -> Int { size_of(@value()) }
+
 pub const zero = Big(0)
 pub const one = Big(1)
 
-pub fn Big.new(n: Int) -> Big { from_limbs(n < 0, [u64(i128(n).abs())]) }
+pub fn Big.new(n: Int) -> Big {
+  claim result.value() == n
+
+  from_limbs(n < 0, [u64(i128(n).abs())])
+}
 
 pub fn from_limbs(is_negative: Bool, take magnitude: List<u64>) -> Big {
+  claim result.value() == signed(is_negative, value(magnitude))
+
   magnitude.truncate(limbs.trimmed(magnitude).size)
   Big { is_negative: is_negative and not magnitude.is_empty(), magnitude }
 }
 
-pub fn power_of_two(exponent: Size) -> Big { one.shifted(exponent) }
+pub fn power_of_two(exponent: Size) -> Big {
+  claim result.value() == pow2(exponent)
+
+  one.shifted(exponent)
+}
 
 // Returns none if the number needs more than 63 bits.
 pub fn Big.to_int(self) -> Int? {
+  claim if result is some(n) { n == @value() }
+
   if @bit_length() > 63 { return none }
   size = Int(@magnitude.first() else 0)
   if @is_negative { -size } else { size }
 }
 
-pub fn Big.is_zero(self) -> Bool { @magnitude.is_empty() }
+pub fn Big.is_zero(self) -> Bool {
+  claim result == (@value() == 0)
+
+  @magnitude.is_empty()
+}
+
 pub fn Big.is_odd(self) -> Bool { @magnitude.first() is some(low) and low % 2 == 1 }
 
 pub fn Big.sign(self) -> Int {
+  claim result == if @value() < 0 { -1 } else if @value() == 0 { 0 } else { 1 }
+
   if @is_negative { -1 } else { Int(not @is_zero()) }
 }
 
-// Returns the least n for which the absolute value is below 2^n.
 pub fn Big.bit_length(self) -> Size {
+  claim @size() < pow2(result) and (result == 0 or pow2(result - 1) <= @size())
+
   top = @magnitude.last() else return 0
+  proof meaning.top_limb_gives_length(@magnitude)
   64 * (@magnitude.size - 1) + top.bit_width()
 }
 
 pub fn Big.is_below(self, other: Big) -> Bool {
+  claim result == (@value() < other.value())
+
   if @is_negative != other.is_negative { return @is_negative }
   order = limbs.compare(@magnitude, other.magnitude)
   if @is_negative { order > 0 } else { order < 0 }
 }
 
-pub fn Big.negated(take self) -> Big { from_limbs(not @is_negative, take @magnitude) }
-pub fn Big.abs(take self) -> Big { from_limbs(false, take @magnitude) }
+pub fn Big.negated(take self) -> Big {
+  claim result.value() == -@value()
 
-pub fn Big.plus(take self, other: Big) -> Big { @plus_signed(other.is_negative, other.magnitude) }
+  from_limbs(not @is_negative, take @magnitude)
+}
+
+pub fn Big.abs(take self) -> Big {
+  claim result.value() == @size()
+
+  from_limbs(false, take @magnitude)
+}
+
+pub fn Big.plus(take self, other: Big) -> Big {
+  claim result.value() == @value() + other.value()
+
+  @plus_signed(other.is_negative, other.magnitude)
+}
 
 pub fn Big.minus(take self, other: Big) -> Big {
+  claim result.value() == @value() - other.value()
+
   @plus_signed(not other.is_negative, other.magnitude)
 }
 
 fn Big.plus_signed(take self, is_negative: Bool, magnitude: [u64]) -> Big {
+  claim result.value() == @value() + signed(is_negative, value(magnitude))
+
   was_negative = @is_negative
   var total = take @magnitude
+  spec size = total.size
   total.grow_to(magnitude.size, 0)
+  proof meaning.zeros_on_top(total, size)
+  prove value(total) == (old self).size()
   if was_negative == is_negative {
     if limbs.add_into(edit total, magnitude) == 1 { total.push(1) }
+    prove value(total) == (old self).size() + value(magnitude)
   } else if limbs.subtract_from(edit total, magnitude) == 1 {
+    proof meaning.place_grows(magnitude.size, total.size)
     limbs.negate(edit total)
+    prove value(total) == value(magnitude) - (old self).size()
     return from_limbs(is_negative, total)
   }
 
@@ -106,6 +168,10 @@ pub fn Big.power(self, exponent: Size) -> Big {
 
 // Multiplies by 2^bits. If `bits` is negative, the result is rounded toward zero.
 pub fn Big.shifted(self, bits: Int) -> Big {
+  claim if bits >= 0 { result.value() == @value() * pow2(bits) }
+  claim if bits < 0 { is_quotient(result.size(), @size(), pow2(-bits)) }
+  claim result.value() == signed(@is_negative, result.size())
+
   if bits < 0 {
     return from_limbs(@is_negative, limbs.shifted_right(@magnitude, -bits))
   }
@@ -116,17 +182,33 @@ pub fn Big.shifted(self, bits: Int) -> Big {
 
 // Returns the absolute value modulo 2^count.
 pub fn Big.low_bits(self, count: Size) -> Big {
+  claim result.value() == @size() % pow2(count)
+
   var magnitude = copy @magnitude.first_items(count / 64 + 1)
   if magnitude.size > count / 64 { magnitude[count / 64] &= (u64(1) << (count % 64)) - 1 }
+  proof masking_leaves_remainder(@magnitude, magnitude, count)
   from_limbs(false, magnitude)
 }
 
 // Multiplies by 2^bits, and rounds to the nearest integer. A tie goes away from zero.
 pub fn Big.shifted_to_nearest(self, bits: Int) -> Big {
+  claim if bits >= 0 { result.value() == @value() * pow2(bits) }
+  claim if bits < 0 {
+    2 * size_of(result.value() * pow2(-bits) - @value()) <= pow2(-bits)
+  }
+
   if bits >= 0 { return @shifted(bits) }
   half = -bits - 1
   is_rounded_up = ((@magnitude.get(half / 64) else 0) >> (half % 64)) % 2 == 1
-  if is_rounded_up { @shifted(bits).plus(Big(@sign())) } else { @shifted(bits) }
+  cut = @shifted(bits)
+  spec halves = @size() / pow2(half)
+  proof {
+    quotient_by_limbs(@magnitude, half)
+    prove is_rounded_up == (halves % 2 == 1)
+    halves_round(@size(), pow2(half), halves, cut.size())
+  }
+
+  if is_rounded_up { cut.plus(Big(@sign())) } else { cut }
 }
 
 // The quotient is rounded toward zero, so the remainder has the dividend's sign.
@@ -233,8 +315,14 @@ fn euclid_steps(larger: Big, smaller: Big) -> [Int; 4] {
 // Returns the absolute value over 2^lowest, rounded down, which has to fit in an Int.
 pub fn Big.bits_from(self, lowest: Size) -> Int {
   require @bit_length() - lowest <= 63
+  claim is_quotient(result, @size(), pow2(lowest))
 
   (at, offset) = (lowest / 64, lowest % 64)
   (low, high) = (@magnitude.get(at) else 0, @magnitude.get(at + 1) else 0)
+  proof {
+    pow2_grows(@bit_length(), lowest + 63)
+    two_limbs_give_quotient(@magnitude, lowest)
+  }
+
   Int((low >> offset) | ((high <<% 1) <<% (63 - offset)))
 }

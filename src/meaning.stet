@@ -15,6 +15,10 @@ pub proof fn quotient_of_quotient(q: Int, middle: Int, n: Int, second: Int, firs
   mul_monotonic(middle + 1, (q + 1) * second, first)
 }
 
+pub spec fn signed(is_negative: Bool, n: Int) -> Int {
+  if is_negative { -n } else { n }
+}
+
 // The weight of limb n, which is 2^(64 n).
 pub spec fn place(n: Int) -> Int {
   claim result > 0
@@ -119,4 +123,46 @@ pub proof fn top_difference_decides(a: [u64], b: [u64], at: Int) {
   value_splits(a, at + 1)
   value_splits(b, at + 1)
   mul_monotonic(a[at] + 1, b[at], place(at))
+}
+
+pub proof fn bit_width_is_length(n: u64) {
+  claim n < pow2(n.bit_width()) and (n == 0 or pow2(n.bit_width() - 1) <= n)
+
+  pow2_is_shift(n.bit_width())
+  if n > 0 { pow2_is_shift(n.bit_width() - 1) }
+}
+
+pub proof fn top_limb_gives_length(xs: [u64]) {
+  require xs.size > 0, is_trimmed(xs)
+
+  spec length = 64 * (xs.size - 1) + xs[xs.size - 1].bit_width()
+  claim pow2(length - 1) <= value(xs) < pow2(length)
+
+  (below, top) = (xs.size - 1, xs[xs.size - 1])
+  bit_width_is_length(top)
+  place_in_bits(below)
+  pow2_of_sum(64 * below, top.bit_width())
+  pow2_of_sum(64 * below, top.bit_width() - 1)
+  mul_monotonic(top + 1, pow2(top.bit_width()), place(below))
+  mul_monotonic(pow2(top.bit_width() - 1), top, place(below))
+}
+
+// A number's limbs are those below `at`, the one there, and those above it. Any may be missing.
+pub proof fn value_around(xs: [u64], at: Int) {
+  require at >= 0
+  claim 0 <= value(xs) - place(at) * value_from(xs, at) < place(at)
+  claim value_from(xs, at) == (xs.get(at) else 0) + (1 << 64) * value_from(xs, at + 1)
+
+  if at < xs.size {
+    value_splits(xs, at)
+    value_splits(xs[at..], 1)
+  } else {
+    place_grows(xs.size, at)
+  }
+}
+
+pub spec fn value_from(xs: [u64], at: Int) -> Int {
+  require at >= 0
+
+  value(xs[min(at, xs.size)..])
 }

@@ -1,0 +1,94 @@
+part of bigint
+
+proof fn limb_splits(limb: u64, offset: Int) {
+  require 0 <= offset < 64
+  claim limb == (limb >> offset) * pow2(offset) + limb % pow2(offset)
+  claim limb & ((u64(1) << offset) - 1) == limb % pow2(offset)
+  claim pow2(offset) * pow2(64 - offset) == 1 << 64
+
+  pow2_is_shift(offset)
+  pow2_is_shift(64)
+  pow2_of_sum(offset, 64 - offset)
+}
+
+proof fn quotient_by_limbs(xs: [u64], bits: Int) {
+  require bits >= 0
+
+  spec (at, offset) = (bits / 64, bits % 64)
+  spec quotient = ((xs.get(at) else 0) >> offset) + pow2(64 - offset) * value_from(xs, at + 1)
+  claim is_quotient(quotient, value(xs), pow2(bits)) and quotient == value(xs) / pow2(bits)
+  claim quotient % 2 == ((xs.get(at) else 0) >> offset) % 2
+
+  meaning.value_around(xs, at)
+  meaning.place_and_offset(bits)
+  limb_splits(xs.get(at) else 0, offset)
+  prove is_quotient(quotient, value_from(xs, at), pow2(offset))
+  meaning.quotient_of_quotient(quotient, value_from(xs, at), value(xs), pow2(offset), place(at))
+  division_is_unique(value(xs), pow2(bits), quotient, value(xs) - quotient * pow2(bits))
+  prove pow2(64 - offset) == 2 * pow2(63 - offset)
+}
+
+proof fn two_limbs_give_quotient(xs: [u64], bits: Int) {
+  require bits >= 0, value(xs) < pow2(bits + 63)
+
+  spec (at, offset) = (bits / 64, bits % 64)
+  spec (low, high) = (xs.get(at) else 0, xs.get(at + 1) else 0)
+  spec joined = (low >> offset) | ((high <<% 1) <<% (63 - offset))
+  claim is_quotient(joined, value(xs), pow2(bits))
+
+  quotient_by_limbs(xs, bits)
+  meaning.value_around(xs, at + 1)
+  pow2_of_sum(bits, 63)
+  pow2_is_shift(63)
+  prove pow2(64 - offset) * value_from(xs, at + 1) < 1 << 63
+  prove value_from(xs, at + 1) == high
+  limbs_join(low, high, offset)
+}
+
+proof fn limbs_join(low: u64, high: u64, offset: Int) {
+  require 0 <= offset < 64, pow2(64 - offset) * high < 1 << 63
+  claim (low >> offset) | ((high <<% 1) <<% (63 - offset))
+    == (low >> offset) + pow2(64 - offset) * high
+
+  pow2_is_shift(64 - offset)
+  cases offset
+}
+
+proof fn masking_leaves_remainder(xs: [u64], masked: [u64], bits: Int) {
+  require bits >= 0
+
+  spec (at, offset) = (bits / 64, bits % 64)
+
+  require if xs.size <= at {
+    masked == xs
+  } else {
+    masked == xs[..at] + [xs[at] & ((u64(1) << offset) - 1)]
+  }
+
+  claim value(masked) == value(xs) % pow2(bits)
+
+  meaning.place_and_offset(bits)
+  if xs.size <= at {
+    meaning.place_grows(xs.size, at)
+    division_is_unique(value(xs), pow2(bits), 0, value(xs))
+  } else {
+    quotient_by_limbs(xs, bits)
+    meaning.value_splits(xs, at)
+    meaning.value_around(xs, at)
+    limb_splits(xs[at], offset)
+    prove value(masked) == value(xs[..at]) + xs[at] % pow2(offset) * place(at)
+    quotient = (xs[at] >> offset) + pow2(64 - offset) * value_from(xs, at + 1)
+    prove value(xs[at..]) == quotient * pow2(offset) + xs[at] % pow2(offset)
+    prove value(xs) == quotient * pow2(bits) + value(masked)
+  }
+}
+
+// `halves` is how many times `half` goes into n, and `wholes` how many times twice that does.
+proof fn halves_round(n: Int, half: Int, halves: Int, wholes: Int) {
+  require half > 0, halves >= 0, is_quotient(halves, n, half), is_quotient(wholes, n, 2 * half)
+  claim size_of((wholes + halves % 2) * 2 * half - n) <= half
+
+  prove 2 * wholes <= halves <= 2 * wholes + 1
+
+  cases halves == 2 * wholes
+}
