@@ -1,5 +1,6 @@
 // Multiplies slices of limbs, by whichever method suits their sizes. A product has exactly as many
 // limbs as its factors do together.
+import ./checksum
 import ./fourier { Residue, group_limbs }
 import ./limbs
 
@@ -17,10 +18,13 @@ pub fn product(a: [u64], b: [u64]) -> List<u64> {
   match method_for(a.size, b.size) {
     :long => long_product(a, b, a.size + b.size)
     :whole(count) => match fourier.product(a, b, count) {
-      some(residue) => unwrapped(residue, a, b)
+      some(residue) => checked(unwrapped(residue, a, b), a, b)
       none => by_halves(a, b)
     }
-    :in_chunks(count) => fourier.product_in_chunks(a, b, count) else by_halves(a, b)
+    :in_chunks(count) => match fourier.product_in_chunks(a, b, count) {
+      some(found) => checked(found, a, b)
+      none => by_halves(a, b)
+    }
     :by_halves => by_halves(a, b)
   }
 }
@@ -29,10 +33,18 @@ pub fn square(a: [u64]) -> List<u64> {
   if method_for(a.size, a.size) is :whole(count)
       and a[0] != 0
       and fourier.square(a, count) is some(residue) {
-    return unwrapped(residue, a, a)
+    found = unwrapped(residue, a, a)
+    if not checksum.is_square(found, a) { panic("a transform's square is exact") }
+    return found
   }
 
   product(a, a)
+}
+
+// The transform's error bound isn't proved, so its products aren't trusted.
+fn checked(take found: List<u64>, a: [u64], b: [u64]) -> List<u64> {
+  if not checksum.is_product(found, a, b) { panic("a transform's product is exact") }
+  found
 }
 
 fn method_for(longer: Size, shorter: Size) -> Method {
