@@ -141,8 +141,10 @@ simd fn on_stack<n>(job: Job) -> Residue? {
 // butterflies, and under 12 for one more level or a split in three. Multiplying the spectra and
 // scaling the result cost under 20. That's 200, and the rest covers the terms of second order.
 fn is_exact(energy: F64, other_energy: F64) -> Bool {
-  (energy * other_energy).sqrt() * 208.0 < F64(1 << 52)
+  (energy * other_energy).sqrt() * error_factor < F64(1 << 52)
 }
+
+const error_factor = 208.0
 
 // Splits the groups in three if their number isn't a power of two. Then calls `work` with each
 // part, its position, its tree's nodes and its own node's number.
