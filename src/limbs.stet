@@ -225,23 +225,71 @@ pub fn combine(
 // Adds xs * factor to `total`, and returns the limb that's carried out.
 fn add_multiple(edit total: [u64], xs: [u64], factor: u64) -> u64 {
   require total.size == xs.size
+  claim value(total) + result * place(xs.size) == value(old total) + value(xs) * factor
 
   var carry: u64 = 0
   for i, limb in xs {
+    invariant total[i..] == (old total)[i..]
+    invariant value(total[..i]) + carry * place(i)
+      == value((old total)[..i]) + value(xs[..i]) * factor
+
+    spec (before, carried) = (total, carry)
     (low, high) = multiply_add(limb, factor, total[i])
     total[i] = low +% carry
     carry = high +% u64(total[i] < low)
+    prove total[i] + (carry << 64) == limb * factor + before[i] + carried by {
+      limb_product_fits(limb, factor)
+    }
   }
 
   carry
 }
 
-// Writes as much of a * b as fits in `out`, which has to start as zeros.
+proof fn limb_product_fits(a: u64, b: u64) { claim a * b <= u64.max_value() * u64.max_value() }
+
+// Writes as much of a * b as fits in `out`.
 pub fn long_multiplication(edit out: [u64], a: [u64], b: [u64]) {
+  proved require every limb in out { limb == 0 }
+  claim value(out) == value(a) * value(b) % place(out.size)
+
+  // This is what has gone past the top.
+  spec var lost = 0
+  proof meaning.value_of_zeros(out)
   for i, limb in b.first_items(out.size) {
+    invariant value(out) + lost * place(out.size) == value(a) * value(b[..i])
+    invariant every j in i + a.size..out.size { out[j] == 0 }
+
     end = min(i + a.size, out.size)
+    spec before = out
     carry = add_multiple(edit out[i..end], a[..end - i], limb)
-    if end < out.size { out[end] = carry }
+    spec added = out
+    proof {
+      meaning.part_changes(before, added, i, end)
+      meaning.place_of_sum(i, end - i)
+      prove value(added) + carry * place(end)
+        == value(before) + place(i) * value(a[..end - i]) * limb
+      prove value(b[..i + 1]) == value(b[..i]) + limb * place(i)
+    }
+
+    if end < out.size {
+      out[end] = carry
+      proof meaning.limb_changes(added, out, end)
+    } else {
+      spec lost += carry + value(a[end - i..]) * limb
+      proof meaning.value_splits(a, end - i)
+    }
+  }
+
+  proof {
+    used = min(b.size, out.size)
+    meaning.value_splits(b, used)
+    prove value(a) * value(b) == (lost + value(a) * value(b[used..])) * place(out.size) + value(out)
+    division_is_unique(
+      value(a) * value(b),
+      place(out.size),
+      lost + value(a) * value(b[used..]),
+      value(out),
+    )
   }
 }
 

@@ -166,3 +166,33 @@ pub spec fn value_from(xs: [u64], at: Int) -> Int {
 
   value(xs[min(at, xs.size)..])
 }
+
+pub proof fn product_fits(a: [u64], b: [u64]) {
+  claim 0 <= value(a) * value(b) < place(a.size + b.size)
+
+  place_of_sum(a.size, b.size)
+  mul_monotonic(value(a), place(a.size), value(b))
+  mul_monotonic(value(b) + 1, place(b.size), place(a.size))
+}
+
+pub proof fn low_limbs_are_remainder(xs: [u64], count: Int) {
+  require count >= 0
+  claim value(xs[..min(count, xs.size)]) == value(xs) % place(count)
+  claim value(xs) == value(xs[..min(count, xs.size)]) + place(count) * value_from(xs, count)
+
+  if count <= xs.size { value_splits(xs, count) } else { place_grows(xs.size, count) }
+  division_is_unique(
+    value(xs),
+    place(count),
+    value_from(xs, count),
+    value(xs[..min(count, xs.size)]),
+  )
+}
+
+// Numbers that differ by a multiple of the modulus have the same remainder.
+pub proof fn same_remainder(a: Int, b: Int, multiple: Int, modulus: Int) {
+  require a >= 0, b >= 0, modulus > 0, a == b + multiple * modulus
+  claim a % modulus == b % modulus
+
+  division_is_unique(a, modulus, b / modulus + multiple, b % modulus)
+}

@@ -68,3 +68,33 @@ test "splitting by halves matches the reference" (sizes: [u8; 2], texture: Textu
   b = sample(sizes[1], texture, Int(seed) + 1)
   expect_product(by_halves(a, b), a, b)
 }
+
+fn expect_residue(found: Residue?, a: [u64], b: [u64]) {
+  residue = found else panic("the factors are too short to be refused")
+  (room, whole) = (residue.limbs.size, Nat.from_limbs(a).mul(Nat.from_limbs(b)))
+  missing = whole.to_integer()
+    .sub(Nat.from_limbs(residue.limbs).to_integer())
+    .sub(big.Integer.from_int(residue.carry).shl(64 * room))
+  modulus = Nat.from_u64(1).shl(64 * room).add(Nat.from_u64(1))
+  expect missing.magnitude.div_rem(modulus)?.remainder == Nat.zero()
+  expect residue.carry.abs() < 1 << 62
+  if a.size + b.size < room { expect Nat.from_limbs(residue.limbs) == whole }
+}
+
+// If `transform_is_exact` were false for any input, even one that `product` never passes, the
+// claims that start with it would say nothing.
+test "what the proofs assume of the transform holds for any factors that it takes" (
+  sizes: [u16; 2],
+  textures: [Texture; 2],
+  seed: u16,
+) {
+  count = each(1, 2, 3)
+  room = count * group_limbs
+  a = sample(each(sizes[0] % room, room - 1), textures[0], seed)
+  b = sample(each(sizes[1] % room, room - 1), textures[1], Int(seed) + 1)
+  expect_residue(fourier.product(a, b, count), a, b)
+  expect_residue(fourier.square(a, count), a, a)
+  if b.size < room - 1 {
+    expect_product(fourier.product_in_chunks(a, b, count) else panic("it's exact"), a, b)
+  }
+}
