@@ -2,8 +2,8 @@
 part proofs/bigint
 
 import ./limbs
-import ./meaning { is_quotient, place, signed, size_of, value, value_from }
-import ./products
+import ./meaning { is_quotient, is_trimmed, place, signed, size_of, value, value_from }
+import ./products { transform_is_exact }
 
 // If the quotient or the divisor has fewer limbs than this, long division is the faster method.
 const recursive_division_threshold = 64
@@ -133,17 +133,27 @@ fn Big.plus_signed(take self, is_negative: Bool, magnitude: [u64]) -> Big {
 }
 
 pub fn product(is_negative: Bool, a: [u64], b: [u64]) -> Big {
+  claim if transform_is_exact() { result.value() == signed(is_negative, value(a) * value(b)) }
+
   from_limbs(is_negative, products.product(a, b))
 }
 
-pub fn square(magnitude: [u64]) -> Big { from_limbs(false, products.square(magnitude)) }
+pub fn square(magnitude: [u64]) -> Big {
+  claim if transform_is_exact() { result.value() == value(magnitude) * value(magnitude) }
+
+  from_limbs(false, products.square(magnitude))
+}
 
 pub fn Big.times(self, other: Big) -> Big {
+  claim if transform_is_exact() { result.value() == @value() * other.value() }
+
   product(@is_negative != other.is_negative, @magnitude, other.magnitude)
 }
 
 // Multiplies in place, if the factor fits in a limb.
 pub fn Big.times_small(take self, factor: i128) -> Big {
+  claim if transform_is_exact() { result.value() == @value() * factor }
+
   is_negative = @is_negative != (factor < 0)
   (low, high) = (u64.wrap(factor.abs()), u64(factor.abs() >> 64))
   if high != 0 { return product(is_negative, @magnitude, [low, high]) }
@@ -157,10 +167,15 @@ pub fn Big.times_small(take self, factor: i128) -> Big {
 }
 
 pub fn Big.power(self, exponent: Size) -> Big {
+  claim if transform_is_exact() { result.value() == @value().power(exponent) }
+
   var total = one
   for bit in reverse 0..u64(exponent).bit_width() {
+    invariant if transform_is_exact() { total.value() == @value().power(exponent >> bit) }
+
     total = square(total.magnitude)
     if (exponent >> bit) % 2 == 1 { total = total.times(self) }
+    proof power_by_squaring(@value(), exponent, bit)
   }
 
   total
@@ -214,6 +229,13 @@ pub fn Big.shifted_to_nearest(self, bits: Int) -> Big {
 // The quotient is rounded toward zero, so the remainder has the dividend's sign.
 pub fn Big.divided_with_remainder(self, divisor: Big) -> (Big, Big) {
   require not divisor.is_zero()
+  claim if transform_is_exact() {
+    result.0.value() * divisor.value() + result.1.value() == @value()
+      and result.1.size() < divisor.size()
+      and result.1.value() == signed(@is_negative, result.1.size())
+      and result.0.value() == signed(@is_negative != divisor.is_negative, result.0.size())
+      and is_quotient(result.0.size(), @size(), divisor.size())
+  }
 
   (quotient, remainder) = divide(@magnitude, divisor.magnitude)
   (
@@ -223,10 +245,24 @@ pub fn Big.divided_with_remainder(self, divisor: Big) -> (Big, Big) {
 }
 
 // Rounds toward zero.
-pub fn Big.divided_by(self, divisor: Big) -> Big { @divided_with_remainder(divisor).0 }
+pub fn Big.divided_by(self, divisor: Big) -> Big {
+  claim if transform_is_exact() {
+    is_quotient(result.size(), @size(), divisor.size())
+      and result.value() == signed(@is_negative != divisor.is_negative, result.size())
+  }
 
-// Divides by halves, so that most of the work is done by fast products. Both have to be trimmed.
+  @divided_with_remainder(divisor).0
+}
+
+// Divides by halves, so that most of the work is done by fast products.
 fn divide(dividend: [u64], divisor: [u64]) -> (Big, Big) {
+  proved require is_trimmed(divisor)
+  claim if transform_is_exact() {
+    result.0.value() * value(divisor) + result.1.value() == value(dividend)
+      and 0 <= result.1.value() < value(divisor)
+      and result.0.value() >= 0
+  }
+
   quotient_size = dividend.size - divisor.size
   if min(quotient_size, divisor.size) < recursive_division_threshold {
     (quotient, remainder) = limbs.long_division(dividend, divisor)
@@ -239,6 +275,11 @@ fn divide(dividend: [u64], divisor: [u64]) -> (Big, Big) {
     (quotient, top_rest) = divide(dividend[dropped..], divisor[dropped..])
     rest = joined(top_rest, dividend[..dropped])
       .minus(quotient.times(from_limbs(false, copy divisor[..dropped])))
+    proof if transform_is_exact() {
+      top_limbs_give_quotient(dividend, divisor, dropped, quotient.value(), top_rest.value())
+      prove rest.value() == value(dividend) - quotient.value() * value(divisor)
+    }
+
     if not rest.is_negative { return (quotient, rest) }
     return (quotient.minus(one), rest.plus_signed(false, divisor))
   }
@@ -246,13 +287,20 @@ fn divide(dividend: [u64], divisor: [u64]) -> (Big, Big) {
   half = quotient_size / 2
   (high, high_rest) = divide(dividend[half..], divisor)
   (low, rest) = divide(joined(high_rest, dividend[..half]).magnitude, divisor)
+  proof {
+    meaning.value_splits(dividend, half)
+    meaning.place_in_bits(half)
+  }
+
   (high.shifted(64 * half).plus(low), rest)
 }
 
-// Returns the number whose limbs are those of `low`, with those of `high` above them.
 fn joined(high: Big, low: [u64]) -> Big {
+  claim result.value() == value(low) + place(low.size) * high.size()
+
   var magnitude = copy low
   magnitude.extend(high.magnitude)
+  proof meaning.value_of_join(low, high.magnitude)
   from_limbs(false, magnitude)
 }
 

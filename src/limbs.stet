@@ -1,5 +1,7 @@
 // The inner loops of big arithmetic. A number here is a slice of 64-bit limbs, with the least
 // significant first, and may have zeros at its top.
+part proofs/limbs
+
 import ./meaning { is_quotient, is_trimmed, place, value }
 
 // Returns the sum and the carry out of it. A carry is 0 or 1.
@@ -245,63 +247,24 @@ fn add_multiple(edit total: [u64], xs: [u64], factor: u64) -> u64 {
   carry
 }
 
-proof fn limb_product_fits(a: u64, b: u64) { claim a * b <= u64.max_value() * u64.max_value() }
-
-// Writes as much of a * b as fits in `out`.
-pub fn long_multiplication(edit out: [u64], a: [u64], b: [u64]) {
-  proved require every limb in out { limb == 0 }
-  claim value(out) == value(a) * value(b) % place(out.size)
-
-  // This is what has gone past the top.
-  spec var lost = 0
-  proof meaning.value_of_zeros(out)
-  for i, limb in b.first_items(out.size) {
-    invariant value(out) + lost * place(out.size) == value(a) * value(b[..i])
-    invariant every j in i + a.size..out.size { out[j] == 0 }
-
-    end = min(i + a.size, out.size)
-    spec before = out
-    carry = add_multiple(edit out[i..end], a[..end - i], limb)
-    spec added = out
-    proof {
-      meaning.part_changes(before, added, i, end)
-      meaning.place_of_sum(i, end - i)
-      prove value(added) + carry * place(end)
-        == value(before) + place(i) * value(a[..end - i]) * limb
-      prove value(b[..i + 1]) == value(b[..i]) + limb * place(i)
-    }
-
-    if end < out.size {
-      out[end] = carry
-      proof meaning.limb_changes(added, out, end)
-    } else {
-      spec lost += carry + value(a[end - i..]) * limb
-      proof meaning.value_splits(a, end - i)
-    }
-  }
-
-  proof {
-    used = min(b.size, out.size)
-    meaning.value_splits(b, used)
-    prove value(a) * value(b) == (lost + value(a) * value(b[used..])) * place(out.size) + value(out)
-    division_is_unique(
-      value(a) * value(b),
-      place(out.size),
-      lost + value(a) * value(b[used..]),
-      value(out),
-    )
-  }
-}
-
 // Subtracts xs * factor from `rest`, and returns the limb that's borrowed.
 fn subtract_multiple(edit rest: [u64], xs: [u64], factor: u64) -> u64 {
   require rest.size == xs.size
+  claim value(rest) - result * place(xs.size) == value(old rest) - value(xs) * factor
 
   var borrow: u64 = 0
   for i, limb in xs {
+    invariant rest[i..] == (old rest)[i..]
+    invariant value(rest[..i]) - borrow * place(i)
+      == value((old rest)[..i]) - value(xs[..i]) * factor
+
+    spec (before, borrowed) = (rest, borrow)
     (low, high) = multiply_add(limb, factor, borrow)
     borrow = high +% u64(rest[i] < low)
     rest[i] = rest[i] -% low
+    prove rest[i] - (borrow << 64) == before[i] - limb * factor - borrowed by {
+      limb_product_fits(limb, factor)
+    }
   }
 
   borrow
@@ -310,17 +273,38 @@ fn subtract_multiple(edit rest: [u64], xs: [u64], factor: u64) -> u64 {
 // Returns the remainder.
 pub fn divide_by_limb(edit xs: [u64], divisor: u64) -> u64 {
   require divisor > 0
+  claim result < divisor and value(xs) * divisor + result == value(old xs)
 
   var rest: u64 = 0
-  for i in reverse 0..xs.size { (xs[i], rest) = rest.div_wide(xs[i], divisor) }
+  for i in reverse 0..xs.size {
+    invariant rest < divisor and xs[..i] == (old xs)[..i]
+    invariant value(xs[i..]) * divisor + rest == value((old xs)[i..])
+
+    spec before = xs
+    (xs[i], rest) = rest.div_wide(xs[i], divisor)
+    proof {
+      meaning.value_splits(xs[i..], 1)
+      meaning.value_splits((old xs)[i..], 1)
+      prove xs[i + 1..] == before[i + 1..]
+    }
+  }
+
   rest
 }
 
-// Returns the quotient and the remainder, by Knuth's algorithm D. The divisor has to be trimmed.
+// Returns the quotient and the remainder, by Knuth's algorithm D.
 pub fn long_division(dividend: [u64], divisor: [u64]) -> (List<u64>, List<u64>) {
   require divisor.size > 0
+  proved require is_trimmed(divisor)
+  claim value(result.0) * value(divisor) + value(result.1) == value(dividend)
+  claim value(result.1) < value(divisor)
 
-  if dividend.size < divisor.size { return ([], copy dividend) }
+  proof meaning.top_limb_counts(divisor)
+  if dividend.size < divisor.size {
+    proof meaning.place_grows(dividend.size, divisor.size - 1)
+    return ([], copy dividend)
+  }
+
   if divisor.size == 1 {
     var quotient = copy dividend
     rest = divide_by_limb(edit quotient, divisor[0])
@@ -334,24 +318,70 @@ pub fn long_division(dividend: [u64], divisor: [u64]) -> (List<u64>, List<u64>) 
   scaled = padded[..size]
   var rest = shifted_left(dividend, shift)
   var quotient = List.filled(rest.size - size, u64(0))
-  for at in reverse 0..quotient.size {
-    top = rest[at + size]
-    var estimate = u64.max_value()
-    if top < scaled[size - 1] {
-      estimate = top.div_wide(rest[at + size - 1], scaled[size - 1]).0
-    }
-
-    // The top limb wraps while the estimate is too high, and comes back to zero when it's right.
-    rest[at + size] = top -% subtract_multiple(edit rest[at..at + size], scaled, estimate)
-    while rest[at + size] != 0 {
-      estimate -= 1
-      _ = add_into(edit rest[at..at + size + 1], scaled)
-    }
-
-    quotient[at] = estimate
+  proof {
+    scaling_fits(divisor, padded, shift)
+    first_rest_is_small(dividend, divisor, rest, shift)
   }
 
-  (quotient, shifted_right(rest[..size], shift))
+  for at in reverse 0..quotient.size {
+    invariant value(rest[at..at + size]) < value(scaled)
+    invariant value(rest[..at + size]) + place(at) * value(quotient[at..]) * value(scaled)
+      == value(dividend) * pow2(shift)
+
+    spec (before, found) = (rest, quotient)
+    quotient[at] = divide_once(edit rest[at..at + size + 1], scaled)
+    proof {
+      meaning.value_splits(before[..at + size + 1], at)
+      meaning.value_splits(rest[..at + size], at)
+      meaning.value_splits(quotient[at..], 1)
+      prove rest[..at] == before[..at] and quotient[at + 1..] == found[at + 1..]
+      prove value(rest[..at + size])
+        == value(before[..at + size + 1]) - place(at) * quotient[at] * value(scaled)
+      prove place(at) * value(quotient[at..])
+        == place(at) * quotient[at] + place(at + 1) * value(found[at + 1..])
+    }
+  }
+
+  remainder = shifted_right(rest[..size], shift)
+  proof scaling_cancels(
+    value(dividend),
+    value(divisor),
+    value(quotient),
+    value(remainder),
+    pow2(shift),
+  )
+  (quotient, remainder)
+}
+
+// Returns one limb of a quotient, and leaves the remainder.
+inline fn divide_once(edit rest: [u64], divisor: [u64]) -> u64 {
+  require divisor.size > 0, rest.size == divisor.size + 1
+  proved require value(rest[1..]) < value(divisor)
+  claim value(rest[..divisor.size]) == value(old rest) - result * value(divisor)
+  claim value(rest[..divisor.size]) < value(divisor)
+
+  size = divisor.size
+  top = rest[size]
+  var estimate = u64.max_value()
+  if top < divisor[size - 1] { estimate = top.div_wide(rest[size - 1], divisor[size - 1]).0 }
+  proof estimate_is_never_low(rest, divisor, estimate)
+
+  // The top limb wraps while the estimate is too high, and comes back to zero when it's right.
+  borrow = subtract_multiple(edit rest[..size], divisor, estimate)
+  rest[size] = top -% borrow
+  spec var wraps = Int(top < borrow)
+  while rest[size] != 0 {
+    invariant value(rest) - wraps * place(size + 1) == value(old rest) - estimate * value(divisor)
+    invariant value(old rest) < (estimate + 1) * value(divisor)
+
+    proof top_limb_shows_sign(rest, divisor, estimate, wraps, value(old rest))
+    estimate -= 1
+    _carry = add_into(edit rest, divisor)
+    spec wraps -= _carry
+  }
+
+  proof top_limb_shows_sign(rest, divisor, estimate, wraps, value(old rest))
+  estimate
 }
 
 pub fn shifted_left(xs: [u64], bits: Size) -> List<u64> {
@@ -424,23 +454,4 @@ simd fn shift_down(edit out: [u64], xs: [u64], bits: Int) {
   out[xs.size - 1] = xs[xs.size - 1] >> bits
   prove out[..xs.size - 1] == before[..xs.size - 1]
   proof limbs_shift_down(xs[xs.size - 1], 0, bits)
-}
-
-proof fn low_bits_move_up(limb: u64, bits: Int) {
-  require 0 < bits < 64
-  claim (limb <<% (64 - bits)) * pow2(bits) == (limb % pow2(bits)) << 64
-
-  pow2_is_shift(bits)
-  cases bits
-}
-
-proof fn limbs_shift_down(low: u64, high: u64, bits: Int) {
-  require 0 < bits < 64
-  claim ((low >> bits) | (high <<% (64 - bits))) * pow2(bits) + low % pow2(bits)
-    == low + ((high % pow2(bits)) << 64)
-
-  pow2_is_shift(bits)
-  low_bits_move_up(high, bits)
-  prove (low >> bits) | (high <<% (64 - bits)) == (low >> bits) + (high <<% (64 - bits)) by bits
-  prove (low >> bits) * pow2(bits) + low % pow2(bits) == low
 }

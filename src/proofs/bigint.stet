@@ -92,3 +92,43 @@ proof fn halves_round(n: Int, half: Int, halves: Int, wholes: Int) {
 
   cases halves == 2 * wholes
 }
+
+proof fn power_by_squaring(base: Int, exponent: Size, bit: Int) {
+  require 0 <= bit < 63
+
+  spec half = base.power(exponent >> (bit + 1))
+  claim base.power(exponent >> bit)
+    == half * half * if (exponent >> bit) % 2 == 1 { base } else { 1 }
+
+  prove exponent >> bit == 2 * (exponent >> (bit + 1)) + (exponent >> bit) % 2 by bits
+  power_of_sum(base, exponent >> (bit + 1), exponent >> (bit + 1))
+}
+
+proof fn top_limbs_give_quotient(
+  dividend: [u64],
+  divisor: [u64],
+  at: Int,
+  quotient: Int,
+  rest: Int,
+) {
+  require 0 < at < divisor.size <= dividend.size, is_trimmed(divisor)
+  require at == 2 * divisor.size - dividend.size - 2,
+    quotient >= 0,
+    0 <= rest < value(divisor[at..])
+  require quotient * value(divisor[at..]) + rest == value(dividend[at..])
+
+  spec left = value(dividend[..at]) + place(at) * rest - quotient * value(divisor[..at])
+  claim left == value(dividend) - quotient * value(divisor)
+  claim -value(divisor) <= left < value(divisor)
+
+  (top, short) = (value(divisor[at..]), dividend.size - divisor.size + 1)
+  meaning.value_splits(dividend, at)
+  meaning.value_splits(divisor, at)
+  meaning.top_limb_counts(divisor[at..])
+  meaning.place_of_sum(short, short)
+  mul_monotonic(place(short), top, quotient)
+  prove quotient < place(short)
+  mul_monotonic(quotient, top, place(at))
+  mul_monotonic(value(divisor[..at]), place(at), quotient)
+  mul_monotonic(rest + 1, top, place(at))
+}
