@@ -6,13 +6,15 @@
 part shortcuts
 
 import ./algebraic
-import ./ball { Ball }
+import ./ball { Ball, is_within_one_unit }
 import ./bigint { Big }
 import ./decimal
+import ./dyadic { Number, two_to, unity }
 import ./effort { Places }
 import ./curves { Point }
 import ./elementary { ShortRatio }
 import ./fraction { Fraction }
+import ./meaning { size_of }
 import ./newton
 import ./series
 
@@ -59,8 +61,13 @@ pub type Operation =
 data Request { real: Real, precision: Int }
 data Approximation { units: Big, precision: Int }
 
-// The number's size is below 2^magnitude.
 type Node { operation: Operation, shortcut: Shortcut?, magnitude: Int, best: Approximation? = none }
+
+// Says whether all that the node records is true of x.
+spec fn Node.is_true_of(self, x: Number) -> Bool {
+  size_of(x.grains) < two_to(@magnitude)
+    and if @best is some(best) { is_within_one_unit(best.units, best.precision, x) }
+}
 
 // A cosine and its sine are worked out together.
 type Result = one(Ball) | point(Point)
@@ -155,14 +162,36 @@ pub fn Reals.separate(edit self, real: Real) -> Nonzero? {
   // A number that's known to be tiny has no digits before this, so the effort counts from here.
   start = min(-@magnitude(real), max_magnitude) + guard_bits
   for extra in effort.attempts(decimal.bits_for(@effort)) {
-    around = @enclose(real, start + extra)
-    if around.excludes_zero() {
-      floor = around.center.abs().minus(bigint.one).bit_length() - 1 - around.precision
-      return Nonzero { real, is_negative: around.center.is_negative, floor }
-    }
+    precision = start + extra
+    if as_nonzero(real, @approximate(real, precision), precision) is some(found) { return found }
   }
 
   none
+}
+
+// Returns none if an approximation of the number doesn't tell it from zero.
+fn as_nonzero(real: Real, take units: Big, precision: Int) -> Nonzero? {
+  claim (result is none) == (units.size() < 2)
+  claim every x: Number {
+    if result is some(found) and is_within_one_unit(units, precision, x) {
+      found.real == real
+        and found.is_negative == (x.grains < 0)
+        and two_to(found.floor) <= size_of(x.grains)
+    }
+  }
+
+  is_negative = units.is_negative
+  spec (signed_units, size) = (units.value(), units.size())
+  least = units.abs().minus(bigint.one)
+  if least.sign() <= 0 { return none }
+  length = least.bit_length()
+  proof {
+    dyadic.two_to_more(-precision, length - 1)
+    mul_monotonic(pow2(length - 1) + 1, size, two_to(-precision))
+    dyadic.size_of_product(signed_units, two_to(-precision))
+  }
+
+  Nonzero { real, is_negative, floor: length - 1 - precision }
 }
 
 // Returns a ball that holds the number, and whose radius is one unit.
@@ -177,12 +206,25 @@ fn Reals.approximate(edit self, real: Real, precision: Int) -> Big {
 
 // Returns none if the request needs work.
 fn Reals.cached(self, request: Request) -> Big? {
-  if @is_negligible(request) { return bigint.zero }
+  claim every x: Number {
+    if result is some(units) and @nodes[request.real].is_true_of(x) {
+      is_within_one_unit(units, request.precision, x)
+    }
+  }
+
+  claim (result is none) == @needs_work(request)
+
+  if @is_negligible(request) {
+    proof dyadic.two_to_grows(@magnitude(request.real), -request.precision)
+    return bigint.zero
+  }
+
   best = try @nodes[request.real].best
   if best.precision < request.precision { return none }
 
   // With fewer bits, the old error is at most half a unit, and rounding adds at most another half.
-  best.units.shifted_to_nearest(request.precision - best.precision)
+  proof dyadic.two_to_grows(-best.precision, -request.precision)
+  ball.rounded(best.units, best.precision, request.precision)
 }
 
 // Says whether the number is smaller than one unit, so that zero approximates it.
@@ -258,6 +300,12 @@ fn Reals.refresh(edit self, request: Request) {
 
 // The precisions are chosen to make the ball narrow enough, but they aren't trusted to.
 fn Reals.store(edit self, request: Request, around: Ball) {
+  claim every x: Number {
+    if around.holds(x.grains) and (old self).nodes[request.real].is_true_of(x) {
+      @nodes[request.real].is_true_of(x)
+    }
+  }
+
   units = around.to_units(request.precision) else panic("an approximation is within one unit")
   @nodes[request.real].best = Approximation { units, precision: request.precision }
 }
