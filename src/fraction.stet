@@ -1,15 +1,31 @@
 // Exact fractions.
 import ./bigint { Big }
 import ./decimal
+import ./meaning
+import ./products { transform_is_exact }
 
 // A fraction is always in its lowest terms, so `==` compares values.
 pub type Fraction { pub readonly numerator: Big, pub readonly denominator: Big }
   where denominator.sign() > 0
 
+pub spec fn Fraction.above(self) -> Int { @numerator.value() }
+
+pub spec fn Fraction.below(self) -> Int {
+  claim result > 0
+
+  @denominator.value()
+}
+
+pub spec fn Fraction.is_ratio(self, above: Int, below: Int) -> Bool {
+  below != 0 and @above() * below == above * @below()
+}
+
 pub const zero = Fraction(0)
 pub const one = Fraction(1)
 
 pub fn Fraction.new(numerator: Int, denominator: Int = 1) -> Fraction {
+  claim if transform_is_exact() { result.is_ratio(numerator, denominator) }
+
   ratio(Big(numerator), Big(denominator))
 }
 
@@ -17,6 +33,7 @@ pub fn whole(take n: Big) -> Fraction { Fraction { numerator: n, denominator: bi
 
 pub fn ratio(numerator: Big, denominator: Big) -> Fraction {
   require not denominator.is_zero()
+  claim if transform_is_exact() { result.is_ratio(numerator.value(), denominator.value()) }
 
   common = numerator.gcd(denominator).times(Big(denominator.sign()))
   Fraction { numerator: numerator.divided_by(common), denominator: denominator.divided_by(common) }
@@ -29,10 +46,15 @@ pub fn Fraction.sign(self) -> Int { @numerator.sign() }
 // Returns the length of the longer of its two parts.
 pub fn Fraction.bit_length(self) -> Size { max(@numerator.bit_length(), @denominator.bit_length()) }
 
-pub fn Fraction.negated(self) -> Fraction { Fraction { ..self, numerator: @numerator.negated() } }
+pub fn Fraction.negated(self) -> Fraction {
+  claim result.is_ratio(-@above(), @below())
+
+  Fraction { ..self, numerator: @numerator.negated() }
+}
 
 pub fn Fraction.inverse(self) -> Fraction {
   require not @is_zero()
+  claim if transform_is_exact() { result.is_ratio(@below(), @above()) }
 
   Fraction { numerator: @denominator.times(Big(@sign())), denominator: @numerator.abs() }
 }
@@ -40,18 +62,37 @@ pub fn Fraction.inverse(self) -> Fraction {
 // Only a factor that the denominators share can cancel, so a long fraction plus a short one never
 // needs the gcd of two long numbers.
 pub fn Fraction.plus(self, other: Fraction) -> Fraction {
-  common = @denominator.gcd(other.denominator)
-  own_part = @denominator.divided_by(common)
-  total =
-    @numerator.times(other.denominator.divided_by(common)).plus(other.numerator.times(own_part))
-  canceled = total.gcd(common)
-  Fraction {
-    numerator: total.divided_by(canceled),
-    denominator: own_part.times(other.denominator.divided_by(canceled)),
+  claim if transform_is_exact() {
+    result.is_ratio(@above() * other.below() + other.above() * @below(), @below() * other.below())
   }
+
+  common = @denominator.gcd(other.denominator)
+  (own_part, other_part) = (@denominator.divided_by(common), other.denominator.divided_by(common))
+  total = @numerator.times(other_part).plus(other.numerator.times(own_part))
+  canceled = total.gcd(common)
+  (above, rest) = (total.divided_by(canceled), other.denominator.divided_by(canceled))
+  proof if transform_is_exact() {
+    prove other_part.value() * common.value() == other.below()
+    meaning.divides_its_multiples(
+      canceled.size(),
+      other_part.value() * (common.value() / canceled.size()),
+    )
+    prove rest.value() * canceled.value() == other.below()
+    prove above.value() * canceled.value() == total.value()
+    prove total.value() * common.value() == @above() * other.below() + other.above() * @below()
+    prove above.value() * other.below() == total.value() * rest.value()
+    prove above.value() * other.below() * @below()
+      == total.value() * common.value() * own_part.value() * rest.value()
+  }
+
+  Fraction { numerator: above, denominator: own_part.times(rest) }
 }
 
 pub fn Fraction.times(self, other: Fraction) -> Fraction {
+  claim if transform_is_exact() {
+    result.is_ratio(@above() * other.above(), @below() * other.below())
+  }
+
   left = ratio(@numerator, other.denominator)
   right = ratio(other.numerator, @denominator)
   Fraction {
@@ -61,12 +102,19 @@ pub fn Fraction.times(self, other: Fraction) -> Fraction {
 }
 
 pub fn Fraction.power(self, exponent: Size) -> Fraction {
+  claim if transform_is_exact() {
+    result.is_ratio(@above().power(exponent), @below().power(exponent))
+  }
+
   Fraction { numerator: @numerator.power(exponent), denominator: @denominator.power(exponent) }
 }
 
 // Returns none if the root isn't a fraction.
 pub fn Fraction.root(self, degree: Size) -> Fraction? {
   require @sign() >= 0, degree >= 1
+  claim if transform_is_exact() and result is some(root) {
+    @is_ratio(root.above().power(degree), root.below().power(degree))
+  }
 
   root = Fraction { numerator: @numerator.root(degree), denominator: @denominator.root(degree) }
   if root.power(degree) == self { root } else { none }

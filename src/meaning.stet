@@ -19,6 +19,15 @@ pub spec fn signed(is_negative: Bool, n: Int) -> Int {
   if is_negative { -n } else { n }
 }
 
+pub spec fn divides(divisor: Int, n: Int) -> Bool {
+  opaque
+
+  divisor > 0 and n % divisor == 0
+}
+
+// An Int in a spec type has no limit, so `every d: Divisor` covers divisors of any size.
+pub spec data Divisor { value: Int }
+
 // The weight of limb n, which is 2^(64 n).
 pub spec fn place(n: Int) -> Int {
   claim result > 0
@@ -195,4 +204,11 @@ pub proof fn same_remainder(a: Int, b: Int, multiple: Int, modulus: Int) {
   claim a % modulus == b % modulus
 
   division_is_unique(a, modulus, b / modulus + multiple, b % modulus)
+}
+
+pub proof fn divides_its_multiples(divisor: Int, times: Int) {
+  require divisor > 0
+  claim divides(divisor, times * divisor)
+
+  division_is_unique(size_of(times) * divisor, divisor, size_of(times), 0)
 }

@@ -3,7 +3,7 @@
 //
 // Whatever may be undecidable, such as whether a divisor is zero, is settled before the number is
 // made. So a number that exists can be approximated to any precision, and that never fails.
-part shortcuts
+part shortcuts, magnitudes
 
 import ./algebraic
 import ./ball { Ball, is_within_one_unit }
@@ -29,12 +29,6 @@ const max_direct_angle = 3
 
 // No number may have many more than a million digits before the point.
 pub const max_magnitude = decimal.bits_for(1_000_000)
-
-// A magnitude is only an upper bound, so this one serves for any number that's smaller still.
-const min_magnitude = -(1 << 40)
-
-// A larger magnitude than this is measured, so that overestimates don't multiply.
-const max_estimated_magnitude = 8
 
 pub data TooLarge {}
 
@@ -122,40 +116,6 @@ fn Reals.delegated(self, request: Request) -> Request {
 }
 
 fn Reals.magnitude(self, real: Real) -> Int { @nodes[real].magnitude }
-
-fn Reals.estimate_magnitude(edit self, operation: Operation) -> Int {
-  match operation {
-    :constant(x) => x.numerator.bit_length() - x.denominator.bit_length() + 1
-    :pi => 2
-    :sum(a, b) => max(@magnitude(a), @magnitude(b)) + 1
-    :product(a, b) => @magnitude(a) + @magnitude(b)
-    :inverse(x) => 1 - x.floor
-    :square_root(x) => (@magnitude(x.real) + 1).floor_div(2)
-    :exponential(x) => exponential_magnitude(@approximate(x, 0).plus(bigint.one))
-    :logarithm(x) => u64(max(@magnitude(x.real).abs(), x.floor.abs())).bit_width()
-    :sine(_) | :cosine(_) | :arctangent(_) | :inverse_tanh(_) => 1
-  }
-}
-
-// Returns a magnitude for e^x, where x is at most `ceiling`.
-fn exponential_magnitude(ceiling: Big) -> Int {
-  if Big(max_magnitude).is_below(ceiling) { fail TooLarge {} }
-  if ceiling.is_below(Big(min_magnitude)) { return min_magnitude }
-
-  // log2(e) is between these two numbers of millionths.
-  x = ceiling.to_int() else panic("its range was just checked")
-  max(x * 1_442_695, x * 1_442_696).floor_div(1_000_000) + 1
-}
-
-fn Reals.measure_magnitude(edit self, real: Real) {
-  var bits = 32
-  while @magnitude(real) > max_estimated_magnitude {
-    around = @enclose(real, bits - @magnitude(real))
-    @nodes[real].magnitude = min(@magnitude(real), around.magnitude())
-    if around.excludes_zero() { return }
-    bits *= 2
-  }
-}
 
 // Returns none if the number can't be told from zero with the effort that's allowed.
 pub fn Reals.separate(edit self, real: Real) -> Nonzero? {
@@ -298,7 +258,8 @@ fn Reals.refresh(edit self, request: Request) {
   }
 }
 
-// The precisions are chosen to make the ball narrow enough, but they aren't trusted to.
+// The precisions are chosen to make the ball narrow enough, but they aren't trusted to. Nor is the
+// estimate of the number's magnitude.
 fn Reals.store(edit self, request: Request, around: Ball) {
   claim every x: Number {
     if around.holds(x.grains) and (old self).nodes[request.real].is_true_of(x) {
@@ -307,6 +268,10 @@ fn Reals.store(edit self, request: Request, around: Ball) {
   }
 
   units = around.to_units(request.precision) else panic("an approximation is within one unit")
+  if around.least() is some(least) and least.magnitude() > @magnitude(request.real) {
+    panic("a number is below its magnitude")
+  }
+
   @nodes[request.real].best = Approximation { units, precision: request.precision }
 }
 

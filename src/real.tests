@@ -1,4 +1,6 @@
 import big { Integer }
+import sim
+import tasks
 import ./plain
 
 // Each step makes a number from the latest, and perhaps from an earlier one.
@@ -62,6 +64,10 @@ test "every approximation, cached or fresh, is within one unit" (
   var made: List<Pair> = [start(edit reals, first, 7)]
   for step in steps {
     if take_step(edit reals, made, step) is some(pair) { made.push(pair) }
+  }
+
+  for pair in made {
+    expect pair.truth.magnitude.bit_length() - plain.bits <= max(reals.magnitude(pair.real), -400)
   }
 
   for precision in precisions {
@@ -179,4 +185,36 @@ test "the logarithm of a product of small primes is within one unit" (
   pair = take_step(edit reals, [x], :logarithm) else panic("the operand is positive")
   expect plain.holds(reals.enclose(pair.real, precision), pair.truth)
   expect (reals.nodes[pair.real].shortcut is none) == (exponents[4] != 0)
+}
+
+test "log2(e) is in the range that an exponential's magnitude allows for" {
+  ln_2 = plain.logarithm(plain.whole(2))
+  expect ln_2.mul_int(least_bits_per_nat).compare(plain.whole(1_000_000)) < 0
+  expect ln_2.mul_int(most_bits_per_nat).compare(plain.whole(1_000_000)) > 0
+}
+
+// An estimate is tightest next to a power of two, and a number is first taken for zero at the
+// precision that's minus its magnitude.
+test "a number is within one unit on both sides of being negligible" {
+  var reals = Reals(100)
+  (numerator, denominator) =
+    (each(1, 1023, 1024, 1025, -1023, -4095), each(1, 3, 64, 1024, 1 << 20))
+  operand = start(edit reals, numerator, denominator)
+  step = each(Step.sum(0), :product(0), :inverse, :square_root, :exponential, :logarithm, :sine)
+  for pair in [operand, take_step(edit reals, [operand], step) else return] {
+    edge = -reals.magnitude(pair.real)
+    expect pair.truth.magnitude.bit_length() - plain.bits <= -edge
+    for precision in edge - 1..=edge + 2 {
+      expect plain.holds(reals.enclose(pair.real, precision), pair.truth)
+    }
+  }
+}
+
+test "an estimate that's too low is noticed when the number is worked out" {
+  sim.allow_panics(1)
+  expect tasks.isolated(() => {
+    var reals = Reals(100)
+    reals.nodes[reals.pi()].magnitude = 1
+    reals.approximate(reals.pi(), 50)
+  }) fails tasks.StopReport { .. }
 }

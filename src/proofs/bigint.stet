@@ -132,3 +132,45 @@ proof fn top_limbs_give_quotient(
   mul_monotonic(value(divisor[..at]), place(at), quotient)
   mul_monotonic(rest + 1, top, place(at))
 }
+
+proof fn divides_a_combination(divisor: Int, x: Int, y: Int, a: Int, b: Int) {
+  claim if divides(divisor, x) and divides(divisor, y) { divides(divisor, a * x + b * y) }
+
+  if divides(divisor, x) and divides(divisor, y) {
+    times = a * (x / divisor) + b * (y / divisor)
+    prove x == x / divisor * divisor and y == y / divisor * divisor
+    prove a * x + b * y == times * divisor
+    meaning.divides_its_multiples(divisor, times)
+  }
+}
+
+// A matrix whose determinant is 1 or -1 has an inverse of whole numbers.
+proof fn steps_keep_divisors(x: Int, y: Int, a: Int, b: Int, c: Int, d: Int) {
+  require size_of(a * d - b * c) == 1
+  claim have_same_divisors(a * x + b * y, c * x + d * y, x, y)
+
+  (u, v, sign) = (a * x + b * y, c * x + d * y, a * d - b * c)
+  prove x == sign * d * u + -sign * b * v and y == -sign * c * u + sign * a * v by {
+    prove d * u - b * v == sign * x and a * v - c * u == sign * y
+    cases sign == 1
+  }
+
+  prove every n: Divisor {
+    (divides(n.value, u) and divides(n.value, v)) == (divides(n.value, x) and divides(n.value, y))
+  } by {
+    divides_a_combination(n.value, x, y, a, b)
+    divides_a_combination(n.value, x, y, c, d)
+    divides_a_combination(n.value, u, v, sign * d, -sign * b)
+    divides_a_combination(n.value, u, v, -sign * c, sign * a)
+  }
+}
+
+proof fn divides_both(common: Int, a: Int, b: Int) {
+  require common != 0, have_same_divisors(common, 0, a, b)
+  claim divides(size_of(common), a) and divides(size_of(common), b)
+
+  n = Divisor { value: size_of(common) }
+  meaning.divides_its_multiples(n.value, signed(common < 0, 1))
+  meaning.divides_its_multiples(n.value, 0)
+  prove divides(n.value, a) and divides(n.value, b)
+}
