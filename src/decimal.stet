@@ -1,7 +1,12 @@
 // Big integers to and from decimal digits. Both directions split the digits in half, so that most
 // of the work is done by fast products.
+part proofs/decimal
+
 import ./bigint { Big }
 import ./limbs
+import ./meaning { is_quotient, place, value }
+import ./numerals { is_cut_off, is_digits, number }
+import ./products { transform_is_exact }
 
 // An Int holds any number of this many digits.
 const chunk_digits = 18
@@ -12,18 +17,30 @@ const max_direct_places = 700
 // A fraction is kept to this many more bits than its places need.
 const guard_bits = 16
 
-pub fn power_of_ten(exponent: Size) -> Big { Big(5).power(exponent).shifted(exponent) }
+pub fn power_of_ten(exponent: Size) -> Big {
+  claim if transform_is_exact() { result.value() == pow10(exponent) }
+
+  proof tens_are_fives_and_twos(exponent)
+  Big(5).power(exponent).shifted(exponent)
+}
 
 // Returns enough bits to tell apart numbers that differ in this decimal place. log2(10) is 3.3219.
-pub fn bits_for(places: Size) -> Size { (places * 3322).ceil_div(1000) }
+pub fn bits_for(places: Size) -> Size {
+  claim pow10(places) <= pow2(result) by { bits_cover_places(places, result) }
+
+  (places * 3322).ceil_div(1000)
+}
 
 // `digits` has to be one or more decimal digits.
 pub fn parse(digits: Str) -> Big {
+  claim if transform_is_exact() { result.value() == number(digits) }
+
   if digits.size <= chunk_digits {
     return Big(digits.parse_digits(10) else panic("the caller passes only digits"))
   }
 
   half = digits.size / 2
+  proof numerals.number_of_join(digits[..half], digits[half..])
   parse(digits[..half]).times(power_of_ten(digits.size - half)).plus(parse(digits[half..]))
 }
 
@@ -85,7 +102,7 @@ pub fn places_of_ratio(numerator: Big, denominator: Big, places: Size) -> (List<
       count = min(places - out.size, chunk_digits)
       scale = u64(10).pow(count)
       (chunk, remainder) = rest.mul_high(scale).div_wide(rest *% scale, divisor)
-      write_chunk(edit out, chunk, scale)
+      write_chunk(edit out, chunk, count, scale)
       rest = remainder
     }
 
@@ -105,14 +122,28 @@ pub fn places_of_ratio(numerator: Big, denominator: Big, places: Size) -> (List<
 type Fives { whole: Big, unit: Size, halves: List<Big> }
 
 fn Fives.new(places: Size) -> Fives {
-  levels = u64(places / max_direct_places).bit_width()
-  unit = places >> levels
-  var halves = List<Big>(), power = Big(5).power(unit)
-  for _ in 0..levels {
-    next = bigint.square(power.magnitude)
-    halves.push(replace(edit power, next))
+  claim if transform_is_exact() {
+    result.whole.value() == Int(5).power(places) and are_fives(result.halves, result.unit)
   }
 
+  claim can_split(places, result.unit, result.halves.size)
+
+  levels = u64(places / max_direct_places).bit_width()
+  unit = places >> levels
+  proof levels_suffice(places, levels, unit)
+  var halves = List<Big>(), power = Big(5).power(unit)
+  for level in 0..levels {
+    invariant halves.size == level
+    invariant if transform_is_exact() {
+      are_fives(halves, unit) and power.value() == Int(5).power(unit * pow2(level))
+    }
+
+    next = bigint.square(power.magnitude)
+    halves.push(replace(edit power, next))
+    proof power_of_sum(5, unit * pow2(level), unit * pow2(level))
+  }
+
+  proof power_of_sum(5, unit * pow2(levels), places - unit * pow2(levels))
   Fives { whole: power.times(Big(5).power(places - (unit << levels))), unit, halves }
 }
 
@@ -126,43 +157,166 @@ fn write(
   unit: Size,
   fives: [Big],
 ) {
+  spec can_write = transform_is_exact()
+    and are_fives(fives, unit)
+    and can_split(places, unit, fives.size)
+    and is_safe(fraction.value(), precision, places, margin_for(places, unit, fives.size))
+  claim if can_write {
+    appends(old out, out, places_of(fraction.value(), precision, places), places)
+  }
+
   five = fives.last() else return write_directly(edit out, fraction, precision, places)
   (first_places, fewer) = (unit << (fives.size - 1), fives[..fives.size - 1])
+  prove first_places == unit * pow2(fives.size - 1) by { pow2_is_shift(fives.size - 1) }
+  spec margin = margin_for(places, unit, fives.size)
+  proof if can_write { margins_suffice(places, unit, fives.size) }
   if 2 * places <= 3 * first_places {
+    proof if can_write {
+      less_margin(fraction.value(), precision, places, margin, margin_for(places, unit, fewer.size))
+    }
+
     return write(edit out, fraction, precision, places, unit, fewer)
   }
 
   kept = bits_for(places) + guard_bits
   short = fraction.shifted(kept - precision)
   rest = short.times(five).low_bits(kept - first_places)
-  write(edit out, padded(short, kept, first_places, five, rest), kept, first_places, unit, fewer)
+  spec cut = short.value()
+  first = padded(short, kept, first_places, five, rest)
+  proof if can_write {
+    later_places = places - first_places
+    cutting_costs_a_step(fraction.value(), precision, cut, kept, places, margin)
+    rest_by_fives(cut, kept, first_places, rest.value())
+    places_split(cut, kept, first_places, rest.value(), first_places, later_places, margin - 1)
+    less_margin(
+      first.value(),
+      kept,
+      first_places,
+      ample_margin,
+      margin_for(first_places, unit, fewer.size),
+    )
+    less_margin(
+      rest.value(),
+      kept - first_places,
+      later_places,
+      margin - 1,
+      margin_for(later_places, unit, fives.size),
+    )
+  }
+
+  write(edit out, first, kept, first_places, unit, fewer)
+  spec middle = out
   write(edit out, rest, kept - first_places, places - first_places, unit, fives)
+  proof if can_write {
+    appends_twice(
+      old out,
+      middle,
+      out,
+      places_of(cut, kept, first_places),
+      first_places,
+      places_of(rest.value(), kept - first_places, places - first_places),
+      places - first_places,
+    )
+  }
 }
 
 // Makes a fraction safe to write, without changing its first places. `five` is 5^places, and `rest`
 // is what comes after them. If that's under 1/2 of the last place, this adds from 1/8 to 1/4.
 fn padded(take fraction: Big, precision: Size, places: Size, five: Big, rest: Big) -> Big {
-  if rest.bit_length() == precision - places { return fraction }
-  fraction.plus(bigint.power_of_two(precision - places - five.bit_length() - 2))
+  spec is_split = 0 <= (old fraction).value() < pow2(precision)
+    and precision > places
+    and five.value() == Int(5).power(places)
+    and rest.value() == (old fraction).value() * five.value() % pow2(precision - places)
+  claim if is_split {
+    is_safe(result.value(), precision, places, ample_margin)
+      and places_of(result.value(), precision, places)
+        == places_of(fraction.value(), precision, places)
+  }
+
+  (rest_length, five_length) = (rest.bit_length(), five.bit_length())
+  proof if is_split {
+    padding_is_safe(fraction.value(), precision, places, rest.value(), rest_length, five_length)
+  }
+
+  if rest_length == precision - places { return fraction }
+  fraction.plus(bigint.power_of_two(precision - places - five_length - 2))
 }
 
 // Each product pushes a chunk out of the fraction's top, and leaves its lowest bits less needed.
 fn write_directly(edit out: List<u8>, fraction: Big, precision: Size, places: Size) {
+  spec can_write = places <= 3 * max_direct_places / 2
+    and is_safe(fraction.value(), precision, places, direct_margin)
+  spec wanted = places_of(fraction.value(), precision, places)
+  claim if can_write { appends(old out, out, wanted, places) }
+
   size = (bits_for(places) + guard_bits).ceil_div(64)
-  var rest = copy fraction.shifted(64 * size - precision).magnitude
+  short = fraction.shifted(64 * size - precision)
+  var rest = copy short.magnitude, left = places
   rest.grow_to(size, 0)
-  for done in 0..places by chunk_digits {
-    needed = (bits_for(places - done) + guard_bits).ceil_div(64)
-    scale = u64(10).pow(min(places - done, chunk_digits))
-    write_chunk(edit out, limbs.multiply_by_limb(edit rest[size - needed..], scale), scale)
+  proof if can_write {
+    pow2_grows(bits_for(places), 64 * size - guard_bits)
+    cutting_costs_a_step(
+      fraction.value(),
+      precision,
+      short.value(),
+      64 * size,
+      places,
+      direct_margin,
+    )
+    limbs_hold_fraction(short.magnitude, rest, size)
   }
+
+  // These are the limbs that are still in use, the digits so far, and the margin that's left.
+  spec var used = size
+  spec var written = 0
+  spec var margin = direct_margin - 1
+  while left > 0 {
+    invariant 0 <= left <= places and (bits_for(left) + guard_bits).ceil_div(64) <= used <= size
+    invariant if can_write {
+      rest.size == size
+        and left <= chunk_digits * margin
+        and is_safe(value(rest[size - used..]), 64 * used, left, margin)
+        and appends(old out, out, written, places - left)
+        and wanted == written * pow10(left) + places_of(value(rest[size - used..]), 64 * used, left)
+    }
+
+    (needed, count) = ((bits_for(left) + guard_bits).ceil_div(64), min(left, chunk_digits))
+    scale = u64(10).pow(count)
+    spec (before, so_far) = (rest, out)
+    chunk = limbs.multiply_by_limb(edit rest[size - needed..], scale)
+    proof if can_write {
+      ten_power(count)
+      pow2_grows(bits_for(left), 64 * needed - guard_bits)
+      chunk_comes_out(before[size - used..], rest[size - needed..], chunk, count, left, margin)
+    }
+
+    write_chunk(edit out, chunk, count, scale)
+    proof if can_write {
+      appends_twice(old out, so_far, out, written, places - left, chunk, count)
+      pow10_of_sum(count, left - count)
+    }
+
+    left -= count
+    spec used = needed
+    spec written = written * pow10(count) + chunk
+    spec margin -= 1
+  }
+
+  proof if can_write { no_places(value(rest[size - used..]), 64 * used) }
 }
 
-// Writes a number that's below a power of ten, with a digit for each of that power's zeros.
-fn write_chunk(edit out: List<u8>, chunk: u64, scale: u64) {
+// `scale` is 10^count, which every caller has already worked out.
+fn write_chunk(edit out: List<u8>, chunk: u64, _count: Size, scale: u64) {
+  claim if chunk < scale and scale == pow10(_count) { appends(old out, out, chunk, _count) }
+
   start = out.size
   out.extend_number(Int(scale + chunk), 10)
   out.remove(start)
+  proof if chunk < scale and scale == pow10(_count) {
+    one_then_chunk(chunk, _count)
+    prove out == old out + decimal(scale + chunk)[1..]
+    numerals.number_of_join(old out, decimal(scale + chunk)[1..])
+  }
 }
 
 pub fn text(n: Big) -> Text {

@@ -15,6 +15,16 @@ pub proof fn quotient_of_quotient(q: Int, middle: Int, n: Int, second: Int, firs
   mul_monotonic(middle + 1, (q + 1) * second, first)
 }
 
+pub proof fn factor_cancels(q: Int, n: Int, divisor: Int, factor: Int) {
+  require factor > 0
+  claim is_quotient(q, n * factor, divisor * factor) == is_quotient(q, n, divisor)
+}
+
+pub proof fn quotient_is_unique(q: Int, other: Int, n: Int, divisor: Int) {
+  require divisor > 0, is_quotient(q, n, divisor), is_quotient(other, n, divisor)
+  claim q == other
+}
+
 pub spec fn signed(is_negative: Bool, n: Int) -> Int {
   if is_negative { -n } else { n }
 }
