@@ -47,16 +47,49 @@ pub fn parse(digits: Str) -> Big {
 // Returns the digits of `n`, with zeros in front if there would be fewer than `min_width`.
 pub fn digits(n: Big, min_width: Size = 1) -> Text {
   require not n.is_negative
+  claim if transform_is_exact() {
+    is_digits(result)
+      and number(result) == n.value()
+      and result.size >= max(min_width, 1)
+      and (result.size == max(min_width, 1) or result[0] != '0')
+  }
 
-  if n.to_int() is some(small) { return small.zero_pad(min_width) }
+  if n.to_int() is some(small) {
+    proof padded_digits(small, min_width)
+    return small.zero_pad(min_width)
+  }
 
-  // They're the first places of (n + 1/2) / 10^width. log10(2) is 0.30103.
-  width = (n.bit_length() * 30_103).ceil_div(100_000)
+  // They're the first places of (n + 1/2) / 10^width. log10(2) is just under 28/93.
+  length = n.bit_length()
+  width = (length * 28).ceil_div(93)
   (fives, precision) = (Fives(width), bits_for(width) + guard_bits)
   fraction = n.shifted(1).plus(bigint.one).shifted(precision - width - 1).divided_by(fives.whole)
+  proof if transform_is_exact() {
+    places_cover_bits(length, width)
+    half_is_safe(n.value(), width, precision, fraction.value())
+    enough_margin(fraction.value(), precision, width, fives)
+  }
+
   var all = List<u8>()
   write(edit all, fraction, precision, width, fives.unit, fives.halves)
-  all[all.skip(0, "0")..].utf8_lossy().pad_start(min_width, '0')
+  zeros = all.skip(0, "0")
+  proof if transform_is_exact() {
+    prove is_digits(all) and number(all) == n.value() by {
+      unfold appends([], all, n.value(), width)
+    }
+
+    numerals.zeros_in_front(all, zeros)
+  }
+
+  short = all[zeros..].utf8_lossy()
+  prove if transform_is_exact() { short == all[zeros..] and short.size > 0 and short[0] != '0' }
+  text = "0".repeat(max(min_width - short.size, 0)) + short
+  proof if transform_is_exact() {
+    prove text.size == max(min_width, short.size) and text[text.size - short.size..] == short
+    numerals.zeros_in_front(text, text.size - short.size)
+  }
+
+  text
 }
 
 // Takes two numbers in units of 2^-precision, which aren't negative and are less than one in the
@@ -68,41 +101,115 @@ pub fn digits_of_bounds(
   precision: Size,
   places: Size,
 ) -> (List<u8>?, List<u8>) {
-  require precision >= bits_for(places) + guard_bits
+  require precision >= bits_for(places) + guard_bits, not low.is_negative
+  claim if transform_is_exact() {
+    lower = result.0 else result.1
+    is_cut_off(lower, places, low.value(), pow2(precision))
+      and is_cut_off(result.1, places, high.value(), pow2(precision))
+      and lower.size == result.1.size > places
+  }
 
   // This is what's cut off the higher number, in units of 2^-(precision - places) of the last
   // place.
   (fives, fraction) = (Fives(places), high.low_bits(precision))
   rest = fraction.times(fives.whole).low_bits(precision - places)
   gap = (copy high).minus(low).times(fives.whole)
-  if gap.is_negative or gap.bit_length() > precision - places { panic("the bounds are close") }
+  gap_length = gap.bit_length()
+  if gap.is_negative or gap_length > precision - places { panic("the bounds are close") }
 
-  var upper = digits(high.shifted(-precision)).into_bytes()
+  whole = high.shifted(-precision)
+  var upper = digits(whole).into_bytes()
   upper.reserve_exact(places + chunk_digits)
+  spec (before, part) = (upper, fraction.value())
   safe = padded(fraction, precision, places, fives.whole, rest)
+  proof if transform_is_exact() { enough_margin(safe.value(), precision, places, fives) }
   write(edit upper, safe, precision, places, fives.unit, fives.halves)
-  if not rest.is_below(gap) { return (none, upper) }
+  proof if transform_is_exact() {
+    prove high.value() >= low.value()
+    prove is_digits(upper)
+        and upper.size > places
+        and number(upper) == whole.value() * pow10(places) + places_of(part, precision, places) by {
+      unfold appends(before, upper, places_of(part, precision, places), places)
+    }
 
-  var lower = copy upper
+    pow2_grows(gap_length, precision - places)
+    bounds_share_digits(
+      low.value(),
+      high.value(),
+      precision,
+      places,
+      whole.value(),
+      rest.value(),
+      number(upper),
+    )
+  }
+
+  if not rest.is_below(gap) { return (none, upper) }
+  (one_less(upper), upper)
+}
+
+fn one_less(digits: [u8]) -> List<u8> {
+  claim result.size == digits.size
+  claim if is_digits(digits) { is_digits(result) and number(result) == number(digits) - 1 }
+
+  var lower = copy digits
   last = lower.find_last_where(digit => digit != '0') else panic("the lower bound isn't negative")
   lower[last] -= 1
   lower[last + 1..].fill('9')
-  (lower, upper)
+  proof if is_digits(digits) {
+    numerals.number_splits(digits, last + 1)
+    numerals.number_splits(lower, last + 1)
+    numerals.number_of_zeros(digits[last + 1..])
+    numerals.number_of_nines(lower[last + 1..])
+    prove lower[..last] == digits[..last]
+    prove number(lower[..last + 1]) == number(digits[..last + 1]) - 1
+  }
+
+  lower
 }
 
 // Returns the first places of a fraction below 1, and whether that's all of them. If so, it leaves
 // out the zeros at the end.
 pub fn places_of_ratio(numerator: Big, denominator: Big, places: Size) -> (List<u8>, Bool) {
   require not numerator.is_negative, numerator.is_below(denominator)
+  claim if transform_is_exact() {
+    (found, is_exact) = result
+    is_cut_off(found, found.size, numerator.value(), denominator.value())
+      and is_exact == (number(found) * denominator.value() == numerator.value() * pow10(found.size))
+      and (is_exact or found.size == places)
+  }
 
+  spec (above, below) = (numerator.value(), denominator.value())
   var out = List<u8>(), is_exact = false
   if denominator.magnitude is [divisor] {
     var rest = numerator.magnitude.first() else 0
+    proof {
+      meaning.top_limb_counts(numerator.magnitude)
+      meaning.place_grows(1, max(numerator.magnitude.size - 1, 1))
+    }
+
     while rest != 0 and out.size < places {
+      invariant rest < divisor and out.size <= places and is_digits(out)
+      invariant number(out) * below + rest == above * pow10(out.size)
+
       count = min(places - out.size, chunk_digits)
       scale = u64(10).pow(count)
       (chunk, remainder) = rest.mul_high(scale).div_wide(rest *% scale, divisor)
+      proof {
+        ten_power(count)
+        pow10_of_sum(out.size, count)
+        prove chunk * divisor + remainder == rest * scale
+        prove chunk < scale
+      }
+
+      spec before = out
       write_chunk(edit out, chunk, count, scale)
+      prove number(out) == number(before) * scale + chunk
+          and out.size == before.size + count
+          and is_digits(out) by {
+        unfold appends(before, out, chunk, count)
+      }
+
       rest = remainder
     }
 
@@ -110,10 +217,31 @@ pub fn places_of_ratio(numerator: Big, denominator: Big, places: Size) -> (List<
   } else {
     (scaled, rest) = numerator.times(power_of_ten(places)).divided_with_remainder(denominator)
     (out, is_exact) = (digits(scaled, places).into_bytes(), rest.is_zero())
+    proof if transform_is_exact() {
+      mul_monotonic(above + 1, below, pow10(places))
+      prove scaled.value() < pow10(places)
+      if out.size > max(places, 1) {
+        numerals.first_digit_counts(out)
+        pow10_grows(places, out.size - 1)
+      }
+    }
+
     out.truncate(places)
+    prove if transform_is_exact() {
+      out.size == places and number(out) * below + rest.value() == above * pow10(places)
+    }
   }
 
-  while is_exact and out.ends_with("0") { out.pop() }
+  while is_exact and out.ends_with("0") {
+    invariant if transform_is_exact() {
+      is_cut_off(out, out.size, above, below)
+        and is_exact == (number(out) * below == above * pow10(out.size))
+        and (is_exact or out.size == places)
+    }
+
+    out.pop()
+  }
+
   (out, is_exact)
 }
 

@@ -39,6 +39,14 @@ pub proof fn number_of_zeros(digits: [u8]) {
   claim number(digits) == 0
 }
 
+pub proof fn zeros_in_front(digits: [u8], count: Int) {
+  require 0 <= count <= digits.size, every i in 0..count { digits[i] == '0' }
+  claim number(digits) == number(digits[count..])
+
+  number_of_join(digits[..count], digits[count..])
+  number_of_zeros(digits[..count])
+}
+
 pub proof fn number_of_nines(digits: [u8]) {
   require every c in digits { c == '9' }
   claim number(digits) == pow10(digits.size) - 1

@@ -373,3 +373,102 @@ proof fn one_then_chunk(chunk: Int, count: Int) {
     prove digits == decimal(pow10(count - 1) + chunk / 10) + [u8('0' + chunk % 10)]
   }
 }
+
+proof fn padded_digits(n: Int, width: Int) {
+  require 0 <= n < 1 << 63
+
+  spec digits = zero_padded(n, width)
+  claim is_digits(digits) and number(digits) == n and digits.size >= max(width, 1)
+  claim digits.size == max(width, 1) or digits[0] != '0'
+
+  number_reads_back(n, width)
+  decimal_back(n)
+  numerals.zeros_in_front(digits, digits.size - decimal(n).size)
+  no_zero_in_front(n)
+}
+
+proof fn no_zero_in_front(n: Int) {
+  require n >= 0
+  claim decimal(n).size >= 1 and if n == 0 { decimal(n).size == 1 } else { decimal(n)[0] != '0' }
+}
+
+proof fn places_cover_bits(bits: Int, places: Int) {
+  require bits >= 0, 28 * bits <= 93 * places
+  claim pow2(bits) <= pow10(places)
+
+  shift_is_power(93)
+  prove Int(2).power(93) <= Int(10).power(28)
+  powers_keep_order(2, 93, 10, 28, bits, places)
+  ten_power(places)
+  two_power(bits)
+}
+
+// (n + 1/2) / 10^width has n's digits for its places, and then has half of the last to spare.
+proof fn half_is_safe(n: Int, width: Int, precision: Int, fraction: Int) {
+  require width >= 0, 0 <= n < pow10(width), precision > width, precision >= guard_bits
+  require pow10(width) <= pow2(precision - guard_bits)
+  require is_quotient(fraction, (2 * n + 1) * pow2(precision - width - 1), Int(5).power(width))
+  claim places_of(fraction, precision, width) == n
+    and is_safe(fraction, precision, width, ample_margin)
+
+  half = pow2(precision - 1)
+  tens_are_fives_and_twos(width)
+  pow2_of_sum(precision - width - 1, width)
+  meaning.factor_cancels(
+    fraction,
+    (2 * n + 1) * pow2(precision - width - 1),
+    Int(5).power(width),
+    pow2(width),
+  )
+  prove is_quotient(fraction, (2 * n + 1) * half, pow10(width))
+  pow2_grows(precision - guard_bits, precision - 1)
+  prove pow2(precision) == 2 * half and 2 * pow10(width) <= half
+  places_are(fraction, precision, width, n)
+  mul_monotonic(n + 1, pow10(width), pow2(precision))
+}
+
+proof fn enough_margin(fraction: Int, precision: Int, places: Int, fives: Fives) {
+  require is_safe(fraction, precision, places, ample_margin), fives.halves.size <= 64
+  claim is_safe(fraction, precision, places, margin_for(places, fives.unit, fives.halves.size))
+
+  less_margin(
+    fraction,
+    precision,
+    places,
+    ample_margin,
+    margin_for(places, fives.unit, fives.halves.size),
+  )
+}
+
+// `upper` is the higher bound, cut off. The lower one's is the same, or is one less if the gap
+// between them is more than what was cut off.
+proof fn bounds_share_digits(
+  low: Int,
+  high: Int,
+  precision: Int,
+  places: Int,
+  whole: Int,
+  rest: Int,
+  upper: Int,
+) {
+  spec (fraction, gap) = (high % pow2(precision), (high - low) * Int(5).power(places))
+
+  require 0 <= low <= high, 0 <= places <= precision, gap < pow2(precision - places)
+  require is_quotient(whole, high, pow2(precision))
+  require rest == fraction * Int(5).power(places) % pow2(precision - places)
+  require upper == whole * pow10(places) + places_of(fraction, precision, places)
+
+  claim is_quotient(upper, high * pow10(places), pow2(precision))
+  claim is_quotient(upper - Int(rest < gap), low * pow10(places), pow2(precision))
+
+  (twos, unit) = (pow2(places), pow2(precision - places))
+  division_is_unique(high, pow2(precision), whole, high - whole * pow2(precision))
+  rest_by_fives(fraction, precision, places, rest)
+  tens_are_fives_and_twos(places)
+  pow2_of_sum(precision - places, places)
+  prove high * pow10(places) == (upper * unit + rest) * twos
+  prove low * pow10(places) == (upper * unit + rest - gap) * twos
+  mul_nonnegative(high - low, Int(5).power(places))
+  meaning.factor_cancels(upper, upper * unit + rest, unit, twos)
+  meaning.factor_cancels(upper - Int(rest < gap), upper * unit + rest - gap, unit, twos)
+}
