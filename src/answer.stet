@@ -5,9 +5,13 @@ import ./ball { Ball }
 import ./bigint { Big }
 import ./decimal
 import ./digits { Tape }
+import ./dyadic { Number, two_to, unity }
 import ./effort { Places }
 import ./expression
 import ./fraction { Fraction }
+import ./meaning { size_of }
+import ./numerals { Ratio, is_cut_off, is_start_of, number }
+import ./products { transform_is_exact }
 import ./real { Real, Reals }
 import ./value { Problem }
 
@@ -45,8 +49,33 @@ pub type Answer {
   whole_size: Size = 0,
   pub readonly ending: Ending = :goes_on,
 }
+  claim @whole_size <= @tape.digits.size
+  claim if @whole_size == 0 { @tape.digits.is_empty() } else { @is_negative is not none }
+
+  // Nothing that has been shown ever changes: not the sign, the point or a digit.
+  claim every method {
+    (old @tape.digits).is_prefix_of(@tape.digits)
+      and (old @whole_size == 0 or @whole_size == old @whole_size)
+      and (old @is_negative is none or @is_negative == old @is_negative)
+  }
+
+// Says whether all that's settled is true of q.
+pub spec fn Answer.is_true_of(self, q: Ratio) -> Bool {
+  places = @tape.digits.size - @whole_size
+  q.below > 0
+    and (if @is_negative is some(is_negative) { is_negative == (q.above < 0) })
+    and (if @whole_size > 0 { is_cut_off(@tape.digits, places, size_of(q.above), q.below) })
+    and if @ending is :exact {
+      number(@tape.digits) * q.below == size_of(q.above) * pow10(places)
+    }
+}
+
+spec fn as_ratio(x: Number) -> Ratio { Ratio { above: x.grains, below: unity() } }
+spec fn ratio_of(x: Fraction) -> Ratio { Ratio { above: x.above(), below: x.below() } }
 
 pub fn Answer.new(text: Str, effort: Places) -> Answer {
+  claim if succeeds and result.source is :fraction(x) { result.is_true_of(ratio_of(x)) }
+
   var reals = Reals(effort)
   (source, is_negative) = evaluate(edit reals, text) catch e {
     fail match e {
@@ -71,14 +100,12 @@ pub fn Answer.new(text: Str, effort: Places) -> Answer {
 
 // Also returns whether the value is negative. If that's undecided, more places may yet settle it.
 fn evaluate(edit reals: Reals, text: Str) -> (Source, Bool?) {
-  result = expression.evaluate(edit reals, expression.parse(text))
-  source: Source = if result.fraction() is some(x) {
-    :fraction(x)
-  } else {
-    :real(value.to_real(edit reals, result))
-  }
+  claim if succeeds and result.0 is :fraction(x) { result.1 == some(x.above() < 0) }
 
-  sign = value.sign(edit reals, result, "the answer") catch Problem(_) { return (source, none) }
+  found = expression.evaluate(edit reals, expression.parse(text))
+  if found.fraction() is some(x) { return (:fraction(x), x.sign() < 0) }
+  source = Source.real(value.to_real(edit reals, found))
+  sign = value.sign(edit reals, found, "the answer") catch Problem(_) { return (source, none) }
   (source, sign < 0)
 }
 
@@ -104,6 +131,23 @@ pub fn Answer.needs_work(self, places: Size) -> Bool { @ending is :goes_on and n
 
 // Settles at least this many places, unless the answer ends or gets stuck first.
 pub fn Answer.reach(edit self, wanted: Size) {
+  claim if transform_is_exact() { not @needs_work(wanted) }
+
+  // A fraction's digits are true.
+  claim if transform_is_exact() and @source is :fraction(x) and (old self).is_true_of(ratio_of(x)) {
+    @is_true_of(ratio_of(x))
+  }
+
+  // So are any other number's, as long as it's in each ball that's found for it.
+  claim every x: Number {
+    if transform_is_exact()
+        and @source is :real(_)
+        and (old self).is_true_of(as_ratio(x))
+        and every Reals.enclose(_, _, _) returned around { around.holds(x.grains) } {
+      @is_true_of(as_ratio(x))
+    }
+  }
+
   if not @needs_work(wanted) { return }
   stride = digits.next_stride(@places().size, wanted)
   match @source {
@@ -113,44 +157,142 @@ pub fn Answer.reach(edit self, wanted: Size) {
 }
 
 fn Answer.expand_fraction(edit self, x: Fraction, places: Size) {
+  claim @source == old @source
+  claim if transform_is_exact() { not @needs_work(places) }
+  claim if transform_is_exact() and (old self).is_true_of(ratio_of(x)) and old @ending is :goes_on {
+    @is_true_of(ratio_of(x))
+  }
+
   (whole, rest) = (copy x.numerator).abs().divided_with_remainder(x.denominator)
   (after_point, is_exact) = decimal.places_of_ratio(rest, x.denominator, places)
   before_point = decimal.digits(whole)
+  found = concat([before_point, after_point])
+  proof if transform_is_exact() {
+    prove found == before_point + after_point
+    prove found.size == before_point.size + after_point.size
+    numerals.number_of_join(before_point, after_point)
+    prove size_of(x.above()) * pow10(after_point.size) - number(found) * x.below()
+      == rest.value() * pow10(after_point.size) - number(after_point) * x.below()
+    prove is_cut_off(found, after_point.size, size_of(x.above()), x.below())
+  }
+
+  @record(found, before_point.size)
+  spec known = @tape.digits.size - @whole_size
+  proof if transform_is_exact() and (old self).is_true_of(ratio_of(x)) {
+    prove is_cut_off(@tape.digits, known, size_of(x.above()), x.below())
+    if is_exact {
+      numerals.exact_stays_exact(
+        number(found),
+        after_point.size,
+        @tape.digits,
+        known,
+        size_of(x.above()),
+        x.below(),
+      )
+    }
+  }
+
   if is_exact { @ending = :exact }
-  @record(concat([before_point, after_point]), before_point.size)
 }
 
-fn Answer.expand_real(edit self, x: Real, wanted: Size, places: Size) {
+fn Answer.expand_real(edit self, real: Real, wanted: Size, places: Size) {
+  claim @source == old @source and not @needs_work(wanted)
+  claim every x: Number {
+    if transform_is_exact()
+        and old @ending is :goes_on
+        and (old self).is_true_of(as_ratio(x))
+        and every Reals.enclose(_, _, _) returned around { around.holds(x.grains) } {
+      @is_true_of(as_ratio(x))
+    }
+  }
+
   var boundary = "0"
   base = decimal.bits_for(places) + guard_bits
   for extra in effort.attempts(decimal.bits_for(@reals.effort), base) {
-    around = @reals.enclose(x, base + extra)
-    if around.excludes_zero() { @is_negative = around.center.is_negative }
-    is_negative = @is_negative else continue
-    (low, high) = bounding_digits(if is_negative { around.negated() } else { around }, places)
-    (count, whole_size) = (
-      digits.settled_count(if low is some(other) { other } else { high }, high),
-      high.size - places,
-    )
-    if count >= whole_size { @record(high[..count], whole_size) }
+    invariant @source == old @source and @ending == old @ending
+    invariant every x: Number {
+      if transform_is_exact()
+          and old @ending is :goes_on
+          and (old self).is_true_of(as_ratio(x))
+          and every Reals.enclose(_, _, _) returned around { around.holds(x.grains) } {
+        @is_true_of(as_ratio(x))
+      }
+    }
+
+    around = @reals.enclose(real, base + extra)
+    if @settle(around, places) is some(unsettled) { boundary = unsettled }
     if @has(wanted) { return }
-    boundary = boundary_text(is_negative, high[..count + 1].utf8_lossy(), whole_size)
   }
 
   reason = "the value is within 10^-{places + @reals.effort} of {boundary}, too close to tell which side it's on"
   @ending = :stuck(Refusal { verdict: :undecided, reason })
 }
 
-// Returns the digits of the two ends of a ball that holds a positive number, cut off at the same
-// place and padded to the same width. The lower end's are none if they're the same as the higher's.
-fn bounding_digits(around: Ball, places: Size) -> (List<u8>?, List<u8>) {
-  low = around.low()
-  decimal.digits_of_bounds(
-    if low.is_negative { bigint.zero } else { low },
-    around.high(),
-    around.precision,
-    places,
-  )
+// Records what a ball settles, up to this place. If it leaves a digit unsettled, this describes the
+// boundary that's in the way.
+fn Answer.settle(edit self, take around: Ball, places: Size) -> Text? {
+  claim @source == old @source and @ending == old @ending
+  claim every x: Number {
+    if transform_is_exact()
+        and @ending is :goes_on
+        and (old self).is_true_of(as_ratio(x))
+        and around.holds(x.grains) {
+      @is_true_of(as_ratio(x))
+    }
+  }
+
+  if around.excludes_zero() {
+    if @is_negative == not around.center.is_negative { panic("the sign never changes") }
+    @is_negative = around.center.is_negative
+  }
+
+  is_negative = try @is_negative
+  (high, count) = settled_digits(if is_negative { around.negated() } else { around }, places)
+  whole_size = high.size - places
+  if count >= whole_size { @record(high[..count], whole_size) }
+  if count == high.size { return none }
+  boundary_text(is_negative, high[..count + 1].utf8_lossy(), whole_size)
+}
+
+// Takes a ball that holds a positive number. Returns the digits of its higher end, cut off at this
+// place, and how many of them are settled.
+fn settled_digits(around: Ball, places: Size) -> (List<u8>, Size) {
+  claim result.1 <= result.0.size and if transform_is_exact() { result.0.size > places }
+  claim every x: Number {
+    settled_places = result.1 - (result.0.size - places)
+    if transform_is_exact() and x.grains >= 0 and around.holds(x.grains) and settled_places >= 0 {
+      is_cut_off(result.0[..result.1], settled_places, x.grains, unity())
+    }
+  }
+
+  (bottom, top) = (around.low(), around.high())
+  low_end = if bottom.is_negative { bigint.zero } else { bottom }
+  (low, high) = decimal.digits_of_bounds(low_end, top, around.precision, places)
+  count = digits.settled_count(if low is some(other) { other } else { high }, high)
+  prove every x: Number {
+    if transform_is_exact()
+        and x.grains >= 0
+        and around.holds(x.grains)
+        and count >= high.size - places {
+      is_cut_off(high[..count], count - (high.size - places), x.grains, unity())
+    }
+  } by {
+    unit = pow2(around.precision)
+    dyadic.two_to_more(-around.precision, around.precision)
+    mul_monotonic(low_end.value() * two_to(-around.precision), x.grains, unit)
+    mul_monotonic(x.grains, top.value() * two_to(-around.precision), unit)
+    numerals.shared_digits_are_true(
+      low else high,
+      high,
+      count,
+      places,
+      (low_end.value(), top.value()),
+      unit,
+      as_ratio(x),
+    )
+  }
+
+  (high, count)
 }
 
 // Describes the number that has these leading digits, and then only zeros.
@@ -162,6 +304,11 @@ fn boundary_text(is_negative: Bool, leading: Str, whole_size: Size) -> Text {
 }
 
 fn Answer.record(edit self, settled: [u8], whole_size: Size) {
+  require 0 < whole_size <= settled.size, @is_negative is not none
+  claim @whole_size == whole_size and @tape.digits.size >= settled.size
+  claim @tape.digits == settled or (@tape.digits == old @tape.digits and old @whole_size > 0)
+  claim @source == old @source and @ending == old @ending
+
   if @whole_size != 0 and @whole_size != whole_size { panic("the point never moves") }
   @tape.extend(settled)
   @whole_size = whole_size

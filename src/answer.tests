@@ -1,3 +1,6 @@
+import sim
+import tasks
+
 fn shown(text: Str, places: Size) -> Text {
   var answer = Answer(text, 100) catch refusal { return "{refusal}" }
   answer.reach(places)
@@ -91,4 +94,15 @@ test "scrolling a row at a time seldom has to work" {
   }
 
   expect strides == 7
+}
+
+test "a ball that contradicts what has been shown is never believed" {
+  sim.allow_panics(1)
+  units = each(-7 << 40, 5 << 40, 70 << 40)
+  expect tasks.isolated(() => {
+    var answer = Answer("pi + 0.25", 100) catch _ { return "" }
+    answer.reach(3)
+    _ = answer.settle(ball.within_one_unit(Big(units + (1 << 39) + 12_345), 40), 3)
+    answer.text(3)
+  }) fails tasks.StopReport { .. }
 }

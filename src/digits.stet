@@ -12,7 +12,7 @@ spec fn is_at_most(a: [u8], b: [u8]) -> Bool {
 pub fn settled_count(low: [u8], high: [u8]) -> Size {
   require low.size == high.size
 
-  claim result <= low.size
+  claim result <= low.size and low[..result] == high[..result]
 
   // No digit is a guess: whichever number between the bounds is the truth, it has these digits.
   claim every truth: List<u8> {
@@ -42,6 +42,7 @@ pub fn Tape.new() -> Tape { Tape {} }
 pub fn Tape.extend(edit self, settled: [u8]) {
   claim settled.is_prefix_of(@digits)
   claim @digits.size == max((old @digits).size, settled.size)
+  claim @digits == old @digits or @digits == settled
 
   shared = min(@digits.size, settled.size)
   if @digits[..shared] != settled[..shared] { panic("settled digits never disagree") }

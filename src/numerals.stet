@@ -1,5 +1,5 @@
 // The words that the claims about decimal digits are written in. None of this is compiled.
-import ./meaning { is_quotient }
+import ./meaning { is_quotient, size_of }
 
 pub spec fn is_digits(text: [u8]) -> Bool {
   every c in text { '0' <= c <= '9' }
@@ -12,6 +12,17 @@ pub spec fn number(digits: [u8]) -> Int { value_of_digits(digits, 10) }
 // at that place.
 pub spec fn is_cut_off(digits: [u8], places: Int, above: Int, below: Int) -> Bool {
   is_digits(digits) and is_quotient(number(digits), above * pow10(places), below)
+}
+
+// Any fraction. An Int in a spec type has no limit, so `every q: Ratio` covers them all.
+pub spec data Ratio { above: Int, below: Int }
+
+// Says whether q starts with these digits. `whole` has its sign too, if it's negative.
+pub spec fn is_start_of(whole: [u8], places: [u8], q: Ratio) -> Bool {
+  has_sign = whole.size > 0 and whole[0] == '-'
+  has_sign == (q.above < 0)
+    and whole.size > Int(has_sign)
+    and is_cut_off(whole[Int(has_sign)..] + places, places.size, size_of(q.above), q.below)
 }
 
 pub proof fn number_fits(digits: [u8]) {
@@ -73,4 +84,50 @@ pub proof fn fewer_places(digits: [u8], places: Int, count: Int, above: Int, bel
   mul_monotonic(kept * scale, number(digits), below)
   mul_monotonic(number(digits) + 1, (kept + 1) * scale, below)
   meaning.factor_cancels(kept, above * pow10(places - dropped), below, scale)
+}
+
+// Whatever lies between two numbers has the digits that they share.
+pub proof fn shared_digits_are_true(
+  low: [u8],
+  high: [u8],
+  count: Int,
+  places: Int,
+  ends: (Int, Int),
+  unit: Int,
+  q: Ratio,
+) {
+  spec dropped = high.size - count
+
+  require low.size == high.size, 0 <= dropped <= places, count >= 0, low[..count] == high[..count]
+  require is_cut_off(low, places, ends.0, unit), is_cut_off(high, places, ends.1, unit)
+  require unit > 0, q.below > 0, ends.0 * q.below <= q.above * unit <= ends.1 * q.below
+
+  claim is_cut_off(high[..count], places - dropped, q.above, q.below)
+
+  (shared, scale) = (number(high[..count]), pow10(places - dropped))
+  fewer_places(low, places, count, ends.0, unit)
+  fewer_places(high, places, count, ends.1, unit)
+  mul_monotonic(shared * unit, ends.0 * scale, q.below)
+  mul_monotonic(ends.1 * scale + 1, (shared + 1) * unit, q.below)
+  mul_monotonic(ends.0 * q.below, q.above * unit, scale)
+  mul_monotonic(q.above * unit, ends.1 * q.below, scale)
+  meaning.factor_cancels(shared, q.above * scale, q.below, unit)
+}
+
+// A number that ends at some place leaves nothing out when it's cut off later.
+pub proof fn exact_stays_exact(
+  n: Int,
+  places: Int,
+  digits: [u8],
+  later: Int,
+  above: Int,
+  below: Int,
+) {
+  require 0 <= places <= later, below > 0, n * below == above * pow10(places)
+  require is_cut_off(digits, later, above, below)
+  claim number(digits) * below == above * pow10(later)
+
+  pow10_of_sum(places, later - places)
+  prove n * pow10(later - places) * below == above * pow10(later)
+  meaning.quotient_is_unique(number(digits), n * pow10(later - places), above * pow10(later), below)
 }
