@@ -10,7 +10,7 @@ import ./effort { Places }
 import ./expression
 import ./fraction { Fraction }
 import ./meaning { size_of }
-import ./numerals { Ratio, is_cut_off, is_start_of, number }
+import ./numerals { Ratio, is_all_of, is_cut_off, is_start_of, is_true_text, number }
 import ./products { transform_is_exact }
 import ./real { Real, Reals }
 import ./value { Problem }
@@ -111,8 +111,21 @@ fn evaluate(edit reals: Reals, text: Str) -> (Source, Bool?) {
 
 // Returns the sign and the digits before the point, or nothing if those aren't settled.
 pub fn Answer.whole_part(self) -> Text {
+  claim result.is_empty() == (@whole_size == 0)
+  claim every q: Ratio {
+    if @is_true_of(q) and @whole_size > 0 {
+      is_start_of(result, @places(), q) and if @ending is :exact { is_all_of(result, @places(), q) }
+    }
+  }
+
   sign = if @is_negative == true and @whole_size > 0 { "-" } else { "" }
-  "{sign}{@tape.digits[..@whole_size].utf8_lossy()}"
+  whole = "{sign}{@tape.digits[..@whole_size].utf8_lossy()}"
+  prove if numerals.is_digits(@tape.digits) and @whole_size > 0 {
+    whole == sign + @tape.digits[..@whole_size]
+      and numerals.without_sign(whole) + @places() == @tape.digits
+  }
+
+  whole
 }
 
 // Returns the digits after the point that are settled.
@@ -317,9 +330,23 @@ fn Answer.record(edit self, settled: [u8], whole_size: Size) {
 // Returns the settled digits up to this place, with "..." after them unless that's the whole
 // answer.
 pub fn Answer.text(self, places: Size) -> Text {
+  claim if @whole_size == 0 { result.is_empty() }
+  claim every q: Ratio {
+    if @is_true_of(q) and @whole_size > 0 { is_true_text(result, q) }
+  }
+
   if @whole_size == 0 { return "" }
-  shown = @places().first_items(places)
+  (whole, shown) = (@whole_part(), @places().first_items(places))
   point = if shown.is_empty() { "" } else { "." }
-  more = if @ending is :exact and shown.size == @places().size { "" } else { "..." }
-  "{@whole_part()}{point}{shown.utf8_lossy()}{more}"
+  goes_on = @ending is not :exact or shown.size < @places().size
+  text = "{whole}{point}{shown.utf8_lossy()}{if goes_on { "..." } else { "" }}"
+  prove every q: Ratio {
+    if @is_true_of(q) { is_true_text(text, q) }
+  } by {
+    numerals.fewer_places_start(whole, @places(), shown.size, q)
+    prove shown.utf8_lossy() == shown
+    numerals.text_reads_back(text, whole, shown, goes_on, q)
+  }
+
+  text
 }

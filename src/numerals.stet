@@ -19,10 +19,28 @@ pub spec data Ratio { above: Int, below: Int }
 
 // Says whether q starts with these digits. `whole` has its sign too, if it's negative.
 pub spec fn is_start_of(whole: [u8], places: [u8], q: Ratio) -> Bool {
-  has_sign = whole.size > 0 and whole[0] == '-'
-  has_sign == (q.above < 0)
-    and whole.size > Int(has_sign)
-    and is_cut_off(whole[Int(has_sign)..] + places, places.size, size_of(q.above), q.below)
+  digits = without_sign(whole)
+  (digits.size < whole.size) == (q.above < 0)
+    and digits.size > 0
+    and is_cut_off(digits + places, places.size, size_of(q.above), q.below)
+}
+
+// Reads a printed answer, such as "-3.14..." or "12", and says whether it's true of q. Without the
+// dots, it has to be all of q.
+pub spec fn is_true_text(text: [u8], q: Ratio) -> Bool {
+  goes_on = text.size >= 3 and text[text.size - 3..] == "..."
+  figure = text[..text.size - 3 * Int(goes_on)]
+  point = figure.find('.') else figure.size
+  (whole, places) = (figure[..point], figure[min(point + 1, figure.size)..])
+  is_start_of(whole, places, q) and (goes_on or is_all_of(whole, places, q))
+}
+
+pub spec fn is_all_of(whole: [u8], places: [u8], q: Ratio) -> Bool {
+  number(without_sign(whole) + places) * q.below == size_of(q.above) * pow10(places.size)
+}
+
+pub spec fn without_sign(whole: [u8]) -> [u8] {
+  if whole.size > 0 and whole[0] == '-' { whole[1..] } else { whole }
 }
 
 pub proof fn number_fits(digits: [u8]) {
@@ -130,4 +148,32 @@ pub proof fn exact_stays_exact(
   pow10_of_sum(places, later - places)
   prove n * pow10(later - places) * below == above * pow10(later)
   meaning.quotient_is_unique(number(digits), n * pow10(later - places), above * pow10(later), below)
+}
+
+pub proof fn fewer_places_start(whole: [u8], places: [u8], count: Int, q: Ratio) {
+  require is_start_of(whole, places, q), q.below > 0, 0 <= count <= places.size
+  claim is_start_of(whole, places[..count], q)
+
+  digits = without_sign(whole)
+  fewer_places(digits + places, places.size, digits.size + count, size_of(q.above), q.below)
+  prove (digits + places)[..digits.size + count] == digits + places[..count]
+}
+
+pub proof fn text_reads_back(text: [u8], whole: [u8], places: [u8], goes_on: Bool, q: Ratio) {
+  spec figure = if places.size == 0 { whole } else { whole + "." + places }
+
+  require text == if goes_on { figure + "..." } else { figure }
+  require is_start_of(whole, places, q), goes_on or is_all_of(whole, places, q)
+
+  claim is_true_text(text, q)
+
+  digits = without_sign(whole)
+  prove every i in 0..digits.size { digits[i] == (digits + places)[i] }
+  prove every i in 0..places.size { places[i] == (digits + places)[digits.size + i] }
+  prove every c in whole { c != '.' }
+  prove figure[figure.size - 1] != '.'
+  prove (text.size >= 3 and text[text.size - 3..] == "...") == goes_on
+  prove text[..text.size - 3 * Int(goes_on)] == figure
+  prove (figure.find('.') else figure.size) == whole.size
+  prove figure[..whole.size] == whole and figure[min(whole.size + 1, figure.size)..] == places
 }

@@ -34,6 +34,8 @@ pub fn Sheet.column_of(self, place: Int) -> Int {
 pub fn Sheet.digit_at(self, place: Int) -> u8? {
   claim if 1 <= place <= @places.size { result == @places[place - 1] }
   claim if place > @places.size { result is none }
+  claim if -@whole.size < place <= 0 { result == @whole[@whole.size - 1 + place] }
+  claim if place <= -@whole.size { result is none }
 
   if place >= 1 { @places.get(place - 1) } else { @whole.get(@whole.size - 1 + place) }
 }
@@ -44,9 +46,31 @@ pub fn Sheet.label(self, row: Int) -> Text {
   if row == @first_row() { "" } else { "10^{-@first_place(row)}" }
 }
 
+// The sign and the settled digits that come before a place.
+spec fn Sheet.before(self, place: Int) -> [u8] {
+  (@whole + @places)[..max(min(@whole.size + place - 1, @whole.size + @places.size), 0)]
+}
+
+spec fn without_blanks(text: [u8]) -> [u8] { text.filter(c => c != ' ') }
+
+spec fn is_visible(text: [u8]) -> Bool {
+  every c in text { ' ' < c <= '~' }
+}
+
 pub fn Sheet.digits(self, row: Int) -> Text {
+  // Each row goes on from where the one above left off, and the point comes just before place 1.
+  claim if is_visible(@whole + @places) {
+    point = if row == -1 and not @places.is_empty() { "." } else { "" }
+    @before(@first_place(row)) + without_blanks(result) == @before(@first_place(row + 1)) + point
+  }
+
   var text = ""
   for index in 0..@row_size {
+    invariant if is_visible(@whole + @places) {
+      @before(@first_place(row)) + without_blanks(text) == @before(@first_place(row) + index)
+        and every c in text { ' ' <= c <= '~' }
+    }
+
     if index > 0 and index % group_size == 0 { text.push(' ') }
     text.push_char(Char(@digit_at(@first_place(row) + index) else ' '))
   }
