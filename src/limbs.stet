@@ -2,7 +2,7 @@
 // significant first, and may have zeros at its top.
 part proofs/limbs
 
-import ./meaning { is_quotient, is_trimmed, place, value }
+import ./meaning { is_quotient, is_trimmed, place, signed, value }
 
 // Returns the sum and the carry out of it. A carry is 0 or 1.
 inline fn add_with_carry(a: u64, b: u64, carry: u64) -> (u64, u64) {
@@ -170,8 +170,7 @@ pub fn multiply_by_limb(edit xs: [u64], factor: u64) -> u64 {
   carry
 }
 
-// Two steps of Horner's rule in one pass: `total` becomes total * factor + a * a_factor, plus or
-// minus b. The result has to fit, and not be negative.
+// Two steps of Horner's rule in one pass. The result has to fit, and not be negative.
 pub fn horner_step(
   edit total: [u64],
   factor: u64,
@@ -181,25 +180,49 @@ pub fn horner_step(
   is_subtracted: Bool,
 ) {
   require a.size == b.size, a.size < total.size, factor < 1 << 62, a_factor < 1 << 62
+  claim value(total)
+    == value(old total) * factor + value(a) * a_factor + signed(is_subtracted, value(b))
 
   // To subtract b, this adds its complement and one, and then takes one from above its top.
   flip = if is_subtracted { u64.max_value() } else { 0 }
   var carry = u64(is_subtracted)
   for i in 0..a.size {
+    invariant total[i..] == (old total)[i..]
+    invariant value(total[..i]) + (carry - Int(is_subtracted)) * place(i)
+      == value((old total)[..i]) * factor
+        + value(a[..i]) * a_factor
+        + signed(is_subtracted, value(b[..i]))
+
+    spec (before, carried) = (total, carry)
     (low, high) = multiply_add(a[i], a_factor, b[i] ^ flip)
     (sum, higher) = multiply_add(total[i], factor, low)
     total[i] = sum +% carry
     carry = high +% higher +% u64(total[i] < sum)
+    prove total[i] + (carry << 64)
+        == before[i] * factor + a[i] * a_factor + (b[i] ^ flip) + carried by {
+      short_product_fits(a[i], a_factor)
+      short_product_fits(before[i], factor)
+    }
+
+    prove b[i] ^ flip == if is_subtracted { u64.max_value() - b[i] } else { b[i] }
   }
 
-  for i in a.size..total.size { (total[i], carry) = multiply_add(total[i], factor, carry) }
+  for i in a.size..total.size {
+    invariant total[i..] == (old total)[i..]
+    invariant value(total[..i]) + carry * place(i) - Int(is_subtracted) * place(a.size)
+      == value((old total)[..i]) * factor + value(a) * a_factor + signed(is_subtracted, value(b))
+
+    (total[i], carry) = multiply_add(total[i], factor, carry)
+  }
+
+  spec before = total
   borrow = subtract_from(edit total[a.size..], [u64(is_subtracted)])
+  proof meaning.part_changes(before, total, a.size, total.size)
   if carry != 0 or borrow != 0 { panic("a step of Horner's rule fits") }
 }
 
-// In one pass, `total` becomes base * base_factor plus or minus total * factor, and `base` is
-// multiplied by `scale`. Returns the limbs that are carried out of them. The total mustn't become
-// negative.
+// Updates both numbers in one pass, and returns the limbs that are carried out of them. The total
+// mustn't become negative.
 pub fn combine(
   edit total: [u64],
   factor: u64,
@@ -209,15 +232,31 @@ pub fn combine(
   scale: u64,
 ) -> (u64, u64) {
   require total.size == base.size, factor < 1 << 63, base_factor < 1 << 63
+  claim value(total) + result.0 * place(total.size)
+    == value(old base) * base_factor + signed(is_subtracted, value(old total) * factor)
+  claim value(base) + result.1 * place(base.size) == value(old base) * scale
 
   // To subtract, this uses the complement plus one, and then takes the factor from above the top.
   (flip, lent) = if is_subtracted { (u64.max_value(), factor) } else { (u64(0), u64(0)) }
   var carry = lent, base_carry: u64 = 0
   for i in 0..total.size {
+    invariant total[i..] == (old total)[i..] and base[i..] == (old base)[i..]
+    invariant value(base[..i]) + base_carry * place(i) == value((old base)[..i]) * scale
+    invariant value(total[..i]) + (carry - lent) * place(i)
+      == value((old base)[..i]) * base_factor
+        + signed(is_subtracted, value((old total)[..i]) * factor)
+
+    spec (flipped, carried) = (total[i] ^ flip, carry)
+    prove flipped == if is_subtracted { u64.max_value() - total[i] } else { total[i] }
     (low, high) = multiply_add(base[i], base_factor, 0)
     (sum, higher) = multiply_add(total[i] ^ flip, factor, low)
     total[i] = sum +% carry
     carry = high +% higher +% u64(total[i] < sum)
+    prove total[i] + (carry << 64) == base[i] * base_factor + flipped * factor + carried by {
+      short_product_fits(base[i], base_factor)
+      short_product_fits(flipped, factor)
+    }
+
     (base[i], base_carry) = multiply_add(base[i], scale, base_carry)
   }
 

@@ -48,6 +48,11 @@ pub fn long_multiplication(edit out: [u64], a: [u64], b: [u64]) {
   }
 }
 
+proof fn short_product_fits(limb: u64, factor: u64) {
+  require factor < 1 << 63
+  claim limb * factor <= u64.max_value() * ((1 << 63) - 1)
+}
+
 proof fn low_bits_move_up(limb: u64, bits: Int) {
   require 0 < bits < 64
   claim (limb <<% (64 - bits)) * pow2(bits) == (limb % pow2(bits)) << 64
