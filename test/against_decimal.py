@@ -1,47 +1,9 @@
 #!/usr/bin/env python3
 """Compares the built program, $PROGRAM, with Python's decimal module, and times it."""
-import os
 import random
-import subprocess
-import time
-from decimal import Decimal, getcontext
+from decimal import Decimal
 
-
-def sin(x):
-    x %= 2 * pi
-    total, term, k = 0, x, 1
-    while total + term != total:
-        total += term
-        term *= -x * x / ((k + 1) * (k + 2))
-        k += 2
-    return total
-
-
-def atan(x):
-    for _ in range(20):
-        x /= 1 + (1 + x * x).sqrt()
-    total, power, k = 0, x, 1
-    while total + power / k != total:
-        total += power / k
-        power *= -x * x
-        k += 2
-    return total * 2**20
-
-
-def set_places(places):
-    global pi
-    getcontext().prec = places + 150
-    pi = 4 * atan(Decimal(1))
-
-
-def check(expression, truth, places):
-    start = time.monotonic()
-    command = [os.environ["PROGRAM"], "--digits", str(places), expression]
-    run = subprocess.run(command, capture_output=True, text=True, check=True)
-    whole, _, rest = f"{truth:f}".partition(".")
-    assert run.stdout == f"{whole}.{rest[:places]}...\n", (expression, run.stdout, truth)
-    assert time.monotonic() - start < 5, f"{expression} was slow"
-
+from plain import atan, check, pi, set_places, sin
 
 # Each of these takes positive numbers to a positive number, so they can be nested freely.
 UNARY = [
@@ -50,8 +12,8 @@ UNARY = [
     ("exp(sin({}) * 40)", lambda x: (sin(x) * 40).exp()),
     ("ln({})^2", lambda x: x.ln() ** 2),
     ("log({} + 1)", lambda x: (x + 1).log10()),
-    ("(1 + cos({}))", lambda x: 1 + sin(x + pi / 2)),
-    ("tan({})^2", lambda x: (sin(x) / sin(x + pi / 2)) ** 2),
+    ("(1 + cos({}))", lambda x: 1 + sin(x + pi() / 2)),
+    ("tan({})^2", lambda x: (sin(x) / sin(x + pi() / 2)) ** 2),
     ("atan({})", atan),
     ("acos(1 / (1 + {}))", lambda x: atan((x * x + 2 * x).sqrt())),
 ]
@@ -67,7 +29,7 @@ BINARY = [
 def random_expression(rng, depth):
     if depth == 0:
         number = f"{rng.randrange(1, 10**6)}e{rng.randrange(-12, 4)}"
-        return f"({number} * pi + 1e-9)", Decimal(number) * pi + Decimal("1e-9")
+        return f"({number} * pi + 1e-9)", Decimal(number) * pi() + Decimal("1e-9")
     template, function = rng.choice(UNARY + BINARY)
     texts, truths = zip(*(random_expression(rng, depth - 1) for _ in range(template.count("{}"))))
     return template.format(*texts), function(*truths)
@@ -82,7 +44,7 @@ for _ in range(300):
 
 set_places(5000)
 two = Decimal(2)
-check("pi", pi, 5000)
-check("exp(pi * sqrt(163))", (pi * Decimal(163).sqrt()).exp(), 5000)
+check("pi", pi(), 5000)
+check("exp(pi * sqrt(163))", (pi() * Decimal(163).sqrt()).exp(), 5000)
 check("ln(2) - atan(sqrt(2))", two.ln() - atan(two.sqrt()), 5000)
-check("sin(10^40) / cos(2)", sin(Decimal(10) ** 40) / sin(two + pi / 2), 5000)
+check("sin(10^40) / cos(2)", sin(Decimal(10) ** 40) / sin(two + pi() / 2), 5000)
