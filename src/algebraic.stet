@@ -48,6 +48,12 @@ pub fn direction_of_half_turns(x: ShortRatio, precision: Size) -> Point {
   }
 
   guess = Point { cosine: (take rough.cosine).midpoint(), sine: (take rough.sine).midpoint() }
+  corrected(guess, x, working)
+}
+
+// Takes an exact guess that's near the point at the angle pi * x, and returns one that holds it.
+fn corrected(guess: Point, x: ShortRatio, working: Size) -> Point {
+  degree = Int(x.denominator)
   raised = guess.power(degree, working)
     .scaled_by(ball.whole(if x.numerator % 2 == 0 { 1 } else { -1 }), working)
   miss = Point { cosine: ball.one.minus(raised.cosine), sine: (take raised.sine).negated() }

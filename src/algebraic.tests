@@ -31,3 +31,18 @@ test "a root of unity holds the truth, and is precise" (n: Part, d: Part, precis
     and plain.holds(point.sine, plain.sine(angle))
   expect point.cosine.to_units(precision) is not none and point.sine.to_units(precision) is not none
 }
+
+// The term that allows for a poor guess is lost among the guard bits when the guess is good.
+test "a poor guess at a root of unity still gives a point that holds it" (n: Numerator, d: Degree) {
+  x = ShortRatio { numerator: n, denominator: d }
+  angle = plain.times(plain.pi(), plain.over(plain.whole(n), plain.whole(d)))
+  (near, bits) = (direction_of_half_turns(x, 100), each(8, 12, 30))
+  guess = Point {
+    cosine: near.cosine.cut_to(bits).midpoint(),
+    sine: near.sine.cut_to(bits).midpoint(),
+  }
+
+  point = corrected(guess, x, 400)
+  expect plain.holds(point.cosine, plain.cosine(angle))
+    and plain.holds(point.sine, plain.sine(angle))
+}

@@ -47,3 +47,24 @@ test "turning agrees with halving at the precision where it takes over" {
 
   expect high.sine.to_units(min_turning_bits) is not none
 }
+
+test "a point holds the truth at either end of a wide angle" (
+  curve: Curve,
+  top: i16,
+  is_low: Bool,
+) {
+  angle = ball.within_one_unit(Big(Int(top) * 63 / 64), 14)
+  end = plain.from_units(to_reference(if is_low { angle.low() } else { angle.high() }), 14)
+  (cosine, sine) = plain.point(curve, end)
+  point = point_at(curve, angle, 200)
+  expect plain.holds(point.cosine, cosine) and plain.holds(point.sine, sine)
+}
+
+test "so does a cosine that's found by turning" (curve: Curve, top: i32, is_low: Bool) {
+  angle = ball.within_one_unit(Big(top).shifted(100).plus(bigint.one.shifted(99)), 135)
+  end = plain.from_units(to_reference(if is_low { angle.low() } else { angle.high() }), 135)
+  expect plain.holds(
+    by_turning(curve, angle, 400, 20),
+    plain.point(curve, end).0.sub(plain.whole(1)),
+  )
+}

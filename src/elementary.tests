@@ -69,3 +69,14 @@ test "the functions of a short fraction hold the truth, and are precise" (
   expect power.to_units(precision - power.magnitude()) is not none
   expect point.sine.to_units(precision) is not none and point.cosine.to_units(precision) is not none
 }
+
+// What's left out is lost among the guard bits when z is as small as a good guess makes it.
+test "the series for a logarithm and an arctangent hold the truth for any z below 1/2" (top: i16) {
+  z = ball.exact(Big(top), 17)
+  truth = plain.from_units(Integer.from_int(top), 17)
+  expect plain.holds(
+    alternating_series(z, 1, logarithm_order, 200),
+    plain.logarithm(plain.whole(1).add(truth)),
+  )
+  expect plain.holds(alternating_series(z, 2, arctangent_order, 200), plain.arctangent(truth))
+}

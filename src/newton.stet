@@ -2,6 +2,7 @@
 // off its guess is, and bounds its own error by that, so nothing relies on a guess being good.
 import ./ball { Ball }
 import ./bigint { Big }
+import ./bound { Bound }
 
 // These are extra bits to work with, which rounding uses up.
 const guard_bits = 12
@@ -46,9 +47,19 @@ fn exact_quotient(a: Ball, b: Ball, precision: Int, bits: Size) -> Ball {
 pub fn square_root(x: Ball, precision: Int) -> Ball {
   if not x.is_positive() { return ball.zero.widened(x.greatest().square_root()) }
   half = max(precision + x.magnitude() / 2, 0) / 2 + guard_bits
-  error = x.radius
   square = x.midpoint()
-  inverse = inverse_root(square, 2, half)
+  root_from_inverse(square, x.radius, inverse_root(square, 2, half), half, precision)
+}
+
+// `inverse` holds the inverse root of an exact square, and the true operand is within `error` of
+// that square.
+fn root_from_inverse(
+  take square: Ball,
+  error: Bound,
+  inverse: Ball,
+  half: Size,
+  precision: Int,
+) -> Ball {
   rough = square.times_to_bits(inverse, half)
   guess = rough.midpoint()
 
@@ -69,7 +80,11 @@ pub fn inverse_root(x: Ball, degree: Size, bits: Size) -> Ball {
     inverse_root(x, degree, bits / 3 + degree_bits + 2).midpoint()
   }
 
-  working = bits + 2 * degree_bits + guard_bits
+  corrected(guess, x, degree, bits + 2 * degree_bits + guard_bits)
+}
+
+// Takes an exact guess at x^(-1 / degree), and returns a ball that holds the truth.
+fn corrected(guess: Ball, x: Ball, degree: Size, working: Size) -> Ball {
   miss = ball.one.minus(x.times(guess.power(degree, working), working))
   size = miss.greatest()
   if miss.magnitude() > -1 { panic("the guess at a root is close") }

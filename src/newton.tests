@@ -1,6 +1,7 @@
 // Like the tests of balls, these put the truth at the ends of small operands, where every lost unit
 // counts.
-import ./operands { Operand, Point, Precision, holds, holds_root }
+import ./fraction
+import ./operands { Operand, Point, Precision, holds, holds_root, in_units }
 import ./reference { Sample }
 
 test "a quotient holds the truth" (a: Operand, b: Operand, precision: Precision) {
@@ -51,4 +52,34 @@ test "a long square root holds the truth, within a few units" (sample: Sample, s
   expect root.radius.to_units(600).is_below(Big(4))
   expect root.low().power(2).is_below(n.shifted(2 * root.precision - shift))
   expect n.shifted(2 * root.precision - shift).is_below(root.high().power(2))
+}
+
+// The terms that allow for a poor guess are lost among the guard bits when the guess is good, so
+// these give poor ones.
+type Percent = Int where 78 <= it <= 118
+
+test "a poor guess at an inverse root still gives a ball that holds it" (percent: Percent, n: u16) {
+  (degree, root) = (each(1, 2), Int(n) + 1)
+  x = ball.exact(Big(root).power(degree))
+  guess = ratio(Big(percent), Big(100 * root), 60).midpoint()
+  expect holds(corrected(guess, x, degree, 200), fraction.Fraction(1, root))
+}
+
+test "a poor inverse still gives a ball that holds the root" (percent: Percent, n: u16) {
+  root = Int(n) + 1
+  inverse = ratio(Big(percent), Big(100 * root), 60)
+  wide = inverse.widened(ratio(Big(percent - 100), Big(100 * root), 60).greatest())
+  found = root_from_inverse(ball.whole(root * root), bound.zero, wide, 100, 200)
+  expect holds(found, fraction.Fraction(root))
+}
+
+test "a quotient holds the truth on both sides of the change from long division" (
+  a: Operand,
+  b: Operand,
+) {
+  if not b.ball().excludes_zero() { return }
+  long = bigint.power_of_two(max_long_division_bits + each(-20, 20)).plus(Big(12_345))
+  divisor = b.ball().times(ball.exact(long, max_long_division_bits), 10_000)
+  truth = a.truth().times(b.truth().times(in_units(long, max_long_division_bits)).inverse())
+  expect holds(quotient(a.ball(), divisor, max_long_division_bits + each(-60, 60)), truth)
 }

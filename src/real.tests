@@ -218,3 +218,10 @@ test "an estimate that's too low is noticed when the number is worked out" {
     reals.approximate(reals.pi(), 50)
   }) fails tasks.StopReport { .. }
 }
+
+test "taking whole turns away allows for the error in pi" {
+  angle = each(-100, 9, 100)
+  rest = without_whole_turns([ball.whole(angle), series.pi(100).cut_to(20)])
+  turns = plain.pi().mul_int(2 * (angle * 7 / 44))
+  expect plain.holds(rest, plain.whole(angle).sub(turns))
+}

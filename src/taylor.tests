@@ -1,0 +1,37 @@
+// These ask for no guard bits, so that each error that the series allows for is as large as it can
+// be.
+import ./plain
+import ./reference { to_reference }
+
+type Bits = Int where 1 <= it <= 330
+type Smallness = Int where 0 <= it <= 40
+
+fn argument(top: u64, rest: u64, smallness: Smallness) -> Ball {
+  ball.exact(bigint.from_limbs(false, [rest, rest, rest, top >> 1 | 1 << 61]), 256 + smallness)
+}
+
+test "the series holds the truth, to about the bits that were asked" (
+  curve: Curve,
+  top: u64,
+  rest: u64,
+  smallness: Smallness,
+  bits: Bits,
+) {
+  x = argument(top, rest, smallness).scaled(-1)
+  truth = plain.point(curve, plain.from_units(to_reference(x.center), x.precision)).0
+  asked = each(bits, bits.round_up(64))
+  found = cosine_less_one(curve, x, asked)
+  expect plain.holds(found, truth.sub(plain.whole(1)))
+  expect found.radius.magnitude() <= found.magnitude() - asked + 8
+}
+
+test "the table holds each power" (top: u64, rest: u64, is_low: Bool) {
+  x = argument(top, rest, 0).cut_to(each(100, 300))
+  end = plain.from_units(to_reference(if is_low { x.low() } else { x.high() }), x.precision)
+  powers = Powers(x, 8, 2)
+  var truth = end
+  for n in 1..=powers.count {
+    expect plain.holds(powers.at(n), truth)
+    truth = plain.times(truth, end)
+  }
+}
