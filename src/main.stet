@@ -8,7 +8,14 @@ import extra/term_ui as ui
 import ./answer { Answer }
 import ./desk { Board, Desk }
 import ./effort { Places }
+import ./fourier
+import ./products
 import ./view { App }
+
+// Nothing gets a product from the transform without checking it.
+claim never uses fourier.product except [products.by_transform]
+claim never uses fourier.product_in_chunks except [products.by_transform]
+claim never uses fourier.square except [products.square_by_transform]
 
 // Works out a real number, and shows only the digits that it has established. With no expression,
 // it opens a screen on which to type them and scroll through their answers.

@@ -53,15 +53,7 @@ pub fn product(a: [u64], b: [u64]) -> List<u64> {
   if b.size >= min_transformed_size and (a[0] == 0 or b[0] == 0) { return without_low_zeros(a, b) }
   match method_for(a.size, b.size) {
     :long => long_product(a, b, a.size + b.size)
-    :whole(count) => match fourier.product(a, b, count) {
-      some(residue) => checked(unwrapped(residue, a, b), a, b)
-      none => by_halves(a, b)
-    }
-    :in_chunks(count) => match fourier.product_in_chunks(a, b, count) {
-      some(found) => checked(found, a, b)
-      none => by_halves(a, b)
-    }
-    :by_halves => by_halves(a, b)
+    method => by_transform(a, b, method) else by_halves(a, b)
   }
 }
 
@@ -70,18 +62,34 @@ pub fn square(a: [u64]) -> List<u64> {
 
   if method_for(a.size, a.size) is :whole(count)
       and a[0] != 0
-      and fourier.square(a, count) is some(residue) {
-    found = unwrapped(residue, a, a)
-    if not checksum.is_square(found, a) { panic("a transform's square is exact") }
+      and square_by_transform(a, count) is some(found) {
     return found
   }
 
   product(a, a)
 }
 
-// The transform's error bound isn't proved, so its products aren't trusted.
-fn checked(take found: List<u64>, a: [u64], b: [u64]) -> List<u64> {
+// The transform's error bound isn't proved, so nothing that it gives is used until it's checked.
+fn by_transform(a: [u64], b: [u64], method: Method) -> List<u64>? {
+  claim if result is some(found) { checksum.is_product(found, a, b) }
+  claim if transform_is_exact() and result is some(found) { is_product(found, a, b) }
+
+  found = match method {
+    :whole(count) => unwrapped(try fourier.product(a, b, count), a, b)
+    :in_chunks(count) => try fourier.product_in_chunks(a, b, count)
+    :long | :by_halves => return none
+  }
+
   if not checksum.is_product(found, a, b) { panic("a transform's product is exact") }
+  found
+}
+
+fn square_by_transform(a: [u64], group_count: Size) -> List<u64>? {
+  claim if result is some(found) { checksum.is_square(found, a) }
+  claim if transform_is_exact() and result is some(found) { is_product(found, a, a) }
+
+  found = unwrapped(try fourier.square(a, group_count), a, a)
+  if not checksum.is_square(found, a) { panic("a transform's square is exact") }
   found
 }
 

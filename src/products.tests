@@ -1,7 +1,5 @@
 import big { Nat }
 import random
-import sim
-import tasks
 
 // The last two have the largest digits that a transform can be given, and so its largest errors.
 type Texture = noise | extremes | all_ones | mostly_zeros | loudest | alternating
@@ -100,14 +98,4 @@ test "what the proofs assume of the transform holds for any factors that it take
   if b.size < room - 1 {
     expect_product(fourier.product_in_chunks(a, b, count) else panic("it's exact"), a, b)
   }
-}
-
-test "a wrong product is never returned" {
-  sim.allow_panics(1)
-  expect tasks.isolated(() => {
-    (a, b) = (sample(100, :noise, 1), sample(100, :noise, 2))
-    var found = product(a, b)
-    found[77] ^= 1 << 16
-    checked(found, a, b)
-  }) fails tasks.StopReport { .. }
 }
