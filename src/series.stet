@@ -170,8 +170,11 @@ fn Series.tail(self, from: Int, to: Int, precision: Int) -> (Ball, Ball) {
   above = ball.exact(total)
     .times(later_denominator, units)
     .plus(ball.exact(numerator).times(later, units))
+  with_exact_denominator(above, below)
+}
 
-  // The denominator's error is moved to the numerator.
+// Moves a denominator's error to its numerator.
+fn with_exact_denominator(take above: Ball, take below: Ball) -> (Ball, Ball) {
   slip = below.radius.divided_by(below.least() else panic("a denominator keeps its top bits"))
   error = above.greatest().times(slip)
   (above.widened(error), below.midpoint())

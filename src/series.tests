@@ -1,3 +1,4 @@
+import ./operands { Operand, holds }
 import ./plain
 import ./reference { to_reference }
 
@@ -66,4 +67,11 @@ test "pi holds the truth at every precision, within a few units" {
   for precision in 0..=400 {
     expect plain.holds(pi(precision), truth) and is_within_a_few_units(pi(precision), precision)
   }
+}
+
+test "moving a denominator's error keeps the true ratio" (a: Operand, b: Operand) {
+  if not b.ball().excludes_zero() { return }
+  (above, below) = with_exact_denominator(a.ball(), b.ball())
+  exact = operands.in_units(below.center, below.precision)
+  expect below.radius.is_zero() and holds(above, a.truth().times(b.truth().inverse()).times(exact))
 }

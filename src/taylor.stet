@@ -76,6 +76,12 @@ fn Powers.block_total(self, curve: Curve, start: Size, size: Size) -> Big {
   bigint.from_limbs(false, total)
 }
 
+// The same, allowing for the powers' errors and for their limbs that are left out.
+fn Powers.block_ball(self, curve: Curve, start: Size, block: Big, size: Size) -> Ball {
+  error = @error.plus(Bound(1, -64 * size)).times(bound.above(block, 0))
+  ball.exact(@block_total(curve, start, size), 64 * size).widened(error)
+}
+
 // Returns cos(x) - 1 or cosh(x) - 1, to this many significant bits. x has to be exact and below 1/2
 // in size, and it's only fast if it's far smaller.
 pub fn cosine_less_one(curve: Curve, x: Ball, bits: Size) -> Ball {
@@ -99,9 +105,7 @@ pub fn cosine_less_one(curve: Curve, x: Ball, bits: Size) -> Ball {
   var above = ball.zero.widened(Bound(1)), below = ball.one
   for index, (block, block_precision) in reverse blocks {
     size = block_precision.ceil_div(64)
-    error = powers.error.plus(Bound(1, -64 * size)).times(bound.above(block, 0))
-    total =
-      ball.exact(powers.block_total(curve, index * block_size, size), 64 * size).widened(error)
+    total = powers.block_ball(curve, index * block_size, block, size)
     next_below = ball.exact(below.center.times(block))
     units = block_precision - next_below.magnitude()
     above = total.times(below, units).plus(above.times(powers.last, units))

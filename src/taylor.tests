@@ -35,3 +35,16 @@ test "the table holds each power" (top: u64, rest: u64, is_low: Bool) {
     truth = plain.times(truth, end)
   }
 }
+
+test "a block holds the sum of its terms" (curve: Curve, top: u64, rest: u64, start: u8) {
+  x = argument(top, rest, 0).cut_to(each(70, 300))
+  end = plain.from_units(to_reference(x.high()), x.precision)
+  block = block_divisor(start, 4)
+  var truth = plain.whole(0), term = plain.from_units(to_reference(block), 0).mul_int(curve.sign)
+  for k in 1..=4 {
+    term = plain.over(plain.times(term, end), plain.whole(curve.sign * divisor(start + k)))
+    truth = truth.add(term)
+  }
+
+  expect plain.holds(Powers(x, 4, 3).block_ball(curve, start, block, each(1, 3)), truth)
+}
