@@ -120,10 +120,6 @@ pub fn Answer.whole_part(self) -> Text {
 
   sign = if @is_negative == true and @whole_size > 0 { "-" } else { "" }
   whole = "{sign}{@tape.digits[..@whole_size].utf8_lossy()}"
-  prove if numerals.is_digits(@tape.digits) and @whole_size > 0 {
-    whole == sign + @tape.digits[..@whole_size]
-      and numerals.without_sign(whole) + @places() == @tape.digits
-  }
 
   whole
 }
@@ -181,18 +177,14 @@ fn Answer.expand_fraction(edit self, x: Fraction, places: Size) {
   before_point = decimal.digits(whole)
   found = concat([before_point, after_point])
   proof if transform_is_exact() {
-    prove found == before_point + after_point
-    prove found.size == before_point.size + after_point.size
     numerals.number_of_join(before_point, after_point)
     prove size_of(x.above()) * pow10(after_point.size) - number(found) * x.below()
       == rest.value() * pow10(after_point.size) - number(after_point) * x.below()
-    prove is_cut_off(found, after_point.size, size_of(x.above()), x.below())
   }
 
   @record(found, before_point.size)
   spec known = @tape.digits.size - @whole_size
   proof if transform_is_exact() and (old self).is_true_of(ratio_of(x)) {
-    prove is_cut_off(@tape.digits, known, size_of(x.above()), x.below())
     if is_exact {
       numerals.exact_stays_exact(
         number(found),
@@ -222,7 +214,6 @@ fn Answer.expand_real(edit self, real: Real, wanted: Size, places: Size) {
   var boundary = "0"
   base = decimal.bits_for(places) + guard_bits
   for extra in effort.attempts(decimal.bits_for(@reals.effort), base) {
-    invariant @source == old @source and @ending == old @ending
     invariant every x: Number {
       if transform_is_exact()
           and old @ending is :goes_on
@@ -292,8 +283,6 @@ fn settled_digits(around: Ball, places: Size) -> (List<u8>, Size) {
   } by {
     unit = pow2(around.precision)
     dyadic.two_to_more(-around.precision, around.precision)
-    mul_monotonic(low_end.value() * two_to(-around.precision), x.grains, unit)
-    mul_monotonic(x.grains, top.value() * two_to(-around.precision), unit)
     numerals.shared_digits_are_true(
       low else high,
       high,
@@ -344,7 +333,6 @@ pub fn Answer.text(self, places: Size) -> Text {
     if @is_true_of(q) { is_true_text(text, q) }
   } by {
     numerals.fewer_places_start(whole, @places(), shown.size, q)
-    prove shown.utf8_lossy() == shown
     numerals.text_reads_back(text, whole, shown, goes_on, q)
   }
 

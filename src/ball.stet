@@ -270,7 +270,6 @@ fn Top.product(self, other: Top, take center: Big, precision: Int) -> Ball {
   reach = @size.plus(@radius)
   radius = reach.times(other.radius).plus(other.size.times(@radius))
   full = Ball { center, precision: @precision + other.precision, radius }
-  proof mul_monotonic(@size.value() + @radius.value(), reach.value(), other.radius.value())
   prove radius.value() * unity() >= @spread(other)
   if full.precision > precision { full.cut_to(precision) } else { full }
 }

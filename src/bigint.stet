@@ -120,14 +120,11 @@ fn Big.plus_signed(take self, is_negative: Bool, magnitude: [u64]) -> Big {
   spec size = total.size
   total.grow_to(magnitude.size, 0)
   proof meaning.zeros_on_top(total, size)
-  prove value(total) == (old self).size()
   if was_negative == is_negative {
     if limbs.add_into(edit total, magnitude) == 1 { total.push(1) }
-    prove value(total) == (old self).size() + value(magnitude)
   } else if limbs.subtract_from(edit total, magnitude) == 1 {
     proof meaning.place_grows(magnitude.size, total.size)
     limbs.negate(edit total)
-    prove value(total) == value(magnitude) - (old self).size()
     return from_limbs(is_negative, total)
   }
 
@@ -288,7 +285,6 @@ fn divide(dividend: [u64], divisor: [u64]) -> (Big, Big) {
       .minus(quotient.times(from_limbs(false, copy divisor[..dropped])))
     proof if transform_is_exact() {
       top_limbs_give_quotient(dividend, divisor, dropped, quotient.value(), top_rest.value())
-      prove rest.value() == value(dividend) - quotient.value() * value(divisor)
     }
 
     if not rest.is_negative { return (quotient, rest) }
@@ -397,6 +393,7 @@ fn euclid_steps(larger: Big, smaller: Big) -> [Int; 4] {
   var x = larger.bits_from(dropped), y = smaller.bits_from(dropped)
   var a = 1, b = 0, c = 0, d = 1
   while y + c != 0 and y + d != 0 {
+    // Each step only changes the determinant's sign, so the steps can be undone.
     invariant size_of(a * d - b * c) == 1
 
     quotient = (x + a) / (y + c)

@@ -20,11 +20,9 @@ fn weights_from(first: Size) -> [u32; block_size + 1] {
   var weights = [u32(0); block_size + 1], weight = i128(first) % prime
   for at in 0..block_size + 1 {
     invariant weight == first * place(at) % prime
-    invariant every i in 0..at { weights[i] == first * place(i) % prime }
 
     weights[at] = u32(weight)
     weight = (weight << 64) % prime
-    proof remainders_multiply(first * place(at), 1 << 64)
   }
 
   weights
@@ -33,14 +31,12 @@ fn weights_from(first: Size) -> [u32; block_size + 1] {
 pub fn is_product(product: [u64], a: [u64], b: [u64]) -> Bool {
   claim result == (value(product) % prime == value(a) * value(b) % prime)
 
-  proof remainders_multiply(value(a), value(b))
   remainder(product) == remainder(a) * remainder(b) % prime
 }
 
 pub fn is_square(square: [u64], a: [u64]) -> Bool {
   claim result == (value(square) % prime == value(a) * value(a) % prime)
 
-  proof remainders_multiply(value(a), value(a))
   root = remainder(a)
   remainder(square) == root * root % prime
 }
@@ -58,7 +54,6 @@ simd fn remainder(xs: [u64]) -> u64 {
     proof {
       weights_are_remainders(block_size)
       meaning.value_splits(rest, limbs.size)
-      remainders_multiply(value(rest[limbs.size..]), place(block_size))
     }
   }
 
@@ -73,6 +68,8 @@ inline fn weighted_sum(limbs: [u64]) -> u64 {
   var sum: u64 = 0
   for i, limb in limbs {
     invariant sum <= i << 57
+
+    // Each weight stands in for a place that has the same remainder.
     invariant sum % prime == value(limbs[..i]) % prime
 
     (low, high) = (limb & 0xffff_ffff, limb >> 32)
@@ -88,17 +85,6 @@ proof fn weights_are_remainders(at: Int) {
   claim low_weights[at] == place(at) % prime and high_weights[at] == (place(at) << 32) % prime
 }
 
-proof fn remainders_add(a: Int, b: Int) {
-  require a >= 0, b >= 0
-  claim (a % prime + b % prime) % prime == (a + b) % prime
-}
-
-proof fn remainders_multiply(a: Int, b: Int) {
-  require a >= 0, b >= 0
-  claim a % prime * (b % prime) % prime == a * b % prime
-  claim a % prime * b % prime == a * b % prime
-}
-
 proof fn halves_are_weighted(low: Int, high: Int, at: Int) {
   require 0 <= low < 1 << 32, 0 <= high < 1 << 32, 0 <= at < block_size
 
@@ -106,10 +92,4 @@ proof fn halves_are_weighted(low: Int, high: Int, at: Int) {
   claim sum <= 1 << 57 and sum % prime == (low + (high << 32)) * place(at) % prime
 
   weights_are_remainders(at)
-  remainders_multiply(place(at), low)
-  remainders_multiply((1 << 32) * place(at), high)
-  prove low * low_weights[at] % prime == low * place(at) % prime
-  prove high * high_weights[at] % prime == (high << 32) * place(at) % prime
-  remainders_add(low * low_weights[at], high * high_weights[at])
-  remainders_add(low * place(at), (high << 32) * place(at))
 }

@@ -73,21 +73,11 @@ pub fn digits(n: Big, min_width: Size = 1) -> Text {
   var all = List<u8>()
   write(edit all, fraction, precision, width, fives.unit, fives.halves)
   zeros = all.skip(0, "0")
-  proof if transform_is_exact() {
-    prove is_digits(all) and number(all) == n.value() by {
-      unfold appends([], all, n.value(), width)
-    }
-
-    numerals.zeros_in_front(all, zeros)
-  }
+  proof if transform_is_exact() { numerals.zeros_in_front(all, zeros) }
 
   short = all[zeros..].utf8_lossy()
-  prove if transform_is_exact() { short == all[zeros..] and short.size > 0 and short[0] != '0' }
   text = "0".repeat(max(min_width - short.size, 0)) + short
-  proof if transform_is_exact() {
-    prove text.size == max(min_width, short.size) and text[text.size - short.size..] == short
-    numerals.zeros_in_front(text, text.size - short.size)
-  }
+  proof if transform_is_exact() { numerals.zeros_in_front(text, text.size - short.size) }
 
   text
 }
@@ -127,10 +117,8 @@ pub fn digits_of_bounds(
   proof if transform_is_exact() {
     prove high.value() >= low.value()
     prove is_digits(upper)
-        and upper.size > places
-        and number(upper) == whole.value() * pow10(places) + places_of(part, precision, places) by {
-      unfold appends(before, upper, places_of(part, precision, places), places)
-    }
+      and upper.size > places
+      and number(upper) == whole.value() * pow10(places) + places_of(part, precision, places)
 
     pow2_grows(gap_length, precision - places)
     bounds_share_digits(
@@ -161,8 +149,6 @@ fn one_less(digits: [u8]) -> List<u8> {
     numerals.number_splits(lower, last + 1)
     numerals.number_of_zeros(digits[last + 1..])
     numerals.number_of_nines(lower[last + 1..])
-    prove lower[..last] == digits[..last]
-    prove number(lower[..last + 1]) == number(digits[..last + 1]) - 1
   }
 
   lower
@@ -261,7 +247,6 @@ fn Fives.new(places: Size) -> Fives {
   proof levels_suffice(places, levels, unit)
   var halves = List<Big>(), power = Big(5).power(unit)
   for level in 0..levels {
-    invariant halves.size == level
     invariant if transform_is_exact() {
       are_fives(halves, unit) and power.value() == Int(5).power(unit * pow2(level))
     }
@@ -299,10 +284,6 @@ fn write(
   spec margin = margin_for(places, unit, fives.size)
   proof if can_write { margins_suffice(places, unit, fives.size) }
   if 2 * places <= 3 * first_places {
-    proof if can_write {
-      less_margin(fraction.value(), precision, places, margin, margin_for(places, unit, fewer.size))
-    }
-
     return write(edit out, fraction, precision, places, unit, fewer)
   }
 
@@ -429,8 +410,6 @@ fn write_directly(edit out: List<u8>, fraction: Big, precision: Size, places: Si
     spec written = written * pow10(count) + chunk
     spec margin -= 1
   }
-
-  proof if can_write { no_places(value(rest[size - used..]), 64 * used) }
 }
 
 // `scale` is 10^count, which every caller has already worked out.

@@ -26,8 +26,6 @@ pub spec fn unity() -> Int { two_to(0) }
 pub proof fn two_to_more(exponent: Int, bits: Int) {
   require exponent >= finest, bits >= 0
   claim two_to(exponent + bits) == two_to(exponent) * pow2(bits)
-
-  pow2_of_sum(exponent - finest, bits)
 }
 
 pub proof fn two_to_grows(low: Int, high: Int) {
@@ -51,8 +49,4 @@ pub proof fn size_of_product(a: Int, b: Int) { claim size_of(a * b) == size_of(a
 pub proof fn products_are_ordered(a: Int, b: Int, c: Int, d: Int) {
   require size_of(a) <= c, size_of(b) <= d
   claim size_of(a * b) <= c * d
-
-  size_of_product(a, b)
-  mul_monotonic(size_of(a), c, size_of(b))
-  mul_monotonic(size_of(b), d, c)
 }

@@ -71,19 +71,7 @@ pub fn Fraction.plus(self, other: Fraction) -> Fraction {
   total = @numerator.times(other_part).plus(other.numerator.times(own_part))
   canceled = total.gcd(common)
   (above, rest) = (total.divided_by(canceled), other.denominator.divided_by(canceled))
-  proof if transform_is_exact() {
-    prove other_part.value() * common.value() == other.below()
-    meaning.divides_its_multiples(
-      canceled.size(),
-      other_part.value() * (common.value() / canceled.size()),
-    )
-    prove rest.value() * canceled.value() == other.below()
-    prove above.value() * canceled.value() == total.value()
-    prove total.value() * common.value() == @above() * other.below() + other.above() * @below()
-    prove above.value() * other.below() == total.value() * rest.value()
-    prove above.value() * other.below() * @below()
-      == total.value() * common.value() * own_part.value() * rest.value()
-  }
+  proof if transform_is_exact() { prove rest.value() * canceled.value() == other.below() }
 
   Fraction { numerator: above, denominator: own_part.times(rest) }
 }

@@ -38,11 +38,7 @@ pub fn trimmed(xs: [u64]) -> [u64] {
   claim result.is_prefix_of(xs) and is_trimmed(result) and value(result) == value(xs)
 
   var size = xs.size
-  while size > 0 and xs[size - 1] == 0 {
-    invariant value(xs[..size]) == value(xs)
-
-    size -= 1
-  }
+  while size > 0 and xs[size - 1] == 0 { size -= 1 }
 
   xs[..size]
 }
@@ -53,16 +49,12 @@ pub fn compare(a: [u64], b: [u64]) -> Int {
   claim (result < 0) == (value(a) < value(b)) and (result > 0) == (value(a) > value(b))
 
   proof {
-    meaning.top_limb_counts(a)
-    meaning.top_limb_counts(b)
     if a.size < b.size { meaning.place_grows(a.size, b.size - 1) }
     if b.size < a.size { meaning.place_grows(b.size, a.size - 1) }
   }
 
   if a.size != b.size { return (a.size - b.size).sign() }
   for i in reverse 0..a.size {
-    invariant a[i..] == b[i..]
-
     if a[i] != b[i] {
       proof if a[i] < b[i] {
         meaning.top_difference_decides(a, b, i)
@@ -84,13 +76,11 @@ pub fn add_into(edit sum: [u64], addend: [u64]) -> u64 {
 
   var carry: u64 = 0
   for i, limb in addend {
-    invariant carry <= 1 and sum[i..] == (old sum)[i..]
     invariant value(sum[..i]) + carry * place(i) == value((old sum)[..i]) + value(addend[..i])
 
     (sum[i], carry) = add_with_carry(sum[i], limb, carry)
   }
 
-  proof meaning.part_changes(old sum, sum, 0, addend.size)
   for i in addend.size..sum.size {
     invariant carry <= 1 and value(sum) + carry * place(i) == value(old sum) + value(addend)
 
@@ -110,7 +100,6 @@ pub fn subtract_from(edit rest: [u64], amount: [u64]) -> u64 {
 
   var borrow: u64 = 0
   for i, limb in amount {
-    invariant borrow <= 1 and rest[i..] == (old rest)[i..]
     invariant value(rest[..i]) - borrow * place(i) == value((old rest)[..i]) - value(amount[..i])
 
     (rest[i], borrow) = subtract_with_borrow(rest[i], limb, borrow)
@@ -161,7 +150,6 @@ pub fn multiply_by_limb(edit xs: [u64], factor: u64) -> u64 {
 
   var carry: u64 = 0
   for i, edit limb in xs {
-    invariant xs[i..] == (old xs)[i..]
     invariant value(xs[..i]) + carry * place(i) == value((old xs)[..i]) * factor
 
     (limb, carry) = multiply_add(limb, factor, carry)
@@ -201,7 +189,6 @@ pub fn horner_step(
     prove total[i] + (carry << 64)
         == before[i] * factor + a[i] * a_factor + (b[i] ^ flip) + carried by {
       short_product_fits(a[i], a_factor)
-      short_product_fits(before[i], factor)
     }
 
     prove b[i] ^ flip == if is_subtracted { u64.max_value() - b[i] } else { b[i] }
@@ -270,7 +257,6 @@ fn add_multiple(edit total: [u64], xs: [u64], factor: u64) -> u64 {
 
   var carry: u64 = 0
   for i, limb in xs {
-    invariant total[i..] == (old total)[i..]
     invariant value(total[..i]) + carry * place(i)
       == value((old total)[..i]) + value(xs[..i]) * factor
 
@@ -278,9 +264,7 @@ fn add_multiple(edit total: [u64], xs: [u64], factor: u64) -> u64 {
     (low, high) = multiply_add(limb, factor, total[i])
     total[i] = low +% carry
     carry = high +% u64(total[i] < low)
-    prove total[i] + (carry << 64) == limb * factor + before[i] + carried by {
-      limb_product_fits(limb, factor)
-    }
+    prove total[i] + (carry << 64) == limb * factor + before[i] + carried
   }
 
   carry
@@ -301,9 +285,7 @@ fn subtract_multiple(edit rest: [u64], xs: [u64], factor: u64) -> u64 {
     (low, high) = multiply_add(limb, factor, borrow)
     borrow = high +% u64(rest[i] < low)
     rest[i] = rest[i] -% low
-    prove rest[i] - (borrow << 64) == before[i] - limb * factor - borrowed by {
-      limb_product_fits(limb, factor)
-    }
+    prove rest[i] - (borrow << 64) == before[i] - limb * factor - borrowed
   }
 
   borrow
@@ -316,7 +298,6 @@ pub fn divide_by_limb(edit xs: [u64], divisor: u64) -> u64 {
 
   var rest: u64 = 0
   for i in reverse 0..xs.size {
-    invariant rest < divisor and xs[..i] == (old xs)[..i]
     invariant value(xs[i..]) * divisor + rest == value((old xs)[i..])
 
     spec before = xs
@@ -338,7 +319,6 @@ pub fn long_division(dividend: [u64], divisor: [u64]) -> (List<u64>, List<u64>) 
   claim value(result.0) * value(divisor) + value(result.1) == value(dividend)
   claim value(result.1) < value(divisor)
 
-  proof meaning.top_limb_counts(divisor)
   if dividend.size < divisor.size {
     proof meaning.place_grows(dividend.size, divisor.size - 1)
     return ([], copy dividend)
@@ -413,7 +393,6 @@ inline fn divide_once(edit rest: [u64], divisor: [u64]) -> u64 {
     invariant value(rest) - wraps * place(size + 1) == value(old rest) - estimate * value(divisor)
     invariant value(old rest) < (estimate + 1) * value(divisor)
 
-    proof top_limb_shows_sign(rest, divisor, estimate, wraps, value(old rest))
     estimate -= 1
     _carry = add_into(edit rest, divisor)
     spec wraps -= _carry
@@ -438,7 +417,6 @@ pub fn shifted_left(xs: [u64], bits: Size) -> List<u64> {
       meaning.value_splits(out[whole..], 1)
       low_bits_move_up(xs[0], 64 - offset)
       pow2_of_sum(offset, 64 - offset)
-      pow2_is_shift(64)
     }
   }
 
@@ -465,13 +443,6 @@ pub fn shifted_right(xs: [u64], bits: Size) -> List<u64> {
   if offset == 0 { return copy xs[whole..] }
   var out = List.filled(xs.size - whole, u64(0))
   shift_down(edit out, xs[whole..], offset)
-  proof meaning.quotient_of_quotient(
-    value(out),
-    value(xs[whole..]),
-    value(xs),
-    pow2(offset),
-    place(whole),
-  )
   out
 }
 
@@ -483,10 +454,8 @@ simd fn shift_down(edit out: [u64], xs: [u64], bits: Int) {
     invariant value(out[..i]) * pow2(bits) + xs[0] % pow2(bits)
       == value(xs[..i]) + xs[i] % pow2(bits) * place(i)
 
-    spec before = out
     out[i] = (xs[i] >> bits) | (xs[i + 1] <<% (64 - bits))
     proof limbs_shift_down(xs[i], xs[i + 1], bits)
-    prove out[..i] == before[..i]
   }
 
   spec before = out

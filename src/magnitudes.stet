@@ -35,7 +35,6 @@ fn fraction_magnitude(x: Fraction) -> Int {
   proof {
     dyadic.two_to_more(0, above)
     dyadic.two_to_more(above - below + 1, below - 1)
-    mul_monotonic(pow2(below - 1), x.denominator.value(), two_to(above - below + 1))
   }
 
   above - below + 1
@@ -65,7 +64,6 @@ fn product_magnitude(a: Int, b: Int) -> Int {
     }
   } by {
     dyadic.two_to_sum(a, b)
-    dyadic.products_are_ordered(x.grains, y.grains, two_to(a) - 1, two_to(b))
   }
 
   a + b
@@ -77,7 +75,6 @@ fn inverse_magnitude(floor: Int) -> Int {
   } by {
     dyadic.two_to_sum(result, floor)
     dyadic.two_to_grows(0, 1)
-    mul_monotonic(two_to(floor), size_of(x.grains), two_to(result))
   }
 
   1 - floor
@@ -88,7 +85,6 @@ fn root_magnitude(square: Int) -> Int {
     if is_below(x, square) { x.grains * unity() < two_to(result) * two_to(result) }
   } by {
     dyadic.two_to_sum(result, result)
-    dyadic.two_to_grows(square, 2 * result)
   }
 
   (square + 1).floor_div(2)

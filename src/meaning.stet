@@ -10,19 +10,11 @@ pub spec fn is_quotient(q: Int, n: Int, divisor: Int) -> Bool {
 pub proof fn quotient_of_quotient(q: Int, middle: Int, n: Int, second: Int, first: Int) {
   require first > 0, is_quotient(middle, n, first), is_quotient(q, middle, second)
   claim is_quotient(q, n, first * second)
-
-  mul_monotonic(q * second, middle, first)
-  mul_monotonic(middle + 1, (q + 1) * second, first)
 }
 
 pub proof fn factor_cancels(q: Int, n: Int, divisor: Int, factor: Int) {
   require factor > 0
   claim is_quotient(q, n * factor, divisor * factor) == is_quotient(q, n, divisor)
-}
-
-pub proof fn quotient_is_unique(q: Int, other: Int, n: Int, divisor: Int) {
-  require divisor > 0, is_quotient(q, n, divisor), is_quotient(other, n, divisor)
-  claim q == other
 }
 
 pub spec fn signed(is_negative: Bool, n: Int) -> Int {
@@ -73,7 +65,6 @@ pub proof fn place_in_bits(n: Int) {
   if n > 0 {
     place_in_bits(n - 1)
     pow2_of_sum(64, 64 * (n - 1))
-    pow2_is_shift(64)
   }
 }
 
@@ -113,8 +104,6 @@ pub proof fn part_changes(before: [u64], after: [u64], from: Int, to: Int) {
   claim value(after) - value(before)
     == place(from) * (value(after[from..to]) - value(before[from..to]))
 
-  value_splits(before, to)
-  value_splits(after, to)
   value_splits(before[..to], from)
   value_splits(after[..to], from)
 }
@@ -123,8 +112,6 @@ pub proof fn limb_changes(before: [u64], after: [u64], at: Int) {
   require 0 <= at < before.size, after.size == before.size
   require after[..at] == before[..at], after[at + 1..] == before[at + 1..]
   claim value(after) - value(before) == place(at) * (after[at] - before[at])
-
-  part_changes(before, after, at, at + 1)
 }
 
 pub spec fn is_trimmed(xs: [u64]) -> Bool { xs.size == 0 or xs[xs.size - 1] != 0 }
@@ -138,17 +125,12 @@ pub proof fn top_limb_counts(xs: [u64]) {
 pub proof fn top_difference_decides(a: [u64], b: [u64], at: Int) {
   require a.size == b.size, 0 <= at < a.size, a[at] < b[at], a[at + 1..] == b[at + 1..]
   claim value(a) < value(b)
-
-  value_splits(a, at + 1)
-  value_splits(b, at + 1)
-  mul_monotonic(a[at] + 1, b[at], place(at))
 }
 
 pub proof fn bit_width_is_length(n: u64) {
   claim n < pow2(n.bit_width()) and (n == 0 or pow2(n.bit_width() - 1) <= n)
 
   pow2_is_shift(n.bit_width())
-  if n > 0 { pow2_is_shift(n.bit_width() - 1) }
 }
 
 pub proof fn top_limb_gives_length(xs: [u64]) {
@@ -161,9 +143,6 @@ pub proof fn top_limb_gives_length(xs: [u64]) {
   bit_width_is_length(top)
   place_in_bits(below)
   pow2_of_sum(64 * below, top.bit_width())
-  pow2_of_sum(64 * below, top.bit_width() - 1)
-  mul_monotonic(top + 1, pow2(top.bit_width()), place(below))
-  mul_monotonic(pow2(top.bit_width() - 1), top, place(below))
 }
 
 // A number's limbs are those below `at`, the one there, and those above it. Any may be missing.
@@ -175,8 +154,6 @@ pub proof fn value_around(xs: [u64], at: Int) {
   if at < xs.size {
     value_splits(xs, at)
     value_splits(xs[at..], 1)
-  } else {
-    place_grows(xs.size, at)
   }
 }
 
@@ -190,8 +167,6 @@ pub proof fn product_fits(a: [u64], b: [u64]) {
   claim 0 <= value(a) * value(b) < place(a.size + b.size)
 
   place_of_sum(a.size, b.size)
-  mul_monotonic(value(a), place(a.size), value(b))
-  mul_monotonic(value(b) + 1, place(b.size), place(a.size))
 }
 
 pub proof fn low_limbs_are_remainder(xs: [u64], count: Int) {
@@ -200,25 +175,4 @@ pub proof fn low_limbs_are_remainder(xs: [u64], count: Int) {
   claim value(xs) == value(xs[..min(count, xs.size)]) + place(count) * value_from(xs, count)
 
   if count <= xs.size { value_splits(xs, count) } else { place_grows(xs.size, count) }
-  division_is_unique(
-    value(xs),
-    place(count),
-    value_from(xs, count),
-    value(xs[..min(count, xs.size)]),
-  )
-}
-
-// Numbers that differ by a multiple of the modulus have the same remainder.
-pub proof fn same_remainder(a: Int, b: Int, multiple: Int, modulus: Int) {
-  require a >= 0, b >= 0, modulus > 0, a == b + multiple * modulus
-  claim a % modulus == b % modulus
-
-  division_is_unique(a, modulus, b / modulus + multiple, b % modulus)
-}
-
-pub proof fn divides_its_multiples(divisor: Int, times: Int) {
-  require divisor > 0
-  claim divides(divisor, times * divisor)
-
-  division_is_unique(size_of(times) * divisor, divisor, size_of(times), 0)
 }

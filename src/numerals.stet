@@ -71,9 +71,6 @@ pub proof fn number_of_zeros(digits: [u8]) {
 pub proof fn zeros_in_front(digits: [u8], count: Int) {
   require 0 <= count <= digits.size, every i in 0..count { digits[i] == '0' }
   claim number(digits) == number(digits[count..])
-
-  number_of_join(digits[..count], digits[count..])
-  number_of_zeros(digits[..count])
 }
 
 pub proof fn number_of_nines(digits: [u8]) {
@@ -84,8 +81,6 @@ pub proof fn number_of_nines(digits: [u8]) {
 pub proof fn first_digit_counts(digits: [u8]) {
   require is_digits(digits), digits.size > 0, digits[0] != '0'
   claim number(digits) >= pow10(digits.size - 1)
-
-  number_splits(digits, 1)
 }
 
 // A number that's cut off earlier has the first of the same digits.
@@ -100,8 +95,6 @@ pub proof fn fewer_places(digits: [u8], places: Int, count: Int, above: Int, bel
   number_splits(digits, count)
   pow10_of_sum(places - dropped, dropped)
   mul_monotonic(kept * scale, number(digits), below)
-  mul_monotonic(number(digits) + 1, (kept + 1) * scale, below)
-  meaning.factor_cancels(kept, above * pow10(places - dropped), below, scale)
 }
 
 // Whatever lies between two numbers has the digits that they share.
@@ -122,14 +115,8 @@ pub proof fn shared_digits_are_true(
 
   claim is_cut_off(high[..count], places - dropped, q.above, q.below)
 
-  (shared, scale) = (number(high[..count]), pow10(places - dropped))
   fewer_places(low, places, count, ends.0, unit)
   fewer_places(high, places, count, ends.1, unit)
-  mul_monotonic(shared * unit, ends.0 * scale, q.below)
-  mul_monotonic(ends.1 * scale + 1, (shared + 1) * unit, q.below)
-  mul_monotonic(ends.0 * q.below, q.above * unit, scale)
-  mul_monotonic(q.above * unit, ends.1 * q.below, scale)
-  meaning.factor_cancels(shared, q.above * scale, q.below, unit)
 }
 
 // A number that ends at some place leaves nothing out when it's cut off later.
@@ -146,8 +133,6 @@ pub proof fn exact_stays_exact(
   claim number(digits) * below == above * pow10(later)
 
   pow10_of_sum(places, later - places)
-  prove n * pow10(later - places) * below == above * pow10(later)
-  meaning.quotient_is_unique(number(digits), n * pow10(later - places), above * pow10(later), below)
 }
 
 pub proof fn fewer_places_start(whole: [u8], places: [u8], count: Int, q: Ratio) {
@@ -156,7 +141,6 @@ pub proof fn fewer_places_start(whole: [u8], places: [u8], count: Int, q: Ratio)
 
   digits = without_sign(whole)
   fewer_places(digits + places, places.size, digits.size + count, size_of(q.above), q.below)
-  prove (digits + places)[..digits.size + count] == digits + places[..count]
 }
 
 pub proof fn text_reads_back(text: [u8], whole: [u8], places: [u8], goes_on: Bool, q: Ratio) {
@@ -167,13 +151,5 @@ pub proof fn text_reads_back(text: [u8], whole: [u8], places: [u8], goes_on: Boo
 
   claim is_true_text(text, q)
 
-  digits = without_sign(whole)
-  prove every i in 0..digits.size { digits[i] == (digits + places)[i] }
-  prove every i in 0..places.size { places[i] == (digits + places)[digits.size + i] }
-  prove every c in whole { c != '.' }
   prove figure[figure.size - 1] != '.'
-  prove (text.size >= 3 and text[text.size - 3..] == "...") == goes_on
-  prove text[..text.size - 3 * Int(goes_on)] == figure
-  prove (figure.find('.') else figure.size) == whole.size
-  prove figure[..whole.size] == whole and figure[min(whole.size + 1, figure.size)..] == places
 }

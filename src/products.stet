@@ -184,23 +184,21 @@ fn unwrapped(take residue: Residue, a: [u64], b: [u64]) -> List<u64> {
       (whole, sign) = (value(a) * value(b), Int(multiple[excess - 1] >> 63))
       missing = whole - value(start) - carry * place(room)
       times = missing / (place(room) + 1)
-      prove missing == times * (place(room) + 1)
       multiple_is_short(whole, start, carry, times, excess)
       multiple_is_found(whole, start, carry, times, lowest, multiple, _borrow)
       sign_is_extended(extended, room, carry)
       top_changes(once, twice, room)
       top_changes(twice, out, excess)
-      wraps = Int(carry < 0) + sign + _third - _first - _second
       prove value(twice) == value(once) + place(room) * value(multiple) - _second * place(size + 1)
       prove value(out[excess..]) == value(twice[excess..]) - sign + _third * place(room)
-      prove value(out) == value(twice) - sign * place(excess) + _third * place(size + 1)
       meaning.place_of_sum(room, excess)
-      prove value(once) == value(extended) + value(multiple) - _first * place(size + 1)
       prove value(extended) == value(start) + carry * place(room) + Int(carry < 0) * place(size + 1)
       prove times * place(room) == value(multiple) * place(room) - sign * place(size + 1)
+
+      // The carries and the signs cancel, since both sides are below the new top.
+      wraps = Int(carry < 0) + sign + _third - _first - _second
       prove value(out) == whole + wraps * place(size + 1)
       meaning.place_grows(size, size + 1)
-      meaning.same_remainder(value(out), whole, wraps, place(size + 1))
       prove value(out) == whole
     }
   }

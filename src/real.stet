@@ -148,7 +148,6 @@ fn as_nonzero(real: Real, take units: Big, precision: Int) -> Nonzero? {
   proof {
     dyadic.two_to_more(-precision, length - 1)
     mul_monotonic(pow2(length - 1) + 1, size, two_to(-precision))
-    dyadic.size_of_product(signed_units, two_to(-precision))
   }
 
   Nonzero { real, is_negative, floor: length - 1 - precision }

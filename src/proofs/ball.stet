@@ -27,12 +27,6 @@ proof fn scaling_keeps_truth(ball: Ball, bits: Int) {
     }
   } by {
     dyadic.two_to_sum(-ball.precision, bits)
-    dyadic.products_are_ordered(
-      x.grains - ball.middle(),
-      two_to(bits),
-      ball.radius.value(),
-      two_to(bits),
-    )
   }
 }
 
@@ -42,10 +36,7 @@ proof fn cutting_loses_a_unit(ball: Ball, center: Big, precision: Int) {
   require center.value() == signed(ball.center.is_negative, center.size())
   claim size_of(ball.middle() - center.value() * two_to(-precision)) <= two_to(-precision)
 
-  (step, unit) = (pow2(ball.precision - precision), two_to(-ball.precision))
   dyadic.two_to_more(-ball.precision, ball.precision - precision)
-  prove size_of(ball.center.value() - center.value() * step) <= step
-  dyadic.products_are_ordered(ball.center.value() - center.value() * step, unit, step, unit)
 }
 
 proof fn rounding_loses_half_a_unit(units: Int, from: Int, nearest: Int, to: Int) {
@@ -78,7 +69,6 @@ proof fn dropping_limbs_loses_a_unit(ball: Ball, dropped: Int) {
   meaning.value_splits(ball.center.magnitude, dropped)
   meaning.place_in_bits(dropped)
   dyadic.two_to_more(-ball.precision, 64 * dropped)
-  prove lost == value(ball.center.magnitude[..dropped]) * two_to(-ball.precision)
 }
 
 proof fn tops_give_product(a: Ball, b: Ball, top_a: Top, top_b: Top, center: Int, product: Ball) {
@@ -94,8 +84,6 @@ proof fn tops_give_product(a: Ball, b: Ball, top_a: Top, top_b: Top, center: Int
   full = center * two_to(-top_a.precision - top_b.precision)
   dyadic.two_to_sum(-top_a.precision, -top_b.precision)
   prove near_a * near_b == full * unity()
-  prove size_of(a.middle() - near_a) + a.radius.value() <= top_a.radius.value()
-  prove size_of(b.middle() - near_b) + b.radius.value() <= top_b.radius.value()
   prove every x: Number {
     every y: Number {
       if a.holds(x.grains) and b.holds(y.grains) {
@@ -152,11 +140,8 @@ proof fn quotient_is_held(
     cutting_loses_a_unit(ball, scaled, quotient.precision)
   }
 
-  prove size_of(ball.middle() - scaled.value() * unit) <= unit
   rest = scaled.value() - quotient.center.value() * divisor.value()
-  prove size_of(rest) <= divisor.size() - 1
   dyadic.products_are_ordered(rest, unit, divisor.size() - 1, unit)
-  prove size_of(ball.middle() - quotient.middle() * divisor.value()) <= unit * divisor.size()
   mul_monotonic(least.value(), divisor.size() * unity(), error.value())
   prove error.value() * divisor.size() >= ball.radius.value()
   mul_monotonic(unit + error.value(), quotient.radius.value(), divisor.size())

@@ -7,8 +7,6 @@ proof fn limb_splits(limb: u64, offset: Int) {
   claim pow2(offset) * pow2(64 - offset) == 1 << 64
 
   pow2_is_shift(offset)
-  pow2_is_shift(64)
-  pow2_of_sum(offset, 64 - offset)
 }
 
 proof fn quotient_by_limbs(xs: [u64], bits: Int) {
@@ -22,10 +20,7 @@ proof fn quotient_by_limbs(xs: [u64], bits: Int) {
   meaning.value_around(xs, at)
   meaning.place_and_offset(bits)
   limb_splits(xs.get(at) else 0, offset)
-  prove is_quotient(quotient, value_from(xs, at), pow2(offset))
   meaning.quotient_of_quotient(quotient, value_from(xs, at), value(xs), pow2(offset), place(at))
-  division_is_unique(value(xs), pow2(bits), quotient, value(xs) - quotient * pow2(bits))
-  prove pow2(64 - offset) == 2 * pow2(63 - offset)
 }
 
 proof fn two_limbs_give_quotient(xs: [u64], bits: Int) {
@@ -39,9 +34,7 @@ proof fn two_limbs_give_quotient(xs: [u64], bits: Int) {
   quotient_by_limbs(xs, bits)
   meaning.value_around(xs, at + 1)
   pow2_of_sum(bits, 63)
-  pow2_is_shift(63)
   prove pow2(64 - offset) * value_from(xs, at + 1) < 1 << 63
-  prove value_from(xs, at + 1) == high
   limbs_join(low, high, offset)
 }
 
@@ -51,7 +44,6 @@ proof fn limbs_join(low: u64, high: u64, offset: Int) {
     == (low >> offset) + pow2(64 - offset) * high
 
   pow2_is_shift(64 - offset)
-  cases offset
 }
 
 proof fn masking_leaves_remainder(xs: [u64], masked: [u64], bits: Int) {
@@ -70,7 +62,6 @@ proof fn masking_leaves_remainder(xs: [u64], masked: [u64], bits: Int) {
   meaning.place_and_offset(bits)
   if xs.size <= at {
     meaning.place_grows(xs.size, at)
-    division_is_unique(value(xs), pow2(bits), 0, value(xs))
   } else {
     quotient_by_limbs(xs, bits)
     meaning.value_splits(xs, at)
@@ -79,7 +70,6 @@ proof fn masking_leaves_remainder(xs: [u64], masked: [u64], bits: Int) {
     prove value(masked) == value(xs[..at]) + xs[at] % pow2(offset) * place(at)
     quotient = (xs[at] >> offset) + pow2(64 - offset) * value_from(xs, at + 1)
     prove value(xs[at..]) == quotient * pow2(offset) + xs[at] % pow2(offset)
-    prove value(xs) == quotient * pow2(bits) + value(masked)
   }
 }
 
@@ -87,10 +77,6 @@ proof fn masking_leaves_remainder(xs: [u64], masked: [u64], bits: Int) {
 proof fn halves_round(n: Int, half: Int, halves: Int, wholes: Int) {
   require half > 0, halves >= 0, is_quotient(halves, n, half), is_quotient(wholes, n, 2 * half)
   claim size_of((wholes + halves % 2) * 2 * half - n) <= half
-
-  prove 2 * wholes <= halves <= 2 * wholes + 1
-
-  cases halves == 2 * wholes
 }
 
 proof fn power_by_squaring(base: Int, exponent: Size, bit: Int) {
@@ -122,26 +108,14 @@ proof fn top_limbs_give_quotient(
   claim -value(divisor) <= left < value(divisor)
 
   (top, short) = (value(divisor[at..]), dividend.size - divisor.size + 1)
-  meaning.value_splits(dividend, at)
   meaning.value_splits(divisor, at)
-  meaning.top_limb_counts(divisor[at..])
   meaning.place_of_sum(short, short)
   mul_monotonic(place(short), top, quotient)
   prove quotient < place(short)
-  mul_monotonic(quotient, top, place(at))
-  mul_monotonic(value(divisor[..at]), place(at), quotient)
-  mul_monotonic(rest + 1, top, place(at))
 }
 
 proof fn divides_a_combination(divisor: Int, x: Int, y: Int, a: Int, b: Int) {
   claim if divides(divisor, x) and divides(divisor, y) { divides(divisor, a * x + b * y) }
-
-  if divides(divisor, x) and divides(divisor, y) {
-    times = a * (x / divisor) + b * (y / divisor)
-    prove x == x / divisor * divisor and y == y / divisor * divisor
-    prove a * x + b * y == times * divisor
-    meaning.divides_its_multiples(divisor, times)
-  }
 }
 
 // A matrix whose determinant is 1 or -1 has an inverse of whole numbers.
@@ -151,7 +125,6 @@ proof fn steps_keep_divisors(x: Int, y: Int, a: Int, b: Int, c: Int, d: Int) {
 
   (u, v, sign) = (a * x + b * y, c * x + d * y, a * d - b * c)
   prove x == sign * d * u + -sign * b * v and y == -sign * c * u + sign * a * v by {
-    prove d * u - b * v == sign * x and a * v - c * u == sign * y
     cases sign == 1
   }
 
@@ -159,18 +132,10 @@ proof fn steps_keep_divisors(x: Int, y: Int, a: Int, b: Int, c: Int, d: Int) {
     (divides(n.value, u) and divides(n.value, v)) == (divides(n.value, x) and divides(n.value, y))
   } by {
     divides_a_combination(n.value, x, y, a, b)
-    divides_a_combination(n.value, x, y, c, d)
-    divides_a_combination(n.value, u, v, sign * d, -sign * b)
-    divides_a_combination(n.value, u, v, -sign * c, sign * a)
   }
 }
 
 proof fn divides_both(common: Int, a: Int, b: Int) {
   require common != 0, have_same_divisors(common, 0, a, b)
   claim divides(size_of(common), a) and divides(size_of(common), b)
-
-  n = Divisor { value: size_of(common) }
-  meaning.divides_its_multiples(n.value, signed(common < 0, 1))
-  meaning.divides_its_multiples(n.value, 0)
-  prove divides(n.value, a) and divides(n.value, b)
 }

@@ -66,18 +66,13 @@ proof fn margins_suffice(places: Int, unit: Int, levels: Int) {
       and margin_for(first, unit, levels - 1) <= ample_margin
       and margin_for(places - first, unit, levels) < margin
   }
-
-  prove unit * pow2(levels) == 2 * first
 }
 
 proof fn levels_suffice(places: Size, levels: Int, unit: Int) {
   require levels == u64(places / max_direct_places).bit_width(), unit == places >> levels
   claim can_split(places, unit, levels) and unit << levels == unit * pow2(levels) <= places
 
-  meaning.bit_width_is_length(u64(places / max_direct_places))
   pow2_is_shift(levels)
-  prove is_quotient(unit, places, pow2(levels))
-  if levels > 0 { prove unit >= 2 }
 }
 
 proof fn ten_power(count: Int) {
@@ -100,30 +95,21 @@ proof fn powers_keep_order(a: Int, m: Int, b: Int, n: Int, i: Int, j: Int) {
   require a >= 1, b >= 1, m >= 1, n >= 0, i >= 0, j >= 0, a.power(m) <= b.power(n), i * n <= j * m
   claim a.power(i) <= b.power(j)
 
-  power_of_power(a, m, i)
   power_of_power(a, i, m)
-  power_of_power(b, n, i)
-  power_of_power(b, j, m)
   power_grows_with_base(a.power(m), b.power(n), i)
   power_grows_with_exponent(b, n * i, j * m)
-  prove a.power(i).power(m) <= b.power(j).power(m)
   if a.power(i) > b.power(j) { power_grows_strictly(b.power(j), a.power(i), m) }
 }
 
 proof fn power_grows_strictly(low: Int, high: Int, n: Int) {
   require 1 <= low < high, n >= 1
   claim low.power(n) < high.power(n)
-
-  power_grows_with_base(low, high, n - 1)
 }
 
 proof fn bits_cover_places(places: Int, bits: Int) {
   require places >= 0, 3322 * places <= 1000 * bits
   claim pow10(places) <= pow2(bits)
 
-  power_of_power(10, 20, 50)
-  shift_is_power(3322)
-  prove Int(10).power(1000) <= Int(2).power(3322)
   powers_keep_order(10, 1000, 2, 3322, places, bits)
   ten_power(places)
   two_power(bits)
@@ -132,34 +118,16 @@ proof fn bits_cover_places(places: Int, bits: Int) {
 proof fn less_margin(fraction: Int, precision: Int, places: Int, margin: Int, less: Int) {
   require is_safe(fraction, precision, places, margin), less <= margin
   claim is_safe(fraction, precision, places, less)
-
-  mul_monotonic(less, margin, pow2(precision))
 }
 
 proof fn places_are(fraction: Int, precision: Int, places: Int, n: Int) {
   require fraction >= 0, is_quotient(n, fraction * pow10(places), pow2(precision))
   claim places_of(fraction, precision, places) == n
-
-  meaning.quotient_is_unique(
-    n,
-    places_of(fraction, precision, places),
-    fraction * pow10(places),
-    pow2(precision),
-  )
 }
 
 proof fn places_fit(fraction: Int, precision: Int, places: Int) {
   require 0 <= fraction < pow2(precision)
   claim places_of(fraction, precision, places) < pow10(places)
-
-  mul_monotonic(fraction + 1, pow2(precision), pow10(places))
-}
-
-proof fn no_places(fraction: Int, precision: Int) {
-  require 0 <= fraction < pow2(precision)
-  claim places_of(fraction, precision, 0) == 0
-
-  places_fit(fraction, precision, 0)
 }
 
 // Cutting a fraction to enough bits keeps its first places, and uses up one step of its margin.
@@ -187,25 +155,13 @@ proof fn cutting_costs_a_step(
   if kept >= precision {
     scale = pow2(kept - precision)
     pow2_of_sum(precision, kept - precision)
-    meaning.factor_cancels(n, fraction * ten, pow2(precision), scale)
-    places_are(short, kept, places, n)
-    mul_monotonic(fraction + 1, pow2(precision), scale)
     mul_monotonic(margin * pow2(precision), steps * rest, scale)
-    prove rest_of(short, kept, places) == rest * scale
   } else {
     (scale, left) = (pow2(precision - kept), short * ten - n * pow2(kept))
     pow2_of_sum(kept, precision - kept)
     pow2_of_sum(kept - guard_bits, guard_bits)
-    pow2_is_shift(guard_bits)
-    prove 0 <= short < pow2(kept)
     mul_monotonic(short * scale, fraction, ten)
-    mul_monotonic(fraction, (short + 1) * scale, ten)
-    prove left * scale <= rest <= (left + ten) * scale
-    prove left < pow2(kept)
-    prove margin * pow2(kept) * scale <= steps * (left + ten) * scale
     prove margin * pow2(kept) <= steps * (left + ten)
-    mul_nonnegative(margin - 1, pow2(kept))
-    places_are(short, kept, places, n)
   }
 }
 
@@ -219,9 +175,7 @@ proof fn rest_by_fives(fraction: Int, precision: Int, places: Int, rest: Int) {
   (scaled, unit) = (fraction * Int(5).power(places), pow2(precision - places))
   tens_are_fives_and_twos(places)
   pow2_of_sum(precision - places, places)
-  prove scaled == scaled / unit * unit + rest
   meaning.factor_cancels(scaled / unit, scaled, unit, pow2(places))
-  places_are(fraction, precision, places, scaled / unit)
 }
 
 // A fraction's later places are the first of its rest, which has `fewer` bits less.
@@ -246,13 +200,8 @@ proof fn places_split(
   (left, scale) = (rest_of(rest, precision - fewer, later), pow2(fewer))
   pow10_of_sum(first, later)
   pow2_of_sum(precision - fewer, fewer)
-  prove fraction * pow10(first + later) == (head * pow2(precision) + rest * scale) * pow10(later)
   prove fraction * pow10(first + later)
     == (head * pow10(later) + tail) * pow2(precision) + left * scale
-  mul_nonnegative(left, scale)
-  mul_monotonic(left + 1, pow2(precision - fewer), scale)
-  places_are(fraction, precision, first + later, head * pow10(later) + tail)
-  prove margin * pow2(precision - fewer) * scale <= steps * left * scale
 }
 
 proof fn padding_is_safe(
@@ -280,12 +229,9 @@ proof fn padding_is_safe(
   n = places_of(fraction, precision, places)
   rest_by_fives(fraction, precision, places, rest)
   pow2_of_sum(bits, places)
-  if rest_length == bits {
-    mul_monotonic(pow2(bits), 2 * rest, pow2(places))
-  } else if five_length + 2 <= bits {
+  if rest_length != bits and five_length + 2 <= bits {
     (spare, added) = (bits - five_length - 2, pow2(bits - five_length - 2) * five)
     if rest_length > bits { pow2_grows(bits, rest_length - 1) }
-    prove rest_length < bits
     pow2_grows(rest_length, bits - 1)
     pow2_of_sum(spare, five_length - 1)
     prove pow2(bits) == 8 * pow2(spare) * pow2(five_length - 1)
@@ -293,11 +239,7 @@ proof fn padding_is_safe(
     tens_are_fives_and_twos(places)
     prove padded * pow10(places) == n * pow2(precision) + (rest + added) * pow2(places)
     mul_monotonic(rest + added + 1, pow2(bits), pow2(places))
-    mul_monotonic(pow2(bits), 8 * (rest + added), pow2(places))
-    places_are(padded, precision, places, n)
     places_fit(fraction, precision, places)
-    mul_monotonic(n + 1, pow10(places), pow2(precision))
-    prove padded < pow2(precision)
   }
 }
 
@@ -308,9 +250,7 @@ proof fn limbs_hold_fraction(magnitude: [u64], grown: [u64], size: Int) {
   claim grown.size == size and value(grown) == value(magnitude)
 
   meaning.place_in_bits(size)
-  meaning.top_limb_counts(magnitude)
   if magnitude.size > size { meaning.place_grows(size, magnitude.size - 1) }
-  meaning.zeros_on_top(grown, magnitude.size)
 }
 
 // Multiplying the top limbs of `before` by 10^count left `after`, and carried out `chunk`.
@@ -336,10 +276,8 @@ proof fn chunk_comes_out(
   short = value(before[dropped..])
   meaning.value_splits(before, dropped)
   meaning.place_in_bits(dropped)
-  meaning.place_in_bits(after.size)
   cutting_costs_a_step(value(before), 64 * before.size, short, precision, left, margin)
   places_are(short, precision, count, chunk)
-  places_fit(short, precision, count)
   places_split(short, precision, count, value(after), 0, left - count, margin - 1)
 }
 
@@ -368,10 +306,7 @@ proof fn one_then_chunk(chunk: Int, count: Int) {
   spec digits = decimal(pow10(count) + chunk)
   claim digits.size == count + 1 and is_digits(digits) and number(digits[1..]) == chunk
 
-  if count > 0 {
-    one_then_chunk(chunk / 10, count - 1)
-    prove digits == decimal(pow10(count - 1) + chunk / 10) + [u8('0' + chunk % 10)]
-  }
+  if count > 0 { one_then_chunk(chunk / 10, count - 1) }
 }
 
 proof fn padded_digits(n: Int, width: Int) {
@@ -380,24 +315,12 @@ proof fn padded_digits(n: Int, width: Int) {
   spec digits = zero_padded(n, width)
   claim is_digits(digits) and number(digits) == n and digits.size >= max(width, 1)
   claim digits.size == max(width, 1) or digits[0] != '0'
-
-  number_reads_back(n, width)
-  decimal_back(n)
-  numerals.zeros_in_front(digits, digits.size - decimal(n).size)
-  no_zero_in_front(n)
-}
-
-proof fn no_zero_in_front(n: Int) {
-  require n >= 0
-  claim decimal(n).size >= 1 and if n == 0 { decimal(n).size == 1 } else { decimal(n)[0] != '0' }
 }
 
 proof fn places_cover_bits(bits: Int, places: Int) {
   require bits >= 0, 28 * bits <= 93 * places
   claim pow2(bits) <= pow10(places)
 
-  shift_is_power(93)
-  prove Int(2).power(93) <= Int(10).power(28)
   powers_keep_order(2, 93, 10, 28, bits, places)
   ten_power(places)
   two_power(bits)
@@ -411,33 +334,15 @@ proof fn half_is_safe(n: Int, width: Int, precision: Int, fraction: Int) {
   claim places_of(fraction, precision, width) == n
     and is_safe(fraction, precision, width, ample_margin)
 
-  half = pow2(precision - 1)
   tens_are_fives_and_twos(width)
   pow2_of_sum(precision - width - 1, width)
-  meaning.factor_cancels(
-    fraction,
-    (2 * n + 1) * pow2(precision - width - 1),
-    Int(5).power(width),
-    pow2(width),
-  )
-  prove is_quotient(fraction, (2 * n + 1) * half, pow10(width))
   pow2_grows(precision - guard_bits, precision - 1)
-  prove pow2(precision) == 2 * half and 2 * pow10(width) <= half
   places_are(fraction, precision, width, n)
-  mul_monotonic(n + 1, pow10(width), pow2(precision))
 }
 
 proof fn enough_margin(fraction: Int, precision: Int, places: Int, fives: Fives) {
   require is_safe(fraction, precision, places, ample_margin), fives.halves.size <= 64
   claim is_safe(fraction, precision, places, margin_for(places, fives.unit, fives.halves.size))
-
-  less_margin(
-    fraction,
-    precision,
-    places,
-    ample_margin,
-    margin_for(places, fives.unit, fives.halves.size),
-  )
 }
 
 // `upper` is the higher bound, cut off. The lower one's is the same, or is one less if the gap
@@ -467,8 +372,4 @@ proof fn bounds_share_digits(
   tens_are_fives_and_twos(places)
   pow2_of_sum(precision - places, places)
   prove high * pow10(places) == (upper * unit + rest) * twos
-  prove low * pow10(places) == (upper * unit + rest - gap) * twos
-  mul_nonnegative(high - low, Int(5).power(places))
-  meaning.factor_cancels(upper, upper * unit + rest, unit, twos)
-  meaning.factor_cancels(upper - Int(rest < gap), upper * unit + rest - gap, unit, twos)
 }

@@ -1,7 +1,5 @@
 part of limbs
 
-proof fn limb_product_fits(a: u64, b: u64) { claim a * b <= u64.max_value() * u64.max_value() }
-
 // Writes as much of a * b as fits in `out`.
 pub fn long_multiplication(edit out: [u64], a: [u64], b: [u64]) {
   proved require every limb in out { limb == 0 }
@@ -37,14 +35,7 @@ pub fn long_multiplication(edit out: [u64], a: [u64], b: [u64]) {
 
   proof {
     used = min(b.size, out.size)
-    meaning.value_splits(b, used)
     prove value(a) * value(b) == (lost + value(a) * value(b[used..])) * place(out.size) + value(out)
-    division_is_unique(
-      value(a) * value(b),
-      place(out.size),
-      lost + value(a) * value(b[used..]),
-      value(out),
-    )
   }
 }
 
@@ -58,7 +49,6 @@ proof fn low_bits_move_up(limb: u64, bits: Int) {
   claim (limb <<% (64 - bits)) * pow2(bits) == (limb % pow2(bits)) << 64
 
   pow2_is_shift(bits)
-  cases bits
 }
 
 proof fn limbs_shift_down(low: u64, high: u64, bits: Int) {
@@ -85,7 +75,6 @@ proof fn scaling_fits(divisor: [u64], padded: [u64], shift: Int) {
   meaning.place_in_bits(size)
   pow2_of_sum(length, shift)
   mul_monotonic(value(divisor) + 1, pow2(length), pow2(shift))
-  prove value(padded) < place(size)
 }
 
 proof fn first_rest_is_small(dividend: [u64], divisor: [u64], rest: [u64], shift: Int) {
@@ -96,10 +85,8 @@ proof fn first_rest_is_small(dividend: [u64], divisor: [u64], rest: [u64], shift
 
   claim value(rest[at..]) < value(divisor) * pow2(shift)
 
-  meaning.top_limb_counts(divisor)
   meaning.value_splits(rest, at)
   meaning.place_of_sum(at, divisor.size - 1)
-  mul_monotonic(place(divisor.size - 1), value(divisor), place(at))
   mul_monotonic(value(dividend) + 1, value(divisor) * place(at), pow2(shift))
 }
 
@@ -124,9 +111,8 @@ proof fn estimate_is_never_low(rest: [u64], divisor: [u64], estimate: u64) {
 
   meaning.value_splits(rest, 1)
   if estimate < u64.max_value() {
-    prove value(rest) < (top + 1) * place(size - 1) by { unfold value(rest) 2 }
+    prove value(rest) < (top + 1) * place(size - 1)
     mul_monotonic(top + 1, (estimate + 1) * divisor[size - 1], place(size - 1))
-    mul_monotonic(divisor[size - 1] * place(size - 1), value(divisor), estimate + 1)
   }
 }
 
@@ -140,7 +126,5 @@ proof fn top_limb_shows_sign(rest: [u64], divisor: [u64], estimate: u64, wraps: 
   claim if rest[size] == 0 { value(rest[..size]) == left } else { left < 0 }
 
   mul_monotonic(estimate, u64.max_value(), value(divisor))
-  prove left > place(size) - place(size + 1)
   prove 0 <= wraps <= 1
-  cases wraps == 0
 }

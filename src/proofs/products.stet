@@ -5,7 +5,6 @@ proof fn low_zeros_scale(xs: [u64], count: Int) {
   claim value(xs) == place(count) * value(xs[count..])
 
   meaning.value_splits(xs, count)
-  meaning.value_of_zeros(xs[..count])
 }
 
 proof fn only_low_limbs_matter(a: [u64], b: [u64], count: Int) {
@@ -15,18 +14,12 @@ proof fn only_low_limbs_matter(a: [u64], b: [u64], count: Int) {
   claim value(a) * value(b) % place(count) == low_a * low_b % place(count)
 
   meaning.low_limbs_are_remainder(a, count)
-  meaning.low_limbs_are_remainder(b, count)
-  multiple = meaning.value_from(a, count) * value(b) + low_a * meaning.value_from(b, count)
-  meaning.same_remainder(value(a) * value(b), low_a * low_b, multiple, place(count))
 }
 
 proof fn top_changes(before: [u64], after: [u64], at: Int) {
   require 0 <= at <= before.size, after.size == before.size, after[..at] == before[..at]
   claim value(after) - value(before) == place(at) * (value(after[at..]) - value(before[at..]))
   claim place(after.size) == place(at) * place(after.size - at)
-
-  meaning.part_changes(before, after, at, after.size)
-  meaning.place_of_sum(at, after.size - at)
 }
 
 proof fn sign_is_extended(xs: [u64], at: Int, n: Int) {
@@ -52,12 +45,6 @@ proof fn multiple_is_short(whole: Int, limbs: [u64], carry: Int, times: Int, exc
   claim -place(excess) < 2 * times < place(excess)
 
   meaning.place_of_sum(limbs.size, excess - 1)
-  mul_monotonic(carry, 1 << 62, place(limbs.size))
-  mul_monotonic(-(1 << 62), carry, place(limbs.size))
-  limit = place(excess - 1) + (1 << 62)
-  if times > limit { mul_monotonic(limit, times, modulus) }
-  if times < -limit { mul_monotonic(times, -limit, modulus) }
-  prove -limit <= times <= limit
 }
 
 // So it's the difference between the lowest limbs of the product and of its residue.
@@ -83,7 +70,6 @@ proof fn multiple_is_found(
   meaning.place_of_sum(size, limbs.size - size)
   wraps =
     borrow + value(limbs[size..]) + (carry + times) * place(limbs.size - size) - whole / place(size)
-  prove value(found) == times + wraps * place(size)
   prove wraps == Int(times < 0)
   top = found[size - 1]
   if top >> 63 == 1 {
@@ -91,6 +77,4 @@ proof fn multiple_is_found(
   } else {
     mul_monotonic(top + 1, 1 << 63, place(size - 1))
   }
-
-  prove (top >> 63 == 1) == (2 * value(found) >= place(size))
 }
