@@ -270,6 +270,45 @@ fn add_multiple(edit total: [u64], xs: [u64], factor: u64) -> u64 {
   carry
 }
 
+// Writes as much of a * b as fits in `out`.
+pub fn long_multiplication(edit out: [u64], a: [u64], b: [u64]) {
+  proved require every limb in out { limb == 0 }
+  claim value(out) == value(a) * value(b) % place(out.size)
+
+  // This is what has gone past the top.
+  spec var lost = 0
+  proof meaning.value_of_zeros(out)
+  for i, limb in b.first_items(out.size) {
+    invariant value(out) + lost * place(out.size) == value(a) * value(b[..i])
+    invariant every j in i + a.size..out.size { out[j] == 0 }
+
+    end = min(i + a.size, out.size)
+    spec before = out
+    carry = add_multiple(edit out[i..end], a[..end - i], limb)
+    spec added = out
+    proof {
+      meaning.part_changes(before, added, i, end)
+      meaning.place_of_sum(i, end - i)
+      prove value(added) + carry * place(end)
+        == value(before) + place(i) * value(a[..end - i]) * limb
+      prove value(b[..i + 1]) == value(b[..i]) + limb * place(i)
+    }
+
+    if end < out.size {
+      out[end] = carry
+      proof meaning.limb_changes(added, out, end)
+    } else {
+      spec lost += carry + value(a[end - i..]) * limb
+      proof meaning.value_splits(a, end - i)
+    }
+  }
+
+  proof {
+    used = min(b.size, out.size)
+    prove value(a) * value(b) == (lost + value(a) * value(b[used..])) * place(out.size) + value(out)
+  }
+}
+
 // Subtracts xs * factor from `rest`, and returns the limb that's borrowed.
 fn subtract_multiple(edit rest: [u64], xs: [u64], factor: u64) -> u64 {
   require rest.size == xs.size
