@@ -15,6 +15,7 @@ test exact_text {
   "0.1 + .2 + 3."                => "33/10"
   "1.5e3 + 25E-2 + 1e+1"         => "6041/4"
   "0^0"                          => "1"
+  "(-1)^(10^18 + 1)"             => "-1"
   "sqrt(2) * sqrt(2)"            => "2"
   "sqrt(8) - 2 * sqrt(2)"        => "0"
   "cbrt(-27) + root(16, 4)"      => "-1"
