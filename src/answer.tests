@@ -106,3 +106,26 @@ test "a ball that contradicts what has been shown is never believed" {
     answer.text(3)
   }) fails tasks.StopReport { .. }
 }
+
+// A typed number may be narrowed to a ShortRatio, a float, a Size or an Int, and these are their
+// widths.
+test "a whole number at the edge of a machine's range is like any other" {
+  (bits, offset) = (each(24, 31, 32, 53, 56, 63, 64), each(-1..=1))
+  n = "({each("+", "-")}(2^{bits} + {offset}))"
+  alternating = if offset == 0 { "1" } else { "-1" }
+  identities: List<(Text, Str)> = [
+    ("1^{n}", "1"),
+    ("(-1)^{n}", alternating),
+    ("root(-1, 1 / {n})", alternating),
+    ("cos({n} * pi)", alternating),
+    ("root(4/3, {n})^{n}", "1.33333..."),
+    ("log(root(3, {n}), 27) * {n}", "0.33333..."),
+    ("ln(exp(pi / {n})) * {n}", "3.14159..."),
+    ("sqrt({n}^2 + 1)^2 - {n}^2", "1"),
+    ("sin({n})^2 + cos({n})^2 + 1/3", "1.33333..."),
+    ("asin(sin(pi / {n})) * {n}", "3.14159..."),
+    ("tan(atan({n})) - {n} + 1/3", "0.33333..."),
+  ]
+
+  for (text, expected) in identities { expect shown(text, 5) == expected }
+}
