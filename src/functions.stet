@@ -79,7 +79,9 @@ fn whole_power(edit reals: Reals, base: Value, exponent: Big) -> Value {
   if exponent == bigint.one or base == value.zero { return base }
   if base.fraction() is some(x) {
     // This underestimates the power's length, so every power that's short enough is exact.
-    if exponent.to_int() is some(n) and i128(x.bit_length() - 1) * n <= real.max_magnitude {
+    if exponent.to_int() is some(small)
+        and Size.of(small) is some(n)
+        and i128(x.bit_length() - 1) * n <= real.max_magnitude {
       return value.scaled(edit reals, x.power(n), :one)
     }
   } else if base.factor is :square_root(_) or not Big(max_multiplied_power).is_below(exponent) {
