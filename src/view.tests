@@ -69,6 +69,11 @@ test "a narrow screen cuts a row off, and marks only a digit that fits" {
   expect body(frame)[1] == "11  89793" and ui.highlighted_text(frame) == ""
 }
 
+test "a narrow screen doesn't pass off the start of a number as all of it" {
+  var screen = calculator(columns: 20)
+  expect body(screen.press("2^33\r"))[1..3] == ["85", "10^7  89934592"]
+}
+
 test "an exact answer says so, and doesn't scroll past its end" {
   var screen = calculator()
   expected: List<Text> = ["0.5^3 = 1/8 exactly", "0.", "1  125", "", "", "Exact: the digits end."]
