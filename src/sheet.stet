@@ -10,6 +10,9 @@ pub type RowSize = Int where it >= 1
 
 // Rows of 50 or 100 digits make it easy to find a place.
 pub fn row_size(columns: Size) -> RowSize {
+  // A row fits on the screen, with a gap or the point after each group.
+  claim margin + result + result.ceil_div(group_size) <= columns
+
   groups = (columns - margin) / (group_size + 1)
   group_size * if groups >= 10 { 10 } else { groups.clamp(1, 5) }
 }

@@ -125,3 +125,16 @@ test "at any size, every row that's shown has the right digits" (
     }
   }
 }
+
+test "at any width, the screen has every digit and the point, or says that it's too narrow" {
+  (columns, number) = (each(11..=130), each("-12345678901.234567890123", "9876543210.5", "7"))
+  var screen = calculator(columns, 40), spelled = ""
+  lines = screen.press("{number}\r").text().lines()[4..38]
+  if columns < 14 {
+    expect lines.join("").trim() == "Too narrow"
+    return
+  }
+
+  for line in lines { spelled.add(line.pad_end(12)[12..].replace(" ", "")) }
+  expect spelled == number
+}
