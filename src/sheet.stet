@@ -8,13 +8,16 @@ pub const margin = 12
 
 pub type RowSize = Int where it >= 1
 
-// Rows of 50 or 100 digits make it easy to find a place.
-pub fn row_size(columns: Size) -> RowSize {
+// Rows of 50 or 100 digits make it easy to find a place. Returns none if there's no room for even
+// one digit and the point.
+pub fn row_size(columns: Size) -> RowSize? {
   // A row fits on the screen, with a gap or the point after each group.
-  claim margin + result + result.ceil_div(group_size) <= columns
+  claim if result is some(size) { margin + size + size.ceil_div(group_size) <= columns }
+  claim (result is none) == (columns < margin + 2)
 
   groups = (columns - margin) / (group_size + 1)
-  group_size * if groups >= 10 { 10 } else { groups.clamp(1, 5) }
+  if groups < 1 { return RowSize.of(columns - margin - 1) }
+  group_size * if groups >= 10 { 10 } else { min(groups, 5) }
 }
 
 // `whole` is the sign and the digits before the point.

@@ -14,7 +14,11 @@ expect rows("1267650600228229401496703205376", "")
   == ["|         1 2676506002", "10^19|2822940149 6703205376"]
 
 test row_size {
-  0   => 10
+  0   => none
+  13  => none
+  14  => 1
+  22  => 9
+  23  => 10
   45  => 30
   80  => 50
   122 => 100
@@ -31,7 +35,7 @@ test "the rows spell the answer, and each place is where it's said to be" (
   sheet = Sheet {
     whole: source[..whole_size],
     places: source[3..3 + places_size],
-    row_size: row_size(columns),
+    row_size: row_size(columns) else return,
   }
 
   var spelled = ""

@@ -85,7 +85,8 @@ fn heading(expression: Str, outcome: Outcome) -> Text {
 fn digit_rows(edit app: App, answer: Answer) {
   whole = answer.whole_part()
   ui.with_size((columns, rows) => {
-    page = Sheet { whole, places: answer.places(), row_size: sheet.row_size(columns) }
+    row_size = sheet.row_size(columns) else return ui.label("Too narrow", style: alarm)
+    page = Sheet { whole, places: answer.places(), row_size }
     has_end = answer.ending is not :goes_on
     top = nearest_top(
       page,
@@ -109,7 +110,7 @@ fn digit_rows(edit app: App, answer: Answer) {
     // The view runs again after each key, so these rows would never be seen.
     if is_scrolled { return }
     for row in top..min(top + rows, page.last_row() + 1) {
-      ui.styled_text(row_runs(page, row, columns, app.marked), wraps: false)
+      ui.styled_text(row_runs(page, row, app.marked), wraps: false)
     }
   })
 }
@@ -129,16 +130,11 @@ fn scroll_distance(key: Key, rows: Size) -> Int? {
   }
 }
 
-// A row is cut off at the screen's edge, where the library would put an ellipsis.
-fn row_runs(page: Sheet, row: Int, columns: Size, marked: Places?) -> List<Run> {
+fn row_runs(page: Sheet, row: Int, marked: Places?) -> List<Run> {
   label = page.label(row).pad_start(sheet.margin - 2).pad_end(sheet.margin)
-  all_digits = page.digits(row)
-  digits = all_digits.first_bytes(max(columns - sheet.margin, 0))
-  var runs: List<Run> = [Run { text: label.first_bytes(columns), style: quiet }]
-  if marked is some(place)
-      and 1 <= place <= page.places.size
-      and page.row_of(place) == row
-      and page.column_of(place) < digits.size {
+  digits = page.digits(row)
+  var runs: List<Run> = [Run { text: label, style: quiet }]
+  if marked is some(place) and 1 <= place <= page.places.size and page.row_of(place) == row {
     at = page.column_of(place)
     runs.push(Run { text: digits[..at] })
     runs.push(Run { text: digits[at..at + 1], style: Style { reverse: true } })

@@ -61,17 +61,17 @@ test "going to a place marks its digit" {
   expect screen.press("@x\r").text().contains("@ needs a decimal place")
 }
 
-test "a narrow screen cuts a row off, and marks only a digit that fits" {
+test "a narrow screen has shorter rows, and can mark any digit" {
   var screen = calculator(columns: 17)
   _ = screen.press("pi\r")
   expect ui.highlighted_text(screen.press("@15\r")) == "3"
   frame = screen.press("@16\r")
-  expect body(frame)[1] == "11  89793" and ui.highlighted_text(frame) == ""
+  expect body(frame)[1] == "13  7932" and ui.highlighted_text(frame) == "2"
 }
 
 test "a narrow screen doesn't pass off the start of a number as all of it" {
   var screen = calculator(columns: 20)
-  expect body(screen.press("2^33\r"))[1..3] == ["85", "10^7  89934592"]
+  expect body(screen.press("2^33\r"))[1..3] == ["858", "10^6  9934592"]
 }
 
 test "an exact answer says so, and doesn't scroll past its end" {
