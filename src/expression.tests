@@ -29,6 +29,8 @@ test exact_text {
   "sqrt(2)"                      => "inexact"
 }
 
+expect exact_text("sqrt(2 + ln(1 + 1/(2^40 + 1))) - sqrt(2 + ln(1 + 1/(2^40 + 1)))") == "0"
+
 fn complaint(text: Str) -> Text {
   _ = parse(text) catch e { return "{e.column}: {e.message}" }
   "none"
