@@ -60,3 +60,13 @@ test "nesting is limited, but length isn't" {
   expect complaint(each("(", "-", "2^").repeat(max_nesting) + "1").ends_with("more than 200 deep")
   expect exact_text("1+".repeat(2000) + "1") == "2001"
 }
+
+// Next to a power of two, what's learned of a number's size depends on how it was last rounded.
+test "whatever is written twice cancels exactly" {
+  form = each("sqrt(#)", "ln(#)", "1 / (#)", "cbrt(#)", "pi^(#)", "tan(#)", "acos(1 / (#))")
+  nudge = each("ln(1 + 1/(2^# + 1))", "sin(2^-#)", "exp(2^-#) - 1")
+  for bits in 30..=44 {
+    term = form.replace("#", "2 + " + nudge.replace("#", "{bits}"))
+    expect exact_text("{term} - {term}") == "0"
+  }
+}
