@@ -72,6 +72,8 @@ pub type Reals {
   pub readonly effort: Places,
   nodes: List<Node> = [],
   known: Map<Operation, Real> = Map(),
+  // Evidence is part of an operation, so a number's has to be the same each time.
+  separated: Map<Real, Nonzero> = Map(),
 }
 
 pub fn Reals.new(effort: Places) -> Reals {
@@ -119,11 +121,16 @@ fn Reals.magnitude(self, real: Real) -> Int { @nodes[real].magnitude }
 
 // Returns none if the number can't be told from zero with the effort that's allowed.
 pub fn Reals.separate(edit self, real: Real) -> Nonzero? {
+  if @separated.get(real) is some(found) { return found }
+
   // A number that's known to be tiny has no digits before this, so the effort counts from here.
   start = min(-@magnitude(real), max_magnitude) + guard_bits
   for extra in effort.attempts(decimal.bits_for(@effort)) {
     precision = start + extra
-    if as_nonzero(real, @approximate(real, precision), precision) is some(found) { return found }
+    if as_nonzero(real, @approximate(real, precision), precision) is some(found) {
+      @separated[real] = found
+      return found
+    }
   }
 
   none
