@@ -30,6 +30,12 @@ status=0
 "$PROGRAM" '10^1000100' 2> /dev/null || status=$?
 [ $status = 1 ]
 
+# A small value isn't too large, however long the parts that it's kept in.
+ends_with 1.41421... --digits 5 'sqrt(2 + 1e-600000)'
+ends_with 0.30469... --digits 5 'asin(0.3 + 1e-300000)'
+ends_with 2.44948... --digits 5 'sqrt(2e600000) * sqrt(3e600000) / 1e600000'
+ends_with 0.89440... --digits 5 '(exp(1381551) / 10^600000)^2'
+
 # The deepest nesting, which tends to the golden ratio, and a very long sum.
 ends_with 1.61803398874989484820... --digits 20 "$(repeat 'sqrt(1+' 199)1$(repeat ')' 199)"
 ends_with 42426.40687119285146405066... --digits 20 "$(repeat '2^.5+' 20000)100^2*2^.5"
