@@ -1,3 +1,5 @@
+import ./bigint { Big }
+
 fn exact_text(text: Str) -> Text {
   var reals = Reals(100)
   if evaluate(edit reals, parse(text)).fraction() is some(x) { "{x}" } else { "inexact" }
@@ -68,5 +70,33 @@ test "whatever is written twice cancels exactly" {
   for bits in 30..=44 {
     term = form.replace("#", "2 + " + nudge.replace("#", "{bits}"))
     expect exact_text("{term} - {term}") == "0"
+  }
+}
+
+// Each of these is from 1/2 to 2, though its parts have about # bits.
+table Form     | text: Str {
+  ratio        | "(1 + 2^-#)"
+  root         | "sqrt(2 + 2^-#)"
+  scaled_root  | "(sqrt(2^# + 1) / sqrt(2)^#)"
+  large_power  | "(exp(0.693 * #) / 2^#)"
+  small_power  | "(exp(-0.693 * #) * 2^#)"
+  small_factor | "(ln(1 + 2^-#) * 2^#)"
+}
+
+const low_limit = 400
+
+fn each_operand() -> Text {
+  each(Form.all).text.replace("#", each("3", "150", "389", "390"))
+}
+
+fn units(take reals: Reals, text: Str) -> Big {
+  x = value.to_real(edit reals, evaluate(edit reals, parse(text)))
+  reals.enclose(x, 500).center
+}
+
+test "a small value is never too large, and is the same under any limit" {
+  (x, y) = (each_operand(), each_operand())
+  for text in ["{x} * {y}", "{x} / {y}", "{x} + {y}", "{x}^7 * {y}^-9", "asin({x} * {y} / 5)"] {
+    expect units(Reals(200, low_limit), text).minus(units(Reals(200), text)).bit_length() <= 1
   }
 }

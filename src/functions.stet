@@ -81,7 +81,7 @@ fn whole_power(edit reals: Reals, base: Value, exponent: Big) -> Value {
     // This underestimates the power's length, so every power that's short enough is exact.
     if exponent.to_int() is some(small)
         and Size.of(small) is some(n)
-        and i128(x.bit_length() - 1) * n <= real.max_magnitude {
+        and i128(x.bit_length() - 1) * n <= reals.max_magnitude {
       return value.scaled(edit reals, x.power(n), :one)
     }
   } else if base.factor is :square_root(_) or not Big(max_multiplied_power).is_below(exponent) {

@@ -22,7 +22,7 @@ fn Reals.estimate_magnitude(edit self, operation: Operation) -> Int {
     :product(a, b) => product_magnitude(@magnitude(a), @magnitude(b))
     :inverse(x) => inverse_magnitude(x.floor)
     :square_root(x) => root_magnitude(@magnitude(x.real))
-    :exponential(x) => exponential_magnitude(@approximate(x, 0))
+    :exponential(x) => exponential_magnitude(@approximate(x, 0), @max_magnitude)
     :logarithm(x) => logarithm_magnitude(x.floor, @magnitude(x.real))
     :sine(_) | :cosine(_) | :arctangent(_) | :inverse_tanh(_) => 1
   }
@@ -91,7 +91,7 @@ fn root_magnitude(square: Int) -> Int {
 }
 
 // Returns a magnitude for e^x, where x is within 1 of `near`.
-fn exponential_magnitude(take near: Big) -> Int {
+fn exponential_magnitude(take near: Big, limit: Int) -> Int {
   // e^x is 2^(x log2(e)), and this covers wherever that logarithm is in its range.
   claim if succeeds {
     every millionths in least_bits_per_nat..=most_bits_per_nat {
@@ -100,7 +100,7 @@ fn exponential_magnitude(take near: Big) -> Int {
   }
 
   ceiling = near.plus(bigint.one)
-  if Big(max_magnitude).is_below(ceiling) { fail TooLarge {} }
+  if Big(limit).is_below(ceiling) { fail TooLarge {} }
   if ceiling.is_below(Big(min_magnitude)) { return min_magnitude }
   x = ceiling.to_int() else panic("its range was just checked")
   max(x * least_bits_per_nat, x * most_bits_per_nat).floor_div(1_000_000) + 1

@@ -28,7 +28,7 @@ const min_places = 16
 const max_direct_angle = 3
 
 // No number may have many more than a million digits before the point.
-pub const max_magnitude = decimal.bits_for(1_000_000)
+const default_max_magnitude = decimal.bits_for(1_000_000)
 
 pub data TooLarge {}
 
@@ -70,14 +70,15 @@ type Result = one(Ball) | point(Point)
 // its cache.
 pub type Reals {
   pub readonly effort: Places,
+  pub readonly max_magnitude: Size,
   nodes: List<Node> = [],
   known: Map<Operation, Real> = Map(),
   // Evidence is part of an operation, so a number's has to be the same each time.
   separated: Map<Real, Nonzero> = Map(),
 }
 
-pub fn Reals.new(effort: Places) -> Reals {
-  var reals = Reals { effort }
+pub fn Reals.new(effort: Places, max_magnitude: Size = default_max_magnitude) -> Reals {
+  var reals = Reals { effort, max_magnitude }
   _ = reals.make_small(:pi)
   reals
 }
@@ -92,7 +93,7 @@ pub fn Reals.make(edit self, operation: Operation) -> Real {
   real = @add_node(operation, magnitude)
   if operation is :cosine(x) { _ = @add_node(:sine(x), magnitude) }
   @measure_magnitude(real)
-  if @nodes[real].magnitude > max_magnitude { fail TooLarge {} }
+  if @nodes[real].magnitude > @max_magnitude { fail TooLarge {} }
   @known[operation] = real
   real
 }
@@ -124,7 +125,7 @@ pub fn Reals.separate(edit self, real: Real) -> Nonzero? {
   if @separated.get(real) is some(found) { return found }
 
   // A number that's known to be tiny has no digits before this, so the effort counts from here.
-  start = min(-@magnitude(real), max_magnitude) + guard_bits
+  start = min(-@magnitude(real), @max_magnitude) + guard_bits
   for extra in effort.attempts(decimal.bits_for(@effort)) {
     precision = start + extra
     if as_nonzero(real, @approximate(real, precision), precision) is some(found) {

@@ -39,7 +39,7 @@ pub fn Value.negated(self) -> Value { Value { ..self, coefficient: @coefficient.
 pub fn scaled(edit reals: Reals, coefficient: Fraction, factor: Factor) -> Value {
   if coefficient.is_zero() { return zero }
   value = Value { coefficient, factor }
-  if coefficient.bit_length() <= real.max_magnitude {
+  if coefficient.bit_length() <= reals.max_magnitude {
     value
   } else {
     inexact(to_real(edit reals, value))

@@ -82,9 +82,9 @@ test "a divisor has to be told from zero, even if it would cancel" {
 
 test "a fraction that's too long to keep is approximated, unless it's also too large" {
   var reals = Reals(100)
-  huge = fraction.whole(bigint.power_of_two(real.max_magnitude + 8))
+  huge = fraction.whole(bigint.power_of_two(reals.max_magnitude + 8))
   tiny = scaled(edit reals, huge.inverse(), :one)
   expect tiny.fraction() is none
-  expect reals.enclose(to_real(edit reals, tiny), real.max_magnitude + 12).center == Big(16)
+  expect reals.enclose(to_real(edit reals, tiny), reals.max_magnitude + 12).center == Big(16)
   expect scaled(edit reals, huge, :one) fails real.TooLarge {}
 }
