@@ -100,3 +100,9 @@ test "a small value is never too large, and is the same under any limit" {
     expect units(Reals(200, low_limit), text).minus(units(Reals(200), text)).bit_length() <= 1
   }
 }
+
+test "a value that's over the limit is refused, however it's kept" {
+  x = each_operand()
+  expect units(Reals(200, low_limit), "{x} * 2^{low_limit - 5}").bit_length() > low_limit
+  expect units(Reals(200, low_limit), "({x} * 2^{low_limit - 5}) * 1000") fails real.TooLarge {}
+}

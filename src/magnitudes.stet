@@ -14,7 +14,7 @@ const most_bits_per_nat = 1_442_696
 
 spec fn is_below(x: Number, magnitude: Int) -> Bool { size_of(x.grains) < two_to(magnitude) }
 
-fn Reals.estimate_magnitude(edit self, operation: Operation) -> Int {
+fn Reals.estimate_magnitude(edit self, operation: Operation, limit: Int) -> Int {
   match operation {
     :constant(x) => fraction_magnitude(x)
     :pi => 2
@@ -22,7 +22,7 @@ fn Reals.estimate_magnitude(edit self, operation: Operation) -> Int {
     :product(a, b) => product_magnitude(@magnitude(a), @magnitude(b))
     :inverse(x) => inverse_magnitude(x.floor)
     :square_root(x) => root_magnitude(@magnitude(x.real))
-    :exponential(x) => exponential_magnitude(@approximate(x, 0), @max_magnitude)
+    :exponential(x) => exponential_magnitude(@approximate(x, 0), limit)
     :logarithm(x) => logarithm_magnitude(x.floor, @magnitude(x.real))
     :sine(_) | :cosine(_) | :arctangent(_) | :inverse_tanh(_) => 1
   }

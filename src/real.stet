@@ -86,14 +86,21 @@ pub fn Reals.new(effort: Places, max_magnitude: Size = default_max_magnitude) ->
 // Pi is made first, so that any angle can be reduced by it.
 fn Reals.pi(self) -> Real { Real.at(@nodes, 0) }
 
-pub fn Reals.make(edit self, operation: Operation) -> Real {
+// A number that's only a piece of a value may be `allowance` bits over the limit on size.
+pub fn Reals.make(edit self, operation: Operation, allowance: Size = 0) -> Real {
+  limit = @max_magnitude + allowance
+  real = @find_or_add(operation, limit)
+  if @magnitude(real) > limit { fail TooLarge {} }
+  real
+}
+
+fn Reals.find_or_add(edit self, operation: Operation, limit: Int) -> Real {
   if @known.get(operation) is some(real) { return real }
   if operation is :sine(x) { return @sine_beside(@make(:cosine(x))) }
-  magnitude = max(@estimate_magnitude(operation), min_magnitude)
+  magnitude = max(@estimate_magnitude(operation, limit), min_magnitude)
   real = @add_node(operation, magnitude)
   if operation is :cosine(x) { _ = @add_node(:sine(x), magnitude) }
   @measure_magnitude(real)
-  if @nodes[real].magnitude > @max_magnitude { fail TooLarge {} }
   @known[operation] = real
   real
 }

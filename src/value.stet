@@ -35,30 +35,39 @@ pub fn Value.fraction(self) -> Fraction? {
 
 pub fn Value.negated(self) -> Value { Value { ..self, coefficient: @coefficient.negated() } }
 
-// A coefficient that has grown too long to keep exactly is approximated from here on.
+// A value that has grown too long to keep exactly is approximated from here on. What's under a root
+// may be as long as a numerator and a denominator together.
 pub fn scaled(edit reals: Reals, coefficient: Fraction, factor: Factor) -> Value {
   if coefficient.is_zero() { return zero }
   value = Value { coefficient, factor }
-  if coefficient.bit_length() <= reals.max_magnitude {
+  root_length = if factor is :square_root(n) { n.bit_length() / 2 } else { 0 }
+  if max(coefficient.bit_length(), root_length) <= reals.max_magnitude {
     value
   } else {
     inexact(to_real(edit reals, value))
   }
 }
 
+// The limit on size is for the whole value. Its coefficient and its factor may be over it, as
+// either can make up for the other.
 pub fn to_real(edit reals: Reals, value: Value) -> Real {
+  allowance = value.coefficient.denominator.bit_length() - 1
   factor = match value.factor {
     :one => return reals.make(:constant(value.coefficient))
     :pi => reals.make(:pi)
-    :square_root(n) =>
-      reals.make(:square_root(nonzero(edit reals, exact(fraction.whole(n)), "a square")))
-    :power_of_e(x) => reals.make(:exponential(reals.make(:constant(x))))
+    :square_root(n) => {
+      square = reals.separate(piece(edit reals, fraction.whole(n))) else panic("it's at least 2")
+      reals.make(:square_root(square), allowance)
+    }
+    :power_of_e(x) => reals.make(:exponential(piece(edit reals, x)), allowance)
     :other(x) => x
   }
 
   if value.coefficient == fraction.one { return factor }
-  reals.make(:product(reals.make(:constant(value.coefficient)), factor))
+  reals.make(:product(piece(edit reals, value.coefficient), factor))
 }
+
+fn piece(edit reals: Reals, x: Fraction) -> Real { reals.make(:constant(x), x.bit_length()) }
 
 // `role` names the value for the user, in case it can't be told from zero.
 pub fn nonzero(edit reals: Reals, value: Value, role: Str) -> Nonzero {

@@ -88,3 +88,11 @@ test "a fraction that's too long to keep is approximated, unless it's also too l
   expect reals.enclose(to_real(edit reals, tiny), reals.max_magnitude + 12).center == Big(16)
   expect scaled(edit reals, huge, :one) fails real.TooLarge {}
 }
+
+test "what's under a root doesn't grow without limit" {
+  var reals = Reals(100, 50)
+  scale = exact(Fraction(1, 1 << 24))
+  roots = [1, 3, 7].map(n => multiply(edit reals, square_root_of(Fraction((1 << 48) + n)), scale))
+  expect product(edit reals, roots[..2]).factor is :square_root(_)
+  expect product(edit reals, roots).factor is :other(_)
+}
