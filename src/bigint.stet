@@ -1,5 +1,5 @@
 // Signed integers of any size.
-part proofs/bigint
+part gcd, proofs/bigint
 
 import ./limbs
 import ./meaning {
@@ -330,79 +330,6 @@ pub fn Big.root(self, degree: Size) -> Big {
   }
 
   estimate
-}
-
-pub spec fn have_same_divisors(a: Int, b: Int, c: Int, d: Int) -> Bool {
-  every n: Divisor {
-    (divides(n.value, a) and divides(n.value, b)) == (divides(n.value, c) and divides(n.value, d))
-  }
-}
-
-// Returns the greatest common divisor, by Lehmer's method.
-pub fn Big.gcd(self, other: Big) -> Big {
-  claim if transform_is_exact() {
-    have_same_divisors(result.value(), 0, @value(), other.value())
-  }
-
-  claim if transform_is_exact() and not result.is_zero() {
-    divides(result.size(), @value()) and divides(result.size(), other.value())
-  }
-
-  var larger = (copy self).abs(), smaller = (copy other).abs()
-  if larger.is_below(smaller) { swap(edit larger, edit smaller) }
-  proof steps_keep_divisors(
-    @value(),
-    other.value(),
-    signed(@is_negative, 1),
-    0,
-    0,
-    signed(other.is_negative, 1),
-  )
-  while not smaller.is_zero() {
-    invariant if transform_is_exact() {
-      have_same_divisors(larger.value(), smaller.value(), @value(), other.value())
-    }
-
-    [a, b, c, d] = euclid_steps(larger, smaller)
-    (larger, smaller) = if b == 0 {
-      (_quotient, rest) = larger.divided_with_remainder(smaller)
-      proof steps_keep_divisors(larger.value(), smaller.value(), 0, 1, 1, -_quotient.value())
-      (smaller, rest)
-    } else {
-      proof steps_keep_divisors(larger.value(), smaller.value(), a, b, c, d)
-      (
-        larger.times(Big(a)).plus(smaller.times(Big(b))),
-        larger.times(Big(c)).plus(smaller.times(Big(d))),
-      )
-    }
-  }
-
-  proof if transform_is_exact() and not larger.is_zero() {
-    divides_both(larger.value(), @value(), other.value())
-  }
-
-  larger
-}
-
-// Runs Euclid's algorithm on the top bits alone, for as long as the rest can't change a quotient.
-// Returns the matrix of those steps, by rows.
-fn euclid_steps(larger: Big, smaller: Big) -> [Int; 4] {
-  claim size_of(result[0] * result[3] - result[1] * result[2]) == 1
-
-  dropped = max(larger.bit_length() - 61, 0)
-  var x = larger.bits_from(dropped), y = smaller.bits_from(dropped)
-  var a = 1, b = 0, c = 0, d = 1
-  while y + c != 0 and y + d != 0 {
-    // Each step only changes the determinant's sign, so the steps can be undone.
-    invariant size_of(a * d - b * c) == 1
-
-    quotient = (x + a) / (y + c)
-    if quotient != (x + b) / (y + d) { break }
-    (a, b, c, d) = (c, d, a - quotient * c, b - quotient * d)
-    (x, y) = (y, x - quotient * y)
-  }
-
-  [a, b, c, d]
 }
 
 // Returns the absolute value over 2^lowest, rounded down, which has to fit in an Int.

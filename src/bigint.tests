@@ -90,3 +90,18 @@ test "gcd matches the reference" (first: Sample, second: Sample, shared: Int) {
   expect to_reference(a.gcd(b))
     == to_reference(a).magnitude.gcd(to_reference(b).magnitude).to_integer()
 }
+
+type Quotients = List<(u8, u8)> where it.size <= 12
+
+// This runs Euclid's algorithm backward. Runs of ones and very long quotients are what the top bits
+// are worst at foreseeing.
+test "gcd is right whatever the quotients on the way" (shared: Sample, quotients: Quotients) {
+  common = shared.number().abs()
+  var x = copy common, y = zero
+  for (length, ones) in quotients {
+    (x, y) = (x.shifted(4 * Int(length)).plus(y), x)
+    for _ in 0..ones { (x, y) = (y.plus(x), x) }
+  }
+
+  expect x.gcd(y) == common and y.gcd(x.negated()) == common
+}
