@@ -11,10 +11,14 @@ const spare_bits = 128
 // Some steps, which take (x, y) to (a x + b y, c x + d y).
 data Steps { a: Big, b: Big, c: Big, d: Big }
 
-// Such steps keep a pair's divisors, so a poor choice of them can only waste time.
-spec fn Steps.can_be_undone(self) -> Bool {
-  size_of(@a.value() * @d.value() - @b.value() * @c.value()) == 1
+spec fn Steps.determinant(self) -> Int {
+  opaque
+
+  @a.value() * @d.value() - @b.value() * @c.value()
 }
+
+// Such steps keep a pair's divisors, so a poor choice of them can only waste time.
+spec fn Steps.can_be_undone(self) -> Bool { size_of(@determinant()) == 1 }
 
 pub spec fn have_same_divisors(a: Int, b: Int, c: Int, d: Int) -> Bool {
   every n: Divisor {
@@ -130,10 +134,18 @@ fn lehmer_steps(x: Big, y: Big) -> Steps? {
 }
 
 fn Steps.after(self, first: Steps) -> Steps {
-  claim if transform_is_exact() and @can_be_undone() and first.can_be_undone() {
-    result.can_be_undone()
-  }
+  claim if transform_is_exact() { result.determinant() == @determinant() * first.determinant() }
 
+  proof determinants_multiply(
+    @a.value(),
+    @b.value(),
+    @c.value(),
+    @d.value(),
+    first.a.value(),
+    first.b.value(),
+    first.c.value(),
+    first.d.value(),
+  )
   Steps {
     a: combination(@a, first.a, @b, first.c),
     b: combination(@a, first.b, @b, first.d),

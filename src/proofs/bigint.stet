@@ -139,3 +139,8 @@ proof fn divides_both(common: Int, a: Int, b: Int) {
   require common != 0, have_same_divisors(common, 0, a, b)
   claim divides(size_of(common), a) and divides(size_of(common), b)
 }
+
+proof fn determinants_multiply(a: Int, b: Int, c: Int, d: Int, e: Int, f: Int, g: Int, h: Int) {
+  claim (a * e + b * g) * (c * f + d * h) - (a * f + b * h) * (c * e + d * g)
+    == (a * d - b * c) * (e * h - f * g)
+}
