@@ -82,6 +82,22 @@ fn Powers.block_ball(self, curve: Curve, start: Size, block: Big, size: Size) ->
   ball.exact(@block_total(curve, start, size), 64 * size).widened(error)
 }
 
+// Takes the first blocks' divisors and precisions, and returns the sum of all blocks as a fraction.
+fn Powers.sum(self, curve: Curve, blocks: [(Big, Int)]) -> (Ball, Ball) {
+  // The blocks from here on add up to `above` over `below`. Those that are left out are below 1.
+  var above = ball.zero.widened(Bound(1)), below = ball.one
+  for index, (block, block_precision) in reverse blocks {
+    size = block_precision.ceil_div(64)
+    total = @block_ball(curve, index * @count, block, size)
+    next_below = ball.exact(below.center.times(block))
+    units = block_precision - next_below.magnitude()
+    above = total.times(below, units).plus(above.times(@last, units))
+    below = next_below
+  }
+
+  (above, below)
+}
+
 // Returns cos(x) - 1 or cosh(x) - 1, to this many significant bits. x has to be exact and below 1/2
 // in size, and it's only fast if it's far smaller.
 pub fn cosine_less_one(curve: Curve, x: Ball, bits: Size) -> Ball {
@@ -101,18 +117,8 @@ pub fn cosine_less_one(curve: Curve, x: Ball, bits: Size) -> Ball {
     precision -= shrinkage
   }
 
-  // The blocks from here on add up to `above` over `below`. Those that are left out are below 1.
-  var above = ball.zero.widened(Bound(1)), below = ball.one
-  for index, (block, block_precision) in reverse blocks {
-    size = block_precision.ceil_div(64)
-    total = powers.block_ball(curve, index * block_size, block, size)
-    next_below = ball.exact(below.center.times(block))
-    units = block_precision - next_below.magnitude()
-    above = total.times(below, units).plus(above.times(powers.last, units))
-    below = next_below
-  }
-
   // The answer is sign x^2 / 2 times (1 + sign * above / below).
+  (above, below) = powers.sum(curve, blocks)
   rest = newton.quotient(above, below, bits).times(square, bits - square.magnitude())
   rest.plus(square.times_sign(curve.sign)).scaled(-1)
 }

@@ -48,3 +48,17 @@ test "a block holds the sum of its terms" (curve: Curve, top: u64, rest: u64, st
 
   expect plain.holds(Powers(x, 4, 3).block_ball(curve, start, block, each(1, 3)), truth)
 }
+
+test "the sum allows for the blocks that it leaves out" (curve: Curve, top: u64, rest: u64) {
+  x = argument(top, rest, 0)
+  exact = plain.from_units(to_reference(x.center), x.precision)
+  var truth = plain.whole(0), term = plain.whole(curve.sign)
+  for k in 1..=60 {
+    term = plain.over(plain.times(term, exact), plain.whole(curve.sign * divisor(k)))
+    truth = truth.add(term)
+  }
+
+  blocks = List.filled_by(each(1..=3), index => (block_divisor(2 * index, 2), 256))
+  (above, below) = Powers(x, 2, 4).sum(curve, blocks)
+  expect plain.holds(newton.quotient(above, below, 256), truth)
+}
