@@ -102,8 +102,6 @@ fn steps_from_top(x: Big, y: Big, bits: Int) -> Steps? {
   goal = top_x.bit_length() - bits
   var total = advance(edit top_x, edit top_y, bits / 2)
   while top_y.bit_length() > goal {
-    invariant if transform_is_exact() { total.can_be_undone() }
-
     total = advance(edit top_x, edit top_y, min(top_x.bit_length() - goal, bits / 2)).after(total)
   }
 
@@ -136,16 +134,6 @@ fn lehmer_steps(x: Big, y: Big) -> Steps? {
 fn Steps.after(self, first: Steps) -> Steps {
   claim if transform_is_exact() { result.determinant() == @determinant() * first.determinant() }
 
-  proof determinants_multiply(
-    @a.value(),
-    @b.value(),
-    @c.value(),
-    @d.value(),
-    first.a.value(),
-    first.b.value(),
-    first.c.value(),
-    first.d.value(),
-  )
   Steps {
     a: combination(@a, first.a, @b, first.c),
     b: combination(@a, first.b, @b, first.d),

@@ -105,7 +105,6 @@ pub fn subtract_from(edit rest: [u64], amount: [u64]) -> u64 {
     (rest[i], borrow) = subtract_with_borrow(rest[i], limb, borrow)
   }
 
-  proof meaning.part_changes(old rest, rest, 0, amount.size)
   for i in amount.size..rest.size {
     invariant borrow <= 1 and value(rest) - borrow * place(i) == value(old rest) - value(amount)
 
@@ -302,11 +301,6 @@ pub fn long_multiplication(edit out: [u64], a: [u64], b: [u64]) {
       proof meaning.value_splits(a, end - i)
     }
   }
-
-  proof {
-    used = min(b.size, out.size)
-    prove value(a) * value(b) == (lost + value(a) * value(b[used..])) * place(out.size) + value(out)
-  }
 }
 
 // Subtracts xs * factor from `rest`, and returns the limb that's borrowed.
@@ -339,12 +333,10 @@ pub fn divide_by_limb(edit xs: [u64], divisor: u64) -> u64 {
   for i in reverse 0..xs.size {
     invariant value(xs[i..]) * divisor + rest == value((old xs)[i..])
 
-    spec before = xs
     (xs[i], rest) = rest.div_wide(xs[i], divisor)
     proof {
       meaning.value_splits(xs[i..], 1)
       meaning.value_splits((old xs)[i..], 1)
-      prove xs[i + 1..] == before[i + 1..]
     }
   }
 

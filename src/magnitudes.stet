@@ -74,7 +74,6 @@ fn inverse_magnitude(floor: Int) -> Int {
     if two_to(floor) <= size_of(x.grains) { unity() * unity() < two_to(result) * size_of(x.grains) }
   } by {
     dyadic.two_to_sum(result, floor)
-    dyadic.two_to_grows(0, 1)
   }
 
   1 - floor

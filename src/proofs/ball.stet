@@ -143,6 +143,5 @@ proof fn quotient_is_held(
   rest = scaled.value() - quotient.center.value() * divisor.value()
   dyadic.products_are_ordered(rest, unit, divisor.size() - 1, unit)
   mul_monotonic(least.value(), divisor.size() * unity(), error.value())
-  prove error.value() * divisor.size() >= ball.radius.value()
   mul_monotonic(unit + error.value(), quotient.radius.value(), divisor.size())
 }

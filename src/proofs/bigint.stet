@@ -67,7 +67,6 @@ proof fn masking_leaves_remainder(xs: [u64], masked: [u64], bits: Int) {
     meaning.value_splits(xs, at)
     meaning.value_around(xs, at)
     limb_splits(xs[at], offset)
-    prove value(masked) == value(xs[..at]) + xs[at] % pow2(offset) * place(at)
     quotient = (xs[at] >> offset) + pow2(64 - offset) * value_from(xs, at + 1)
     prove value(xs[at..]) == quotient * pow2(offset) + xs[at] % pow2(offset)
   }
@@ -114,10 +113,6 @@ proof fn top_limbs_give_quotient(
   prove quotient < place(short)
 }
 
-proof fn divides_a_combination(divisor: Int, x: Int, y: Int, a: Int, b: Int) {
-  claim if divides(divisor, x) and divides(divisor, y) { divides(divisor, a * x + b * y) }
-}
-
 // A matrix whose determinant is 1 or -1 has an inverse of whole numbers.
 proof fn steps_keep_divisors(x: Int, y: Int, a: Int, b: Int, c: Int, d: Int) {
   require size_of(a * d - b * c) == 1
@@ -130,17 +125,10 @@ proof fn steps_keep_divisors(x: Int, y: Int, a: Int, b: Int, c: Int, d: Int) {
 
   prove every n: Divisor {
     (divides(n.value, u) and divides(n.value, v)) == (divides(n.value, x) and divides(n.value, y))
-  } by {
-    divides_a_combination(n.value, x, y, a, b)
   }
 }
 
 proof fn divides_both(common: Int, a: Int, b: Int) {
   require common != 0, have_same_divisors(common, 0, a, b)
   claim divides(size_of(common), a) and divides(size_of(common), b)
-}
-
-proof fn determinants_multiply(a: Int, b: Int, c: Int, d: Int, e: Int, f: Int, g: Int, h: Int) {
-  claim (a * e + b * g) * (c * f + d * h) - (a * f + b * h) * (c * e + d * g)
-    == (a * d - b * c) * (e * h - f * g)
 }

@@ -153,9 +153,7 @@ proof fn cutting_costs_a_step(
   (n, ten, rest) =
     (places_of(fraction, precision, places), pow10(places), rest_of(fraction, precision, places))
   if kept >= precision {
-    scale = pow2(kept - precision)
     pow2_of_sum(precision, kept - precision)
-    mul_monotonic(margin * pow2(precision), steps * rest, scale)
   } else {
     (scale, left) = (pow2(precision - kept), short * ten - n * pow2(kept))
     pow2_of_sum(kept, precision - kept)
@@ -235,7 +233,6 @@ proof fn padding_is_safe(
     pow2_grows(rest_length, bits - 1)
     pow2_of_sum(spare, five_length - 1)
     prove pow2(bits) == 8 * pow2(spare) * pow2(five_length - 1)
-    prove pow2(bits) <= 8 * added and 4 * added < pow2(bits)
     tens_are_fives_and_twos(places)
     prove padded * pow10(places) == n * pow2(precision) + (rest + added) * pow2(places)
     mul_monotonic(rest + added + 1, pow2(bits), pow2(places))

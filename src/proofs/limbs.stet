@@ -71,10 +71,7 @@ proof fn estimate_is_never_low(rest: [u64], divisor: [u64], estimate: u64) {
   claim value(rest) < (estimate + 1) * value(divisor)
 
   meaning.value_splits(rest, 1)
-  if estimate < u64.max_value() {
-    prove value(rest) < (top + 1) * place(size - 1)
-    mul_monotonic(top + 1, (estimate + 1) * divisor[size - 1], place(size - 1))
-  }
+  if estimate < u64.max_value() { prove value(rest) < (top + 1) * place(size - 1) }
 }
 
 // What's left after an estimate is negative just when its top limb isn't zero.
