@@ -1,13 +1,10 @@
 # Notes
 
 ## Open questions
-- The spec doesn't say how much effort is "bounded". The calculator looks 10,000 digits further than it needs to before it says "undecided", and `--effort` changes that.
-- The spec sets no largest value, but nobody can print `exp(10^100)`. A value with more than about a million digits before the point is refused, even partway through an expression. Only a power of e can get past that, if the rest takes it back exactly, as in `ln(exp(10^100))`.
 - Should there be a lower limit on places? Up to 10^12 are accepted, and if memory runs out the program ends, even on the screen.
-- How far should "exact where possible" go? `cbrt(2)^3` and `asin(1/2) * (180/pi)` are undecided, though `asin(1/2) * 180/pi` is 30.
 
 ## Rules that must always hold
-1. Every digit that I'm shown is a true digit of the answer, and so is the sign.
+1. Every digit that I'm shown is a true digit of the answer, and so is the sign. An answer that's called exact is exact, whatever kind of value I give a function.
 2. Scrolling further never changes anything that I've already been shown.
 3. Every approximation, cached or fresh, is within one unit of the truth.
 4. When a digit can't be settled, or a divisor can't be told from zero, I'm told "undecided" after a bounded effort, and I get no guess.
@@ -17,13 +14,15 @@
 ## Other rules that a user would notice
 - The sign is settled like a digit. A value that can't be told from zero shows nothing, not even 0.000.
 - Nothing is shown until all the digits before the point are settled.
-- Once an answer is undecided, scrolling doesn't try again.
+- The usual effort is 10,000 digits. An undecided answer stays undecided on the screen, and `--effort` is the way to look further.
+- Only simple cases are exact. `cbrt(2)^3` and `asin(1/2) * (180/pi)` are undecided, though `asin(1/2) * 180/pi` is 30.
 - An argument that can't be told from the edge of a function's domain is undecided, as in `sqrt(x)` for an x that can't be told from zero.
 - Every part of an expression has to have a value, so `0 * (1/0)` is undefined. `0^0` is 1.
 - A negative number can only be raised to an exact fraction with an odd denominator, so `(-8)^(1/3)` is -2.
-- A fraction with more than about a million digits above or below its line is approximated instead of kept exact. A value below about 10^-1000000 may not be told from zero.
+- A fraction with more than about a million digits above or below its line is approximated instead of kept exact. A value below about 10^-1000000, such as `0.5^(10^7)`, may be undecided.
 - A root, and a whole power above 64, need the sign of their base, and are undecided if it can't be told from zero.
-- The limit on size also applies to 1/y in `x / y`, to y ln x in `x^y`, and to x^2 in `asin(x)` and `acos(x)`.
+- A value with more than about a million digits before the point is refused, even partway through an expression. Only a power of e can get past that, if the rest takes it back exactly, as in `ln(exp(10^100))`.
+- The limit on size may also apply to 1/y in `x / y`, to y ln x in `x^y`, and to x^2 in `asin(x)` and `acos(x)`. So `asin(10^600000)` may say "too large".
 - In `a * b / c * d`, the factors are multiplied before they're divided, which matters only for the limit on size.
 - An expression nests up to 200 deep, counting itself and each bracket, sign or power. A sum or a product may be any length.
 - A narrow screen has shorter rows, and never leaves a digit out. Below 14 columns it says "Too narrow".
