@@ -36,3 +36,20 @@ test "scrolling needs a terminal" with scenarios {
     expect result.exit_code == 2 and result.stderr.starts_with("can't use the terminal")
   })
 }
+
+test "more than ten million places are refused" with scenarios {
+  with_tool(() => {
+    expect run_command("--digits 10000001 1/3") == CommandResult {
+      exit_code: 2,
+      stderr: "endless: --digits must be 0 to 10000000 (see --help)\n",
+    }
+
+    expect run_command("--effort 10000001 pi") == CommandResult {
+      exit_code: 2,
+      stderr: "endless: --effort must be 0 to 10000000 (see --help)\n",
+    }
+
+    expect run_command("--digits 10000000 --effort 10000000 1/8")
+      == CommandResult { stdout: "0.125\nexactly 1/8\n" }
+  })
+}

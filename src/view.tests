@@ -96,6 +96,16 @@ test "a mistake is explained, and can be recalled and mended" {
   expect body(screen.press("{recall})\r"))[..2] == ["sqrt(4)", "2"]
 }
 
+test "a slip of the finger doesn't ask for more digits" {
+  var screen = calculator()
+  _ = screen.press("1/7\r")
+  before = copy screen.app.request
+  screen.session.send_keys("@10000000000\r")
+  frame = render(edit screen.session, edit screen.app, screen.board)
+  expect screen.app.request == before
+  expect frame.text().contains("The limit is 10000000.")
+}
+
 table Action | pressed: Str {
   row_up     | up
   row_down   | down
