@@ -55,5 +55,8 @@ pub fn next_stride(known: Size, wanted: Size) -> Int {
   claim result >= wanted and result >= 2 * known
   claim if wanted > known { result <= 2 * wanted }
 
+  // No digit past the limit is ever worked out, so none can be shown.
+  claim result <= 10_000_000
+
   max(wanted, 2 * known)
 }

@@ -53,3 +53,21 @@ test "more than ten million places are refused" with scenarios {
       == CommandResult { stdout: "0.125\nexactly 1/8\n" }
   })
 }
+
+test "a number of places is taken if it's within the limit, and otherwise I'm told the limit"
+    with scenarios {
+  with_tool(() => {
+    (option, name) = each(("-d", "--digits"), ("--digits", "--digits"), ("--effort", "--effort"))
+    for zeros in 0..40 {
+      for number in ["1{"0".repeat(zeros)}", "9".repeat(zeros + 1)] {
+        result = run_command("{option} {number} 2")
+        if number.size < 8 or number == "10000000" {
+          expect result == CommandResult { stdout: "2\n" }
+        } else {
+          expect result.exit_code == 2 and result.stdout.is_empty()
+          expect result.stderr == "endless: {name} must be 0 to 10000000 (see --help)\n"
+        }
+      }
+    }
+  })
+}

@@ -7,6 +7,8 @@ const down = "\x1b[B"
 const page_down = "\x1b[6~"
 const recall = "\x10"
 
+const limit = 10_000_000
+
 type Calculator { app: App, board: Board, session: ui.Session }
 
 fn calculator(columns: Int = 80, rows: Int = 10) -> Calculator {
@@ -28,6 +30,7 @@ fn Calculator.press(edit self, pressed: Str) -> Frame {
     frame = render(edit @session, edit @app, @board)
     if @app.request is some(request) { @board.ask(request) }
     job = @board.next_job() else return frame
+    expect job.request.places <= limit
     @board.finish(job.request.expression, job.run(100))
   }
 }
@@ -119,7 +122,21 @@ type Actions = List<Action> where it.size <= 10
 type Columns = Int where 0 <= it <= 130
 type Rows = Int where 0 <= it <= 14
 
-// The digits of 1/7 repeat, so every row can be checked against its label.
+// The digits of 1/7 repeat, so every row can be checked against its label. Returns the last place
+// that's shown.
+fn check_sevenths(frame: Frame) -> Int? {
+  var last: Int? = none
+  for line in frame.text().lines() {
+    (label, some(groups)) = line.trim().cut_text("  ") else continue
+    place = label.to_int() else continue
+    digits = groups.replace(" ", "")
+    expect "142857".repeat(20)[(place - 1) % 6..].starts_with(digits)
+    last = place + digits.size - 1
+  }
+
+  last
+}
+
 test "at any size, every row that's shown has the right digits" (
   actions: Actions,
   columns: Columns,
@@ -127,13 +144,7 @@ test "at any size, every row that's shown has the right digits" (
 ) {
   var screen = calculator(columns, rows)
   _ = screen.press("1/7\r")
-  for action in actions {
-    for line in screen.press(action.pressed).text().lines() {
-      (label, some(digits)) = line.trim().cut_text("  ") else continue
-      place = label.to_int() else continue
-      expect "142857".repeat(20)[(place - 1) % 6..].starts_with(digits.replace(" ", ""))
-    }
-  }
+  for action in actions { _ = check_sevenths(screen.press(action.pressed)) }
 }
 
 test "at any width, the screen has every digit and the point, or says that it's too narrow" {
@@ -147,4 +158,61 @@ test "at any width, the screen has every digit and the point, or says that it's 
 
   for line in lines { spelled.add(line.pad_end(12)[12..].replace(" ", "")) }
   expect spelled == number
+}
+
+// A message may be wrapped over several lines.
+fn says(frame: Frame, words: Str) -> Bool { frame.text().words().list().join(" ").contains(words) }
+
+test "any place past the limit leaves the view as it was, and I'm told the limit" {
+  var screen = calculator(each(20, 80), 16)
+  _ = screen.press("1/7\r")
+  before = body(screen.press("@333\r"))[..4].map(line => line)
+  for zeros in [6, 7, 8, 11, 12, 17, 18, 19, 40, 400] {
+    frame = screen.press("@1{"0".repeat(zeros)}1\r")
+    expect says(frame, "The limit is 10000000.")
+    expect body(frame)[..4] == before and screen.app.marked == 333
+  }
+
+  // The message doesn't go on hiding what the screen has to say.
+  expect says(screen.press(down), "places")
+}
+
+test "at any width, scrolling stops at the limit and says so" {
+  set_time_limit(120s)
+  var screen = calculator()
+  for columns in 14..=130 {
+    screen.session.resize((columns, 12 + columns % 5))
+    row_size = sheet.row_size(columns) else panic("it's wide enough")
+    expect not says(screen.press("1/7\r"), "limit")
+
+    // This starts a little over a screen from the limit.
+    var frame = screen.press("@{limit - 12 * row_size}\r")
+    expect not says(frame, "limit")
+    for pressed in [down, page_down, down, page_down, page_down, page_down] {
+      frame = screen.press(pressed)
+      last = check_sevenths(frame) else panic("there are digits on the screen")
+      expect last <= limit
+      if last == limit { expect says(frame, "This is the limit") }
+    }
+
+    expect check_sevenths(frame) == limit
+    expect says(frame, "This is the limit: 10000000 places.")
+    expect not says(frame, "Exact") and not says(frame, "undecided")
+    expect screen.press(each(down, page_down)).text() == frame.text()
+
+    // Keys that went nowhere don't have to be undone.
+    expect screen.press(up).text() != frame.text()
+    expect not says(screen.press(up.repeat(12)), "limit")
+
+    frame = screen.press("@{limit}\r")
+    expect check_sevenths(frame) == limit and ui.highlighted_text(frame) == "8"
+    expect says(frame, "This is the limit")
+  }
+}
+
+test "an answer that ends before the limit says that instead" {
+  var screen = calculator()
+  _ = screen.press("1/8\r")
+  frame = screen.press("@{limit}\r")
+  expect says(frame, "Exact") and not says(frame, "limit")
 }
