@@ -1,7 +1,7 @@
 # Notes
 
 ## Open questions
-- Should there be a lower limit on places? Up to 10^12 are accepted, and if memory runs out the program ends, even on the screen.
+None.
 
 ## Rules that must always hold
 1. Every digit that I'm shown is a true digit of the answer, and so is the sign. An answer that's called exact is exact, whatever kind of value I give a function.
@@ -10,6 +10,7 @@
 4. When a digit can't be settled, or a divisor can't be told from zero, I'm told "undecided" after a bounded effort, and I get no guess.
 5. Arithmetic on fractions is exact.
 6. A few thousand digits arrive within seconds, and scrolling seldom repeats work.
+7. However many places I ask for, by option, `@` or scrolling, I get digits up to the limit of 10,000,000 or am told the limit.
 
 ## Other rules that a user would notice
 - The sign is settled like a digit. A value that can't be told from zero shows nothing, not even 0.000.
@@ -26,4 +27,6 @@
 - In `a * b / c * d`, the factors are multiplied before they're divided, which matters only for the limit on size.
 - An expression nests up to 200 deep, counting itself and each bracket, sign or power. A sum or a product may be any length.
 - A narrow screen has shorter rows, and never leaves a digit out. Below 14 columns it says "Too narrow".
+- Scrolling stops when the row with place 10,000,000 is at the top, and the screen says that it's the limit once that place is in view. A fraction keeps its heading there, as in `1/7 = 1/7 exactly`, which isn't about the digits.
+- A refused `@` leaves the view as it was. Its message stays until I scroll or press Enter.
 - `--digits` is only for printing, and has no effect on the screen.

@@ -139,7 +139,7 @@ pub fn Answer.has(self, places: Size) -> Bool { @whole_size > 0 and @places().si
 pub fn Answer.needs_work(self, places: Size) -> Bool { @ending is :goes_on and not @has(places) }
 
 // Settles at least this many places, unless the answer ends or gets stuck first.
-pub fn Answer.reach(edit self, wanted: Size) {
+pub fn Answer.reach(edit self, wanted: Places) {
   claim if transform_is_exact() { not @needs_work(wanted) }
 
   // A fraction's digits are true.

@@ -1,7 +1,7 @@
 import sim
 import tasks
 
-fn shown(text: Str, places: Size) -> Text {
+fn shown(text: Str, places: Places) -> Text {
   var answer = Answer(text, 100) catch refusal { return "{refusal}" }
   answer.reach(places)
   if answer.ending is :stuck(refusal) {

@@ -9,7 +9,7 @@ pub const requested = tasks.Notify.new()
 pub const progressed = tasks.Notify.new()
 
 // What the screen needs: an expression, to this many places.
-pub data Request { expression: Text, places: Size }
+pub data Request { expression: Text, places: Places }
 
 pub type Outcome = pending | refused(Refusal) | answered(Frozen<Answer>)
 

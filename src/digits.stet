@@ -1,4 +1,5 @@
 // Decides which digits may be shown, and keeps those that have been.
+import ./effort { Places, max_places }
 
 // Says whether `a` is at most `b`, where both are numbers of one width written in digits.
 spec fn is_at_most(a: [u8], b: [u8]) -> Bool {
@@ -50,13 +51,14 @@ pub fn Tape.extend(edit self, settled: [u8]) {
 }
 
 // Returns how many places to work out, when `wanted` are needed and only `known` are settled.
-pub fn next_stride(known: Size, wanted: Size) -> Int {
-  // Each stride doubles what's known, so scrolling to place n takes about log n of them.
-  claim result >= wanted and result >= 2 * known
+pub fn next_stride(known: Size, wanted: Places) -> Int {
+  // Each stride doubles what's known or reaches the limit, so scrolling to place n takes about log
+  // n of them.
+  claim result >= wanted and (result >= 2 * known or result == 10_000_000)
   claim if wanted > known { result <= 2 * wanted }
 
   // No digit past the limit is ever worked out, so none can be shown.
   claim result <= 10_000_000
 
-  max(wanted, 2 * known)
+  max(wanted, min(2 * known, max_places))
 }

@@ -1,8 +1,9 @@
 // How hard to try before saying that a question is undecided.
 
-// A number of decimal places. The limit is far beyond what could be worked out, and keeps counts of
-// bits from overflowing.
-pub type Places = Int where 0 <= it <= 1_000_000_000_000
+pub const max_places = 10_000_000
+
+// A number of decimal places.
+pub type Places = Int where 0 <= it <= max_places
 
 pub const default_effort: Places = 10_000
 

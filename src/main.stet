@@ -65,8 +65,15 @@ fn scroll_answers(first: Str, effort: Places) {
   if received is some(signal) { Signals.exit_with_signal(signal) }
 }
 
+// Only a number of places can be invalid. The library's own message leaves out the limit if the
+// number is too long for an Int.
+fn with_limit(take error: cli.Error) -> cli.Error {
+  if error.reason is not :invalid { return error }
+  cli.invalid("endless", "{error.name} must be 0 to {effort.max_places}")
+}
+
 fn main() -> u8 {
-  options = cli.read<Options>("endless") catch e { return cli.report(e) }
+  options = cli.read<Options>("endless") catch e { return cli.report(with_limit(e)) }
   if options.expression is some(expression) and not options.scroll {
     print_answer(expression.text(), options.digits, options.effort) catch refusal {
       return io.report(refusal.verdict.exit_code, system.unquoted_line("{refusal}"))

@@ -3,7 +3,7 @@ import extra/term_ui as ui
 import extra/tui { Key, Run, Style }
 import ./answer { Answer }
 import ./desk { Outcome, Request }
-import ./effort { Places }
+import ./effort { Places, max_places }
 import ./sheet { Sheet }
 
 const max_fraction_bits = 200  // A longer fraction wouldn't fit beside its expression.
@@ -29,6 +29,7 @@ pub type App {
   // those change with the terminal's width.
   top: Int? = none,
   marked: Places? = none,
+  // This takes the place of the status, until the user scrolls or enters a line.
   notice: Text = "",
 }
 
@@ -47,7 +48,7 @@ fn App.go_to(edit self, number: Str) {
   if number.to_int() is some(n) and Places.of(n) is some(place) {
     (@top, @marked) = (place, place)
   } else {
-    @notice = "@ needs a decimal place, as in @1000"
+    @notice = "@ needs a decimal place, as in @1000. The limit is {max_places}."
   }
 }
 
@@ -101,14 +102,22 @@ fn digit_rows(edit app: App, answer: Answer) {
       :key(key, :plain) = event else return false
       distance = scroll_distance(key, rows) else return false
       app.top = page.first_place(nearest_top(page, top + distance, rows, has_end))
+      app.notice.clear()
       is_scrolled = true
       true
     })
 
-    if edit app.request is some(request) { request.places = max((top + rows) * page.row_size, 0) }
+    last_place = ((top + rows) * page.row_size).clamp(0, max_places)
+    if edit app.request is some(request) { request.places = last_place }
 
     // The view runs again after each key, so these rows would never be seen.
     if is_scrolled { return }
+
+    // A status that wraps leaves fewer rows, so one that depended on them could come and go.
+    if last_place == max_places and answer.has(max_places) and app.notice.is_empty() {
+      app.notice = "This is the limit: {max_places} places."
+    }
+
     for row in top..min(top + rows, page.last_row() + 1) {
       ui.styled_text(row_runs(page, row, app.marked), wraps: false)
     }
@@ -117,7 +126,8 @@ fn digit_rows(edit app: App, answer: Answer) {
 
 // Returns the nearest row to `row` that can be at the top of a screen of this many rows.
 fn nearest_top(page: Sheet, row: Int, rows: Size, has_end: Bool) -> Int {
-  max(if has_end { min(row, page.last_row() - rows + 1) } else { row }, page.first_row())
+  furthest = if has_end { page.last_row() - rows + 1 } else { page.row_of(max_places) }
+  max(min(row, furthest), page.first_row())
 }
 
 fn scroll_distance(key: Key, rows: Size) -> Int? {

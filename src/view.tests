@@ -166,11 +166,11 @@ fn says(frame: Frame, words: Str) -> Bool { frame.text().words().list().join(" "
 test "any place past the limit leaves the view as it was, and I'm told the limit" {
   var screen = calculator(each(20, 80), 16)
   _ = screen.press("1/7\r")
-  before = body(screen.press("@333\r"))[..4].map(line => line)
+  before = body(screen.press("@333\r"))
   for zeros in [6, 7, 8, 11, 12, 17, 18, 19, 40, 400] {
     frame = screen.press("@1{"0".repeat(zeros)}1\r")
     expect says(frame, "The limit is 10000000.")
-    expect body(frame)[..4] == before and screen.app.marked == 333
+    expect body(frame)[..4] == before[..4] and screen.app.marked == 333
   }
 
   // The message doesn't go on hiding what the screen has to say.
@@ -178,7 +178,6 @@ test "any place past the limit leaves the view as it was, and I'm told the limit
 }
 
 test "at any width, scrolling stops at the limit and says so" {
-  set_time_limit(120s)
   var screen = calculator()
   for columns in 14..=130 {
     screen.session.resize((columns, 12 + columns % 5))
@@ -198,7 +197,7 @@ test "at any width, scrolling stops at the limit and says so" {
     expect check_sevenths(frame) == limit
     expect says(frame, "This is the limit: 10000000 places.")
     expect not says(frame, "Exact") and not says(frame, "undecided")
-    expect screen.press(each(down, page_down)).text() == frame.text()
+    for pressed in [down, page_down] { expect screen.press(pressed).text() == frame.text() }
 
     // Keys that went nowhere don't have to be undone.
     expect screen.press(up).text() != frame.text()

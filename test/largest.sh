@@ -14,6 +14,9 @@ repeat() { python3 -c 'import sys; print(sys.argv[1] * int(sys.argv[2]), end="")
 # These are the last ten of the first million places.
 ends_with 5779458151... --digits 1000000 pi
 
+# The most places, and the most effort.
+ends_with 7213158971... --digits 10000000 --effort 10000000 'sqrt(2)'
+
 # Each function's method for long answers. These digits came from an earlier build, which summed
 # other series and had no Fourier transform.
 ends_with 6098995697... --digits 100000 'exp(sqrt(2))'

@@ -8,9 +8,13 @@ import struct
 import subprocess
 import termios
 
+# This is too small to show before place 20,000, and takes most of an hour to reach the limit.
+SLOW = " + " + "sin(" * 100 + "1" + ")" * 100 + " / 1e20000"
+
 keyboard, terminal = pty.openpty()
 fcntl.ioctl(terminal, termios.TIOCSWINSZ, struct.pack("4H", 24, 80, 0, 0))
-program = subprocess.Popen([os.environ["PROGRAM"], "--scroll", "pi"], stdin=terminal, stdout=terminal)
+command = [os.environ["PROGRAM"], "--scroll", "pi" + SLOW]
+program = subprocess.Popen(command, stdin=terminal, stdout=terminal)
 os.close(terminal)
 
 
@@ -30,12 +34,15 @@ signal.alarm(40)
 try:
     press(b"", b"1415926535")
 
-    # This would take hours. The screen has to stay alive, and drop that work when it's not wanted.
-    press(b"@500000000\r", b"Working")
+    # The screen has to stay alive during long work, and drop that work when it's not wanted.
+    press(b"@10000000\r", b"Working")
     press(b"@10000\r", b"525637567")  # Escape codes come between groups, and before the mark.
-    press(b"@500000000\r", b"Working")
-    press(b"sqrt(2)\r", b"4142135623")
-    press(b"@500000000\r", b"Working")
+    press(b"@10000000\r", b"Working")
+    press(b"1/7\r", b"1428571428")
+    press(b"@10000000000\r", b"10000000.")
+    press(b"@10000000\r", b"limit:")
+    press(f"sqrt(2){SLOW}\r".encode(), b"4142135623")
+    press(b"@10000000\r", b"Working")
     press(b"\x1b", b"\x1b[?1049l")  # Esc quits, and the program leaves the alternate screen.
     assert program.wait() == 0
 finally:
