@@ -71,3 +71,12 @@ test "a number of places is taken if it's within the limit, and otherwise I'm to
     }
   })
 }
+
+test "a value that only resembles an exact case gets its own digits" with scenarios {
+  with_tool(() => {
+    expect run_command("--digits 10 ln(2*e)") == CommandResult { stdout: "1.6931471805...\n" }
+    expect run_command("--digits 10 log(100*pi)") == CommandResult { stdout: "2.4971498726...\n" }
+    expect run_command("--digits 10 atan(pi)") == CommandResult { stdout: "1.2626272556...\n" }
+    expect run_command("--digits 10 sin(e)") == CommandResult { stdout: "0.4107812905...\n" }
+  })
+}
