@@ -60,6 +60,10 @@ fn logarithm(x: Integer) -> Integer? {
   if x.sign() > 0 { plain.logarithm(x) } else { none }
 }
 
+fn logarithm_to_base(x: Integer, base: Integer) -> Integer? {
+  quotient(try logarithm(x), try logarithm(base))
+}
+
 fn power(base: Integer, exponent: Operand) -> Integer? {
   if exponent.truth.is_zero() { return plain.whole(1) }
   if base.is_zero() and exponent.truth.sign() > 0 { return base }
@@ -87,7 +91,7 @@ fn model(function: Function, x: Integer) -> Integer? {
     :root => power(x, ratio(1, 4))
     :exp => plain.exponential(x)
     :ln => logarithm(x)
-    :log => quotient(try logarithm(x), plain.logarithm(plain.whole(10)))
+    :log => logarithm_to_base(x, plain.whole(10))
     :sin => plain.sine(x)
     :cos => plain.cosine(x)
     :tan => quotient(plain.sine(x), plain.cosine(x))
@@ -137,4 +141,60 @@ test "each function is right for every kind of value" {
   }
 
   expect wrong == []
+}
+
+type Operator = plus | times | over | power | logarithm
+
+fn combine(operator: Operator, x: Operand, y: Operand) -> (Text, Integer?) {
+  match operator {
+    :plus => ("{x.text} + {y.text}", x.truth.add(y.truth))
+    :times => ("{x.text} * {y.text}", plain.times(x.truth, y.truth))
+    :over => ("{x.text} / {y.text}", quotient(x.truth, y.truth))
+    :power => ("{x.text}^{y.text}", power(x.truth, y))
+    :logarithm => ("log({x.text}, {y.text})", logarithm_to_base(x.truth, y.truth))
+  }
+}
+
+test "each operator is right for every two kinds of value" {
+  operator = each(Operator.all)
+  operands =
+    multiples([(1, 1), (8, 1), (1, 2), (2, 3)]) + [ratio(0), ratio(4, 9), ratio(4, 11), ratio(5, 9)]
+  var wrong = List<Text>()
+  for x in operands {
+    for y in operands {
+      (text, truth) = combine(operator, x, y)
+      if not is_right(text, truth) { wrong.push(text) }
+    }
+  }
+
+  expect wrong == []
+}
+
+// Each of these is exact if # is 1.
+const exact_cases = [
+  "sqrt(4 * #)", "cbrt(8 * #)", "8^(# / 3)", "2^#", "exp(# - 1)", "ln(#)", "ln(e * #)", "ln(e^#)",
+  "log(100 * #)", "log(8, 2 * #)", "sin(pi * #)", "cos(pi / 3 * #)", "tan(pi / 4 * #)",
+  "asin(# / 2)", "acos(# / 2)", "atan(#)", "atan(sqrt(3) * #)",
+]
+
+// Most of these misses are too small for the model to see. But every case has a slope, so the
+// answer has to move about as far as # does.
+test "a value that only just misses an exact case doesn't get its answer" {
+  (form, bits) = (each(exact_cases), each(30, 64, 200, 4000))
+  near_one = each("(1 + 2^-{bits})", "(1 - 2^-{bits})", "exp(2^-{bits})", "sqrt(1 + 2^-{bits})")
+  change = "{form.replace("#", near_one)} - {form.replace("#", "1")}"
+  var reals = Reals(2000)
+  slope = evaluate(edit reals, "({change}) * 2^{bits}") else panic("it's defined")
+  expect -3 <= reals.enclose(value.to_real(edit reals, slope), 20).magnitude() <= 3
+}
+
+test "whole turns don't change an angle's answers, however many there are" {
+  (function, turns) = (each(Function.sin, :cos, :tan), each("2^63", "-2^64", "10^1000"))
+  for twelfths in 0..24 {
+    angle = plain.over(plain.pi().mul_int(twelfths), plain.whole(12))
+    expect is_right(
+      call_text(function, "({twelfths}/12 + 2 * {turns}) * pi"),
+      model(function, angle),
+    )
+  }
 }
