@@ -14,7 +14,65 @@ const most_bits_per_nat = 1_442_696
 
 spec fn is_below(x: Number, magnitude: Int) -> Bool { size_of(x.grains) < two_to(magnitude) }
 
+// e^x is 2^(x log2(e)), and this covers wherever that logarithm is in its range.
+spec fn is_exponential_below(x: Number, magnitude: Int) -> Bool {
+  max(x.grains * least_bits_per_nat, x.grains * most_bits_per_nat) < magnitude * 1_000_000 * unity()
+}
+
+// Says whether x fits all that's recorded of the number.
+spec fn Reals.may_be(self, real: Real, x: Number) -> Bool {
+  Int(real) < @nodes.size and @nodes[real].is_true_of(x)
+}
+
+// Says whether the operation's result is below 2^magnitude, for any operands that fit what's known
+// of them. Proofs have no pi or functions, so those are judged by the bounds in the comments.
+spec fn Reals.stays_below(self, operation: Operation, magnitude: Int) -> Bool {
+  ceiling = two_to(magnitude)
+  match operation {
+    :constant(x) => x.numerator.size() * unity() < ceiling * x.denominator.value()
+    :sum(a, b) => every x: Number {
+      every y: Number {
+        if @may_be(a, x) and @may_be(b, y) { size_of(x.grains + y.grains) < ceiling }
+      }
+    }
+    :product(a, b) => every x: Number {
+      every y: Number {
+        if @may_be(a, x) and @may_be(b, y) { size_of(x.grains * y.grains) < ceiling * unity() }
+      }
+    }
+    :inverse(a) => every x: Number {
+      if two_to(a.floor) <= size_of(x.grains) { unity() * unity() < ceiling * size_of(x.grains) }
+    }
+    :square_root(a) => every x: Number {
+      if @may_be(a.real, x) { x.grains * unity() < ceiling * ceiling }
+    }
+    :exponential(a) => every x: Number {
+      if @may_be(a, x) { is_exponential_below(x, magnitude) }
+    }
+    // ln x is smaller in size than log2(x).
+    :logarithm(a) => magnitude >= 0
+      and if Int(a.real) < @nodes.size {
+        every exponent in a.floor..=@magnitude(a.real) { size_of(exponent) < pow2(magnitude) }
+      }
+    // Pi is below 4, and the others are below 2.
+    :pi => magnitude >= 2
+    :sine(_) | :cosine(_) | :arctangent(_) | :inverse_tanh(_) => magnitude >= 1
+  }
+}
+
+proof fn higher_estimate_holds(reals: Reals, operation: Operation, low: Int, high: Int) {
+  require Int.min_value() <= low <= high, reals.stays_below(operation, low)
+  claim reals.stays_below(operation, high)
+
+  dyadic.two_to_grows(low, high)
+  mul_monotonic(two_to(low), two_to(high), unity())
+  mul_monotonic(low, high, unity())
+  dyadic.products_are_ordered(two_to(low), two_to(low), two_to(high), two_to(high))
+}
+
 fn Reals.estimate_magnitude(edit self, operation: Operation, limit: Int) -> Int {
+  claim if succeeds { @stays_below(operation, result) }
+
   match operation {
     :constant(x) => fraction_magnitude(x)
     :pi => 2
@@ -91,11 +149,8 @@ fn root_magnitude(square: Int) -> Int {
 
 // Returns a magnitude for e^x, where x is within 1 of `near`.
 fn exponential_magnitude(take near: Big, limit: Int) -> Int {
-  // e^x is 2^(x log2(e)), and this covers wherever that logarithm is in its range.
-  claim if succeeds {
-    every millionths in least_bits_per_nat..=most_bits_per_nat {
-      (near.value() + 1) * millionths < result * 1_000_000
-    }
+  claim every x: Number {
+    if succeeds and is_within_one_unit(near, 0, x) { is_exponential_below(x, result) }
   }
 
   ceiling = near.plus(bigint.one)
@@ -116,8 +171,22 @@ fn logarithm_magnitude(floor: Int, ceiling: Int) -> Int {
 }
 
 fn Reals.measure_magnitude(edit self, real: Real) {
+  claim every x: Number {
+    if is_below(x, (old self).magnitude(real))
+        and every Reals.enclose(_, _, _) returned around { around.holds(x.grains) } {
+      is_below(x, @magnitude(real))
+    }
+  }
+
   var bits = 32
   while @magnitude(real) > max_estimated_magnitude {
+    invariant every x: Number {
+      if is_below(x, (old self).magnitude(real))
+          and every Reals.enclose(_, _, _) returned around { around.holds(x.grains) } {
+        is_below(x, @magnitude(real))
+      }
+    }
+
     around = @enclose(real, bits - @magnitude(real))
     @nodes[real].magnitude = min(@magnitude(real), around.magnitude())
     if around.excludes_zero() { return }

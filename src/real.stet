@@ -97,7 +97,9 @@ pub fn Reals.make(edit self, operation: Operation, allowance: Size = 0) -> Real 
 fn Reals.find_or_add(edit self, operation: Operation, limit: Int) -> Real {
   if @known.get(operation) is some(real) { return real }
   if operation is :sine(x) { return @sine_beside(@make(:cosine(x))) }
-  magnitude = max(@estimate_magnitude(operation, limit), min_magnitude)
+  estimate = @estimate_magnitude(operation, limit)
+  magnitude = max(estimate, min_magnitude)
+  proof higher_estimate_holds(self, operation, estimate, magnitude)
   real = @add_node(operation, magnitude)
   if operation is :cosine(x) { _ = @add_node(:sine(x), magnitude) }
   @measure_magnitude(real)
@@ -110,6 +112,9 @@ fn Reals.make_small(edit self, operation: Operation) -> Real {
 }
 
 fn Reals.add_node(edit self, operation: Operation, magnitude: Int) -> Real {
+  // A number that's taken for zero is never worked out, so nothing would notice a low estimate.
+  proved require @stays_below(operation, magnitude)
+
   // A shortcut may make operands of its own, which have to come first.
   shortcut = @shortcut_for(operation)
   @nodes.push(Node { operation, shortcut, magnitude })
@@ -174,6 +179,10 @@ pub fn Reals.enclose(edit self, real: Real, precision: Int) -> Ball {
 }
 
 fn Reals.approximate(edit self, real: Real, precision: Int) -> Big {
+  claim every x: Number {
+    if @nodes[real].is_true_of(x) { is_within_one_unit(result, precision, x) }
+  }
+
   for request in reverse @plan(Request { real, precision }) { @refresh(request) }
   @cached(Request { real, precision }) else panic("the plan meets its request")
 }
