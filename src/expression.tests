@@ -106,3 +106,19 @@ test "a value that's over the limit is refused, however it's kept" {
   expect units(Reals(200, low_limit), "{x} * 2^{low_limit - 5}").bit_length() > low_limit
   expect units(Reals(200, low_limit), "({x} * 2^{low_limit - 5}) * 1000") fails real.TooLarge {}
 }
+
+// If # is tiny, each of these is # to within a few times its square.
+const tiny_forms = [
+  "#", "#^2 + #", "# + #^2", "(1 + #) - 1", "sqrt(#) * sqrt(#)", "sqrt(# * #)", "cbrt(#^3)",
+  "1 / (1 / #)", "exp(ln(#))", "exp(ln(#) + 1) / e", "exp(#) - 1", "ln(1 + #)", "sin(#)",
+  "cos(pi / 2 - #)", "tan(#)", "asin(#)", "atan(#)",
+]
+
+// Only the whole sum is asked for, so a term that's wrongly taken for zero is never worked out.
+test "a tiny value counts when it's scaled back up, however it's made" {
+  (form, zeros) = (each(tiny_forms), each(160, 700, 5000))
+  factor = each("2", "pi", "sqrt(2)", "e", "ln(3)")
+  tiny = form.replace("#", "({factor} * 1e-{zeros})")
+  found = units(Reals(10_000), "1/3 + ({tiny}) * 1e{zeros}")
+  expect found.minus(units(Reals(100), "1/3 + {factor}")).bit_length() <= 1
+}

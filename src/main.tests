@@ -80,3 +80,10 @@ test "a value that only resembles an exact case gets its own digits" with scenar
     expect run_command("--digits 10 sin(e)") == CommandResult { stdout: "0.4107812905...\n" }
   })
 }
+
+test "a tiny root isn't taken for zero" with scenarios {
+  with_tool(() => {
+    expect run_command("--digits 10 1/3+sqrt(pi*1e-5000)*1e2500")
+      == CommandResult { stdout: "2.1057871842...\n" }
+  })
+}

@@ -39,6 +39,11 @@ ends_with 0.30469... --digits 5 'asin(0.3 + 1e-300000)'
 ends_with 2.44948... --digits 5 'sqrt(2e600000) * sqrt(3e600000) / 1e600000'
 ends_with 0.89440... --digits 5 '(exp(1381551) / 10^600000)^2'
 
+# The smallest values that can be scaled back up aren't taken for zero.
+ends_with 2.10578... --digits 5 '1/3 + sqrt(pi * 1e-1000000) * 1e500000'
+ends_with 3.47492... --digits 5 '1/3 + 1 / (1e999999 / pi) * 1e999999'
+ends_with 1.43078... --digits 5 '1/3 + exp(-2302585) * 1e1000000'
+
 # The deepest nesting, which tends to the golden ratio, and a very long sum.
 ends_with 1.61803398874989484820... --digits 20 "$(repeat 'sqrt(1+' 199)1$(repeat ')' 199)"
 ends_with 42426.40687119285146405066... --digits 20 "$(repeat '2^.5+' 20000)100^2*2^.5"
