@@ -7,6 +7,7 @@ import ./real { Nonzero, Real, Reals }
 // Square factors up to the square of this are moved out of a root, so that sqrt(8) is 2 sqrt(2).
 const largest_trial_root = 1000
 
+// A new kind also belongs in `factors`, in exact_cases.tests.
 pub type Factor =
   | one
   | pi
