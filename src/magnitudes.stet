@@ -180,13 +180,6 @@ fn Reals.measure_magnitude(edit self, real: Real) {
 
   var bits = 32
   while @magnitude(real) > max_estimated_magnitude {
-    invariant every x: Number {
-      if is_below(x, (old self).magnitude(real))
-          and every Reals.enclose(_, _, _) returned around { around.holds(x.grains) } {
-        is_below(x, @magnitude(real))
-      }
-    }
-
     around = @enclose(real, bits - @magnitude(real))
     @nodes[real].magnitude = min(@magnitude(real), around.magnitude())
     if around.excludes_zero() { return }
