@@ -1,26 +1,28 @@
 # Notes
 
 ## Open questions
-None.
+- Does a name whose line is too large still have a value? `ln(exp(10^100))` works on one line, so `a = exp(10^100)` could be usable in `b = ln(a)`. The ticket only excepts names whose digits or rounding are undecided, so for now `b` is too large as well.
 
 ## Rules that must always hold
-1. Every digit that I'm shown is a true digit of the answer, and so is the sign. An answer that's called exact is exact, whatever kind of value I give a function.
+1. Unless an answer is labeled as rounded, every digit that I'm shown is a true digit of it, and so is the sign. An answer that's called exact is exact, whatever kind of value I give a function.
 2. Scrolling further never changes anything that I've already been shown.
 3. Every approximation, cached or fresh, is within one unit of the truth.
 4. When a digit can't be settled, or a divisor can't be told from zero, I'm told "undecided" after a bounded effort, and I get no guess.
 5. Arithmetic on fractions is exact.
 6. A few thousand digits arrive within seconds, and scrolling seldom repeats work.
 7. However many places I ask for, by option, `@` or scrolling, I get digits up to the limit of 10,000,000 or am told the limit.
+8. A rounded answer is the true value correctly rounded, and is labeled. It's never a guess.
+9. How one line of a paper is printed never changes the value that another uses.
 
 ## Other rules that a user would notice
-- The sign is settled like a digit. A value that can't be told from zero shows nothing, not even 0.000.
+- Where digits are cut off, the sign is settled like a digit. A value that can't be told from zero shows nothing, not even 0.000.
 - Nothing is shown until all the digits before the point are settled.
 - The usual effort is 10,000 digits. An undecided answer stays undecided on the screen, and `--effort` is the way to look further.
 - Only simple cases are exact. `cbrt(2)^3` and `asin(1/2) * (180/pi)` are undecided, though `asin(1/2) * 180/pi` is 30.
 - An argument that can't be told from the edge of a function's domain is undecided, as in `sqrt(x)` for an x that can't be told from zero.
 - Every part of an expression has to have a value, so `0 * (1/0)` is undefined. `0^0` is 1.
 - A negative number can only be raised to an exact fraction with an odd denominator, so `(-8)^(1/3)` is -2.
-- A fraction with more than about a million digits above or below its line is approximated instead of kept exact. A value below about 10^-1000000, such as `0.5^(10^7)`, may be undecided.
+- A fraction with more than about a million digits above or below its line is approximated instead of kept exact. A value below about 10^-1000000, such as `0.5^(10^7)`, may be undecided, and so may its significant figures.
 - A root, and a whole power above 64, need the sign of their base, and are undecided if it can't be told from zero.
 - A value with more than about a million digits before the point is refused, even partway through an expression. Only a power of e can get past that, if the rest takes it back exactly, as in `ln(exp(10^100))`.
 - The limit on size may also apply to 1/y in `x / y`, to y ln x in `x^y`, and to x^2 in `asin(x)` and `acos(x)`. So `asin(10^600000)` may say "too large".
@@ -30,3 +32,8 @@ None.
 - Scrolling stops when the row with place 10,000,000 is at the top, and the screen says that it's the limit once that place is in view. A fraction keeps its heading there, as in `1/7 = 1/7 exactly`, which isn't about the digits.
 - A refused `@` leaves the view as it was. Its message stays until I scroll or press Enter.
 - `--digits` is only for printing, and has no effect on the screen.
+- An exact zero keeps its decimal places, as in `0.00 (2 dp)`.
+- For figures, a value is told from zero as a divisor is, however many figures I ask for. The effort at a half then counts from the last figure.
+- A line that uses a name with no value gets that name's verdict, even if it has a fault of its own further left.
+- A paper's answers are printed together, once they've all been worked out. A paper with no questions prints nothing, and exits with 0.
+- In a paper, `to 2dp` is read as `to 2 dp`. A byte-order mark is skipped, and a comment needn't be UTF-8.
