@@ -1,0 +1,94 @@
+// Rounds to decimal places or significant figures, as a mark scheme does.
+import ./bigint { Big }
+import ./decimal
+import ./effort { Places, max_places }
+import ./fraction { Fraction }
+
+// With figures, only these powers of ten are written plainly: from 0.0001 to just under 10^9.
+const least_plain_exponent = -4
+const most_plain_exponent = 8
+
+pub type Figures = Int where 1 <= it <= max_places
+pub type Rounding = places(Places) | figures(Figures)
+
+pub Rounding is Shown {
+  fn text(self) -> Text {
+    match self {
+      :places(count) => "{count} dp"
+      :figures(count) => "{count} sf"
+    }
+  }
+}
+
+// Stands for above / (below * 2^twos), which needn't be in its lowest terms. The power of two is
+// kept apart, since a shift is much faster than a division.
+data Exact { above: Big, below: Big, twos: Size } where below.sign() > 0
+
+// Stands for units / 10^places. Figures can stop before the point, which makes `places` negative.
+data Rounded { units: Big, places: Int }
+
+pub fn of_fraction(x: Fraction, rounding: Rounding) -> Text {
+  round(Exact { above: x.numerator, below: x.denominator, twos: 0 }, rounding).labeled(rounding)
+}
+
+// An exact half goes away from zero.
+fn round(x: Exact, rounding: Rounding) -> Rounded {
+  (halves, places) = match rounding {
+    :places(count) => (x.halves(count), Int(count))
+    :figures(_) if x.above.is_zero() => (bigint.zero, 0)
+    :figures(count) => x.halves_of_last_figure(count)
+  }
+
+  size = halves.plus(bigint.one).shifted(-1)
+  Rounded { units: if x.above.is_negative { size.negated() } else { size }, places }
+}
+
+// Returns how many whole halves of this decimal place fit in the number's size.
+fn Exact.halves(self, places: Int) -> Big {
+  top = @above.abs().times(decimal.power_of_ten(max(places, 0))).shifted(1)
+  top.shifted(-@twos).divided_by(@below.times(decimal.power_of_ten(max(-places, 0))))
+}
+
+// Also returns which place that is. It starts with places to spare, and drops them until rounding
+// leaves no figure too many. So 9.995 to three figures has one place, and not two.
+fn Exact.halves_of_last_figure(self, figures: Figures) -> (Big, Int) {
+  require not @above.is_zero()
+
+  var places = figures - 1 - @least_exponent()
+  var halves = @halves(places)
+  too_many = decimal.power_of_ten(figures).shifted(1).minus(bigint.one)
+  while not halves.is_below(too_many) {
+    halves = halves.divided_by(Big(10))
+    places -= 1
+  }
+
+  (halves, places)
+}
+
+// Returns an n for which the number's size is at least 10^n, and not much more.
+fn Exact.least_exponent(self) -> Int {
+  require not @above.is_zero()
+
+  // The size is at least 2^bits, and log10(2) is between these two fractions.
+  bits = @above.bit_length() - 1 - @below.bit_length() - @twos
+  if bits >= 0 { bits * 1000 / 3322 } else { -(-bits * 28).ceil_div(93) }
+}
+
+fn Rounded.labeled(self, rounding: Rounding) -> Text {
+  if rounding is :figures(count) and not @units.is_zero() {
+    exponent = count - 1 - @places
+    if not (least_plain_exponent <= exponent <= most_plain_exponent) {
+      return "{plain(@units, count - 1)}e{exponent} ({rounding})"
+    }
+  }
+
+  "{plain(@units.times(decimal.power_of_ten(max(-@places, 0))), max(@places, 0))} ({rounding})"
+}
+
+// Writes units / 10^places, with all those places.
+fn plain(units: Big, places: Size) -> Text {
+  digits = decimal.digits(units.abs(), places + 1)
+  (whole, after_point) = (digits[..digits.size - places], digits[digits.size - places..])
+  sign = if units.is_negative { "-" } else { "" }
+  if places == 0 { "{sign}{whole}" } else { "{sign}{whole}.{after_point}" }
+}
