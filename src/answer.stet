@@ -7,13 +7,13 @@ import ./decimal
 import ./digits { Tape }
 import ./dyadic { Number, two_to, unity }
 import ./effort { Places }
-import ./expression
+import ./expression { Expression }
 import ./fraction { Fraction }
 import ./meaning { size_of }
 import ./numerals { Ratio, is_all_of, is_cut_off, is_start_of, is_true_text, number }
 import ./products { transform_is_exact }
 import ./real { Real, Reals }
-import ./value { Problem }
+import ./value { Problem, Value }
 
 // Even with no extra effort, bounds are this many bits finer than the last place.
 const guard_bits = 16
@@ -38,7 +38,10 @@ pub Refusal is Shown {
 // What comes after the digits that are settled.
 pub type Ending = goes_on | exact | stuck(Refusal)
 
-type Source = fraction(Fraction) | real(Real)
+pub type Source = fraction(Fraction) | real(Real)
+
+// A value that's defined and isn't too large, and the number that its digits come from.
+pub type Quantity { pub readonly value: Value, pub readonly source: Source }
 
 pub type Answer {
   reals: Reals,
@@ -77,12 +80,25 @@ pub fn Answer.new(text: Str, effort: Places) -> Answer {
   claim if succeeds and result.source is :fraction(x) { result.is_true_of(ratio_of(x)) }
 
   var reals = Reals(effort)
-  (source, is_negative) = evaluate(edit reals, text) catch e {
+  found = evaluate(edit reals, parse(text))
+  Answer.of(reals, found)
+}
+
+pub fn parse(text: Str) -> Expression {
+  expression.parse(text) catch error { fail unreadable(error) }
+}
+
+pub fn unreadable(error: scan.ParseError) -> Refusal {
+  Refusal { verdict: :unreadable, reason: "column {error.column}: {error.message}" }
+}
+
+pub fn evaluate(edit reals: Reals, formula: Expression) -> Quantity {
+  {
+    found = expression.evaluate(edit reals, formula)
+    if found.fraction() is some(x) { return Quantity { value: found, source: :fraction(x) } }
+    Quantity { value: found, source: :real(value.to_real(edit reals, found)) }
+  } catch e {
     fail match e {
-      scan.ParseError(error) => Refusal {
-        verdict: :unreadable,
-        reason: "column {error.column}: {error.message}",
-      }
       Problem(:undefined(what)) => Refusal { verdict: :undefined, reason: what }
       Problem(:undecided(role)) => Refusal {
         verdict: :undecided,
@@ -94,19 +110,28 @@ pub fn Answer.new(text: Str, effort: Places) -> Answer {
       }
     }
   }
-
-  Answer { reals, source, is_negative }
 }
 
-// Also returns whether the value is negative. If that's undecided, more places may yet settle it.
-fn evaluate(edit reals: Reals, text: Str) -> (Source, Bool?) {
-  claim if succeeds and result.0 is :fraction(x) { result.1 == some(x.above() < 0) }
+fn Answer.of(take reals: Reals, quantity: Quantity) -> Answer {
+  claim if result.source is :fraction(x) { result.is_true_of(ratio_of(x)) }
 
-  found = expression.evaluate(edit reals, expression.parse(text))
-  if found.fraction() is some(x) { return (:fraction(x), x.sign() < 0) }
-  source = Source.real(value.to_real(edit reals, found))
-  sign = value.sign(edit reals, found, "the answer") catch Problem(_) { return (source, none) }
-  (source, sign < 0)
+  is_negative = is_below_zero(edit reals, quantity)
+  Answer { reals, source: quantity.source, is_negative }
+}
+
+// Returns none if that's undecided, though more places may yet settle it.
+fn is_below_zero(edit reals: Reals, quantity: Quantity) -> Bool? {
+  claim if quantity.source is :fraction(x) { result == some(x.above() < 0) }
+
+  if quantity.source is :fraction(x) { return x.sign() < 0 }
+  sign = value.sign(edit reals, quantity.value, "the answer") catch e {
+    match e {
+      Problem(_) => return none
+      real.TooLarge(_) => panic("a quantity isn't too large")
+    }
+  }
+
+  sign < 0
 }
 
 // Returns the sign and the digits before the point, or nothing if those aren't settled.
