@@ -87,3 +87,53 @@ test "a tiny root isn't taken for zero" with scenarios {
       == CommandResult { stdout: "2.1057871842...\n" }
   })
 }
+
+test "a rounded answer is one labeled line" with scenarios {
+  with_tool(() => {
+    expect run_command("--sf 3 exp(-1000)") == CommandResult { stdout: "5.08e-435 (3 sf)\n" }
+    expect run_command("--sf 3 ln(8)/ln(2)") == CommandResult { stdout: "3.00 (3 sf)\n" }
+    expect run_command("--dp 2 -5/6") == CommandResult { stdout: "-0.83 (2 dp)\n" }
+    expect run_command("--dp 0 pi") == CommandResult { stdout: "3 (0 dp)\n" }
+  })
+}
+
+test "nothing is printed if there's no rounded answer" with scenarios {
+  with_tool(() => {
+    expect run_command("--dp 2 1/0")
+      == CommandResult { exit_code: 1, stderr: "undefined: division by zero\n" }
+    expect run_command("--sf 2 1)")
+      == CommandResult { exit_code: 2, stderr: "can't read: column 2: expected an operator\n" }
+    expect run_command("--effort 20 --dp 2 0.125-pi*1e-50") == CommandResult {
+      exit_code: 3,
+      stderr: "undecided: the answer can't be told from a half, so it may round either way to 2 dp\n",
+    }
+
+    expect run_command("--effort 50 --dp 2 0.125-pi*1e-50").stdout == "0.12 (2 dp)\n"
+  })
+}
+
+fn usage_error(message: Str) -> CommandResult {
+  CommandResult { exit_code: 2, stderr: "endless: {message} (see --help)\n" }
+}
+
+test "rounding to too few or too many digits is refused, and I'm told the limit" with scenarios {
+  with_tool(() => {
+    number = each("-1", "10000001", "9".repeat(30))
+    expect run_command("--dp {number} pi") == usage_error("--dp must be 0 to 10000000")
+    expect run_command("--sf {number} pi") == usage_error("--sf must be 1 to 10000000")
+    expect run_command("--sf 0 pi") == usage_error("--sf must be 1 to 10000000")
+  })
+}
+
+test "options that don't go together are refused" with scenarios {
+  with_tool(() => {
+    for options in ["--dp 2 --sf 3", "--dp 2 --digits 50", "-d 2 --sf 3"] {
+      expect run_command("{options} pi") == usage_error("give only one of --digits, --dp and --sf")
+    }
+
+    for options in ["--dp 2", "--sf 3", "--dp 2 --scroll pi", "--sf 3 -s pi"] {
+      expect run_command(options)
+        == usage_error("the screen doesn't round, so it can't take --dp or --sf")
+    }
+  })
+}

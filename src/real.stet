@@ -35,7 +35,12 @@ pub data TooLarge {}
 pub type Real = index of Reals.nodes
 
 // Evidence that a number isn't zero: its size is at least 2^floor. Only `Reals.separate` makes it.
-pub type Nonzero { pub readonly real: Real, pub readonly is_negative: Bool, floor: Int }
+pub type Nonzero {
+  pub readonly real: Real,
+  pub readonly is_negative: Bool,
+  pub readonly floor: Int,
+}
+
 pub type Positive = Nonzero where not it.is_negative
 
 pub type Operation =

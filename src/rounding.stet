@@ -1,8 +1,13 @@
 // Rounds to decimal places or significant figures, as a mark scheme does.
+import ./answer { Quantity, Refusal }
+import ./ball { Ball }
 import ./bigint { Big }
 import ./decimal
 import ./effort { Places, max_places }
-import ./fraction { Fraction }
+import ./real { Real, Reals }
+
+// Even with no extra effort, bounds are this many bits finer than the last digit.
+const guard_bits = 16
 
 // With figures, only these powers of ten are written plainly: from 0.0001 to just under 10^9.
 const least_plain_exponent = -4
@@ -27,8 +32,48 @@ data Exact { above: Big, below: Big, twos: Size } where below.sign() > 0
 // Stands for units / 10^places. Figures can stop before the point, which makes `places` negative.
 data Rounded { units: Big, places: Int }
 
-pub fn of_fraction(x: Fraction, rounding: Rounding) -> Text {
-  round(Exact { above: x.numerator, below: x.denominator, twos: 0 }, rounding).labeled(rounding)
+// Fails if the rounding can't be settled.
+pub fn text(edit reals: Reals, quantity: Quantity, rounding: Rounding) -> Text {
+  rounded = match quantity.source {
+    :fraction(x) => round(Exact { above: x.numerator, below: x.denominator, twos: 0 }, rounding)
+    :real(x) => round_real(edit reals, x, rounding)
+  }
+
+  rounded.labeled(rounding)
+}
+
+fn round_real(edit reals: Reals, x: Real, rounding: Rounding) -> Rounded {
+  // Figures are counted from the first, so they need to know how small the number may be.
+  (digits, start) = match rounding {
+    :places(count) => (count, 0)
+    :figures(count) => {
+      nonzero = reals.separate(x) else fail undecided("the answer can't be told from zero")
+      (count, -nonzero.floor)
+    }
+  }
+
+  base = decimal.bits_for(digits) + guard_bits
+  for extra in effort.attempts(decimal.bits_for(reals.effort), base) {
+    if round_ball(reals.enclose(x, start + base + extra), rounding) is some(rounded) {
+      return rounded
+    }
+  }
+
+  fail undecided("the answer can't be told from a half, so it may round either way to {rounding}")
+}
+
+fn undecided(reason: Str) -> Refusal { Refusal { verdict: :undecided, reason } }
+
+// Returns none unless everything in the ball rounds the same way.
+fn round_ball(around: Ball, rounding: Rounding) -> Rounded? {
+  low = round(Exact.of_units(around.low(), around.precision), rounding)
+  high = round(Exact.of_units(around.high(), around.precision), rounding)
+  if low == high { low } else { none }
+}
+
+// Returns units * 2^-precision.
+fn Exact.of_units(units: Big, precision: Int) -> Exact {
+  Exact { above: units.shifted(max(-precision, 0)), below: bigint.one, twos: max(precision, 0) }
 }
 
 // An exact half goes away from zero.

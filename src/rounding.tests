@@ -1,10 +1,7 @@
-import ./expression
-import ./real { Reals }
-
-fn rounded(text: Str, rounding: Rounding) -> Text {
+fn rounded(formula: Str, rounding: Rounding) -> Text {
   var reals = Reals(100)
-  found = expression.evaluate(edit reals, expression.parse(text))
-  of_fraction(found.fraction() else panic("it's a fraction"), rounding)
+  quantity = answer.evaluate(edit reals, answer.parse(formula))
+  text(edit reals, quantity, rounding) catch refusal { "{refusal}" }
 }
 
 test "a fraction is rounded to places, and a half goes away from zero" {
@@ -88,5 +85,62 @@ test "rounding agrees with crossing out digits by hand" {
         expect rounded("-{digits}e{exponent}", rounding) == by_hand(-digits, exponent, rounding)
       }
     }
+  }
+}
+
+const hidden_zero = "(sin(1)^2 + cos(1)^2 - 1)"
+
+fn on_a_half(rounding: Rounding) -> Text {
+  "undecided: the answer can't be told from a half, so it may round either way to {rounding}"
+}
+
+test "any real number is rounded, however large or small" {
+  expect rounded("pi", :places(4)) == "3.1416 (4 dp)"
+  expect rounded("-e", :places(0)) == "-3 (0 dp)"
+  expect rounded("-pi / 1000", :places(2)) == "0.00 (2 dp)"
+  expect rounded("exp(-1e100)", :places(2)) == "0.00 (2 dp)"
+  expect rounded("exp(-1000)", :figures(3)) == "5.08e-435 (3 sf)"
+  expect rounded("-exp(1000)", :figures(3)) == "-1.97e434 (3 sf)"
+  expect rounded("sin(1e-60)", :figures(2)) == "1.0e-60 (2 sf)"
+  expect rounded("exp(pi * sqrt(163))", :places(11)) == "262537412640768744.00000000000 (11 dp)"
+}
+
+test "the rounding may be settled when the cut-off digits or the sign aren't" {
+  expect rounded("ln(8) / ln(2)", :figures(3)) == "3.00 (3 sf)"
+  expect rounded("log(2) + log(5)", :figures(3)) == "1.00 (3 sf)"
+  expect rounded("-1e9 + {hidden_zero}", :figures(3)) == "-1.00e9 (3 sf)"
+  expect rounded("0.0001 + {hidden_zero}", :figures(1)) == "0.0001 (1 sf)"
+  expect rounded(hidden_zero, :places(2)) == "0.00 (2 dp)"
+}
+
+test "a value that can't be told from a half, or for figures from zero, is undecided" {
+  (half, rounding) = each(
+    ("0.125", Rounding.places(2)),
+    ("-0.005", Rounding.places(2)),
+    ("0.5", Rounding.places(0)),
+    ("9.995", Rounding.figures(3)),
+    ("-25e40", Rounding.figures(1)),
+  )
+  expect rounded("{half} + {hidden_zero}", rounding) == on_a_half(rounding)
+  expect rounded(hidden_zero, :figures(3)) == "undecided: the answer can't be told from zero"
+}
+
+// The effort counts from the last digit, wherever that is.
+test "a value near a half is settled if it's within reach, and is never guessed" {
+  distance = each(4, 40, 100, 102, 106, 107, 108, 109, 110, 120, 400)
+  (sign, digits) = each(("+", "1.13"), ("-", "1.12"))
+  near = "(1.125 {sign} pi * 1e-{distance})"
+  cases: List<(Text, Rounding, Text)> = [
+    (near, :places(2), "{digits} (2 dp)"),
+    ("-{near}", :places(2), "-{digits} (2 dp)"),
+    ("{near} * 1e500", :figures(3), "{digits}e500 (3 sf)"),
+    ("{near} * -1e-500", :figures(3), "-{digits}e-500 (3 sf)"),
+  ]
+
+  for (formula, rounding, expected) in cases {
+    found = rounded(formula, rounding)
+    if distance <= 102 { expect found == expected }
+    if distance >= 120 { expect found == on_a_half(rounding) }
+    expect found == expected or found == on_a_half(rounding)
   }
 }
