@@ -92,9 +92,13 @@ pub fn unreadable(error: scan.ParseError) -> Refusal {
   Refusal { verdict: :unreadable, reason: "column {error.column}: {error.message}" }
 }
 
-pub fn evaluate(edit reals: Reals, formula: Expression) -> Quantity {
+pub fn evaluate(
+  edit reals: Reals,
+  formula: Expression,
+  named: Map<Text, Value> = Map(),
+) -> Quantity {
   {
-    found = expression.evaluate(edit reals, formula)
+    found = expression.evaluate(edit reals, formula, named)
     if found.fraction() is some(x) { return Quantity { value: found, source: :fraction(x) } }
     Quantity { value: found, source: :real(value.to_real(edit reals, found)) }
   } catch e {

@@ -34,42 +34,55 @@ pub table Function | min_arguments: Size | max_arguments: Size {
 pub type Expression =
   | number(Fraction)
   | constant(Constant)
+  | name(Text)
   | negative(Expression)
   | sum(List<Expression>)
   | product(factors: List<Expression>, divisors: List<Expression>)
   | power(Expression, Expression)
   | call(Function, List<Expression>)
 
-pub fn parse(text: Str) -> Expression {
-  var input = scan.new(text)
-  expression = parse_sum(edit input) catch TooDeep(_) {
-    fail input.error("the expression is nested more than {max_nesting} deep")
-  }
+// The names that have been given to earlier answers, and each use of one, from left to right.
+pub data Names { given: Set<Text> = Set(), used: List<Text> = [] }
 
+pub fn is_built_in(name: Str) -> Bool {
+  Constant.from_name(name) is not none or Function.from_name(name) is not none
+}
+
+pub fn parse(text: Str) -> Expression {
+  var input = scan.new(text), names = Names {}
+  expression = parse_start(edit input, edit names)
   if input.skip_to_token() is not none { fail input.error("expected an operator") }
   expression
 }
 
-fn parse_sum(edit input: Scanner) -> Expression {
-  var terms: List<Expression> = [parse_product(edit input)]
+// Stops where the expression does.
+pub fn parse_start(edit input: Scanner, edit names: Names) -> Expression {
+  parse_sum(edit input, edit names) catch TooDeep(_) {
+    fail input.error("the expression is nested more than {max_nesting} deep")
+  }
+}
+
+fn parse_sum(edit input: Scanner, edit names: Names) -> Expression {
+  var terms: List<Expression> = [parse_product(edit input, edit names)]
   loop {
     if input.eat_token("+") {
-      terms.push(parse_product(edit input))
+      terms.push(parse_product(edit input, edit names))
     } else if input.eat_token("-") {
-      terms.push(:negative(parse_product(edit input)))
+      terms.push(:negative(parse_product(edit input, edit names)))
     } else {
       return :sum(terms)
     }
   }
 }
 
-fn parse_product(edit input: Scanner) -> Expression {
-  var factors: List<Expression> = [parse_power(edit input)], divisors = List<Expression>()
+fn parse_product(edit input: Scanner, edit names: Names) -> Expression {
+  var factors: List<Expression> = [parse_power(edit input, edit names)]
+  var divisors = List<Expression>()
   loop {
     if input.eat_token("*") {
-      factors.push(parse_power(edit input))
+      factors.push(parse_power(edit input, edit names))
     } else if input.eat_token("/") {
-      divisors.push(parse_power(edit input))
+      divisors.push(parse_power(edit input, edit names))
     } else {
       return :product(factors, divisors)
     }
@@ -77,22 +90,22 @@ fn parse_product(edit input: Scanner) -> Expression {
 }
 
 // A power binds tighter than a sign and groups from the right: -2^2 is -4, and 2^3^2 is 2^9.
-fn parse_power(edit input: Scanner) -> Expression {
+fn parse_power(edit input: Scanner, edit names: Names) -> Expression {
   max_depth max_nesting
 
-  if input.eat_token("-") { return :negative(parse_power(edit input)) }
-  if input.eat_token("+") { return parse_power(edit input) }
-  base = parse_operand(edit input)
-  if input.eat_token("^") { :power(base, parse_power(edit input)) } else { base }
+  if input.eat_token("-") { return :negative(parse_power(edit input, edit names)) }
+  if input.eat_token("+") { return parse_power(edit input, edit names) }
+  base = parse_operand(edit input, edit names)
+  if input.eat_token("^") { :power(base, parse_power(edit input, edit names)) } else { base }
 }
 
-fn parse_operand(edit input: Scanner) -> Expression {
+fn parse_operand(edit input: Scanner, edit names: Names) -> Expression {
   match input.skip_to_token() {
     some(c) if c.is_digit() or c == '.' => parse_number(edit input)
-    some(c) if letter_set.has(c) => parse_name(edit input)
+    some(c) if letter_set.has(c) => parse_name(edit input, edit names)
     else => {
       if not input.eat("(") { fail input.error("expected a number, a name or (") }
-      inner = parse_sum(edit input)
+      inner = parse_sum(edit input, edit names)
       close_bracket(edit input)
       inner
     }
@@ -123,16 +136,21 @@ fn parse_number(edit input: Scanner) -> Expression {
   :product([number, scale], [])
 }
 
-fn parse_name(edit input: Scanner) -> Expression {
+fn parse_name(edit input: Scanner, edit names: Names) -> Expression {
   start = input.offset()
   name = input.eat_while(name_set)
   if Constant.from_name(name) is some(constant) { return :constant(constant) }
+  if names.given.has(name) {
+    names.used.push(name)
+    return :name(name)
+  }
+
   function = Function.from_name(name) else fail input.error_at(start, "nothing is named {name}")
   if not input.eat_token("(") { fail input.error("expected ( after {name}") }
 
-  var arguments: List<Expression> = [parse_sum(edit input)]
+  var arguments: List<Expression> = [parse_sum(edit input, edit names)]
   while arguments.size < function.max_arguments and input.eat_token(",") {
-    arguments.push(parse_sum(edit input))
+    arguments.push(parse_sum(edit input, edit names))
   }
 
   if arguments.size < function.min_arguments {
@@ -143,31 +161,45 @@ fn parse_name(edit input: Scanner) -> Expression {
   :call(function, arguments)
 }
 
-// Every part is worked out, so 0 * (1/0) is undefined and not zero.
-pub fn evaluate(edit reals: Reals, expression: Expression) -> Value {
+// Every part is worked out, so 0 * (1/0) is undefined and not zero. `named` has the value of each
+// given name that's used.
+pub fn evaluate(
+  edit reals: Reals,
+  expression: Expression,
+  named: Map<Text, Value> = Map(),
+) -> Value {
   match expression {
     :number(x) => value.exact(x)
     :constant(:pi) => value.pi
     :constant(:e) => value.power_of_e(fraction.one)
     :constant(:deg) => Value { coefficient: Fraction(1, 180), factor: :pi }
-    :negative(inner) => evaluate(edit reals, inner).negated()
-    :sum(terms) => value.sum(edit reals, evaluate_all(edit reals, terms))
+    :name(name) => named.get(name) else panic("the caller has a value for each name")
+    :negative(inner) => evaluate(edit reals, inner, named).negated()
+    :sum(terms) => value.sum(edit reals, evaluate_all(edit reals, terms, named))
     :product(factors, divisors) => {
-      dividend = value.product(edit reals, evaluate_all(edit reals, factors))
+      dividend = value.product(edit reals, evaluate_all(edit reals, factors, named))
       value.divide(
         edit reals,
         dividend,
-        value.product(edit reals, evaluate_all(edit reals, divisors)),
+        value.product(edit reals, evaluate_all(edit reals, divisors, named)),
       )
     }
-    :power(base, exponent) =>
-      functions.power(edit reals, evaluate(edit reals, base), evaluate(edit reals, exponent))
-    :call(function, arguments) => call(edit reals, function, evaluate_all(edit reals, arguments))
+    :power(base, exponent) => functions.power(
+      edit reals,
+      evaluate(edit reals, base, named),
+      evaluate(edit reals, exponent, named),
+    )
+    :call(function, arguments) =>
+      call(edit reals, function, evaluate_all(edit reals, arguments, named))
   }
 }
 
-fn evaluate_all(edit reals: Reals, expressions: [Expression]) -> List<Value> {
-  expressions.map(expression => evaluate(edit reals, expression))
+fn evaluate_all(
+  edit reals: Reals,
+  expressions: [Expression],
+  named: Map<Text, Value>,
+) -> List<Value> {
+  expressions.map(expression => evaluate(edit reals, expression, named))
 }
 
 fn call(edit reals: Reals, function: Function, arguments: [Value]) -> Value {

@@ -122,3 +122,21 @@ test "a tiny value counts when it's scaled back up, however it's made" {
   found = units(Reals(10_000), "1/3 + ({tiny}) * 1e{zeros}")
   expect found.minus(units(Reals(100), "1/3 + {factor}")).bit_length() <= 1
 }
+
+test "the names that are used are listed from left to right" {
+  var input = scan.new("1e5 / b * a^e5 + sin(b) to 2 dp")
+  var names = Names { given: Set.of(["a", "b", "c", "e5"]) }
+  _ = parse_start(edit input, edit names)
+  expect names.used == ["b", "a", "e5", "b"] and input.rest.trim() == "to 2 dp"
+}
+
+test "a name has just the value of its expression in brackets" {
+  part = each("1 - 3", "1/3", "sqrt(8)", "30 * deg", "e^2", "sin(1) + 1")
+  form = each("x^2", "1 / x", "-x * x", "sin(x)", "ln(x^2)", "x - (#)", "2^x")
+  var reals = Reals(100), input = scan.new(form.replace("#", part))
+  named: Map<Text, Value> = Map.of_pairs([("x", evaluate(edit reals, parse(part)))])
+  var names = Names { given: Set.of(["x"]) }
+  with_name = parse_start(edit input, edit names)
+  with_brackets = parse(form.replace("x", "(#)").replace("#", part))
+  expect evaluate(edit reals, with_name, named) == evaluate(edit reals, with_brackets)
+}
