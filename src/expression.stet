@@ -9,9 +9,9 @@ import ./value { Problem, Value }
 // How deep brackets, signs and powers may nest, which keeps the stack from overflowing.
 pub const max_nesting = 200
 
-const digit_set = ascii_set("0123456789")
-const letter_set = ascii_set_where(c => c.is_letter())
-const name_set = ascii_set_where(c => c.is_letter() or c.is_digit())
+pub const digit_set = ascii_set("0123456789")
+pub const letter_set = ascii_set_where(c => c.is_letter())
+pub const name_set = ascii_set_where(c => c.is_letter() or c.is_digit())
 
 pub type Constant = pi | e | deg
 
