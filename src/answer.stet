@@ -138,6 +138,16 @@ fn is_below_zero(edit reals: Reals, quantity: Quantity) -> Bool? {
   sign < 0
 }
 
+// Returns the digits up to this place, or fails if any of them is undecided.
+pub fn cut_off(edit reals: Reals, quantity: Quantity, places: Places) -> Text {
+  // The answer is lent the numbers, so that what it works out is kept without being copied.
+  var answer = Answer.of(replace(edit reals, Reals(0)), quantity)
+  answer.reach(places)
+  swap(edit reals, edit answer.reals)
+  if answer.ending is :stuck(refusal) { fail refusal }
+  answer.text(places)
+}
+
 // Returns the sign and the digits before the point, or nothing if those aren't settled.
 pub fn Answer.whole_part(self) -> Text {
   claim result.is_empty() == (@whole_size == 0)
