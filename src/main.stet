@@ -9,7 +9,9 @@ import ./answer { Answer }
 import ./desk { Board, Desk }
 import ./effort { Places }
 import ./fourier
+import ./paper { Style }
 import ./products
+import ./questions { LineRefusal }
 import ./real { Reals }
 import ./rounding { Figures, Rounding }
 import ./view { App }
@@ -21,19 +23,29 @@ claim never uses fourier.square except [products.square_by_transform]
 
 const default_digits: Places = 50
 
-// Works out a real number, and shows only the digits that it has established. With no expression,
-// it opens a screen on which to type them and scroll through their answers.
+// Works out a real number, and shows only the digits that it has established. With no expression
+// or paper, it opens a screen on which to type expressions and scroll through their answers.
 //
 // Digits are cut off, unless --dp or --sf rounds them to the nearest, as in 3.00 (3 sf). An exact
 // half goes away from zero. A value that can't be told from a half, or for figures from zero, is
 // undecided. Figures below 0.0001 or from 10^9 up are in standard form, as in 5.08e-435. Give only
 // one of --digits, --dp and --sf. The screen never rounds.
+//
+// A paper has lines of `name = expression`, which may end in `to N dp` or `to N sf`. Other lines
+// follow the options, and # starts a comment. A name is a letter and then any letters or digits. In
+// later lines it stands for the true value, and not the printed one. Each line prints its answer,
+// with a short fraction's exact form, or else undefined, too large or undecided. So does a line
+// that uses a name with no value.
+//
+// The exit code is 2 if anything can't be read. Otherwise it's 1 if an answer is undefined or too
+// large, or else 3 if one is undecided.
 data Options {
-  expression: cli.AnyText?,                // such as 'exp(pi * sqrt(163))'
-  digits: Places?,                         // how many decimal places to print, 50 by default
-  dp: Places?,                             // round to N decimal places
-  sf: Figures?,                            // round to N significant figures
-  scroll: Bool,                            // scroll through the answer instead of printing it
+  expression: cli.AnyText?,  // such as 'exp(pi * sqrt(163))'
+  digits: Places?,  // how many decimal places to print, 50 by default
+  dp: Places?,  // round to N decimal places
+  sf: Figures?,  // round to N significant figures
+  paper: cli.File?,  // work out each line of a file, in place of an expression
+  scroll: Bool,  // scroll through the answer instead of printing it
   effort: Places = effort.default_effort,  // how many digits further to look before giving up
 }
 
@@ -42,12 +54,15 @@ Options is cli.Cli {
   digits as "-d --digits N",
   dp as "--dp N",
   sf as "--sf N",
+  paper as "--paper FILE",
   scroll as "-s --scroll",
   effort as "--effort N"
 }
 
-fn Options.rounding(self) -> Rounding? {
-  if @dp is some(count) { :places(count) } else { @sf.map(count => Rounding.figures(count)) }
+fn Options.style(self) -> Style {
+  if @dp is some(count) { return :rounded(:places(count)) }
+  if @sf is some(count) { return :rounded(:figures(count)) }
+  :cut_off(@digits else default_digits)
 }
 
 // Returns none if the options can be used together.
@@ -56,7 +71,11 @@ fn Options.conflict(self) -> LogLine? {
     return "give only one of --digits, --dp and --sf"
   }
 
-  if @rounding() is not none and (@scroll or @expression is none) {
+  if @paper is not none and (@scroll or @expression is not none) {
+    return "--paper can't be used with an expression or --scroll"
+  }
+
+  if @style() is :rounded(_) and @paper is none and (@scroll or @expression is none) {
     return "the screen doesn't round, so it can't take --dp or --sf"
   }
 
@@ -76,6 +95,27 @@ fn print_rounded(text: Str, wanted: Rounding, effort: Places) {
   var reals = Reals(effort)
   quantity = answer.evaluate(edit reals, answer.parse(text))
   Console.print(rounding.text(edit reals, quantity, wanted))
+}
+
+// Returns the exit code.
+fn print_paper(file: Path, usual: Style, effort: Places) -> u8 {
+  contents = io.read(file) catch e { return io.report(2, "can't open the paper: {e}") }
+  asked = questions.parse(contents.utf8_lossy()) catch e {
+    return io.report(e.refusal.verdict.exit_code, system.unquoted_line("{e}"))
+  }
+
+  outcomes = paper.work_out(asked, usual, effort)
+  for at, question in asked {
+    match outcomes[at] {
+      :answered(text) => Console.print("{question.name} = {text}")
+      :refused(refusal) => {
+        Console.print("{question.name} = {refusal.verdict.label}")
+        io.print_error("{LineRefusal { line: question.line, refusal }}")
+      }
+    }
+  }
+
+  paper.exit_code(outcomes)
 }
 
 fn run_screen(edit app: App) {
@@ -112,11 +152,15 @@ fn with_limit(take error: cli.Error) -> cli.Error {
 fn main() -> u8 {
   options = cli.read<Options>("endless") catch e { return cli.report(with_limit(e)) }
   if options.conflict() is some(conflict) { return cli.report(cli.invalid("endless", conflict)) }
+  if options.paper is some(file) {
+    return print_paper(file.path(), options.style(), options.effort)
+  }
+
   if options.expression is some(expression) and not options.scroll {
     {
-      match options.rounding() {
-        some(wanted) => print_rounded(expression.text(), wanted, options.effort)
-        none => print_answer(expression.text(), options.digits else default_digits, options.effort)
+      match options.style() {
+        :cut_off(places) => print_answer(expression.text(), places, options.effort)
+        :rounded(wanted) => print_rounded(expression.text(), wanted, options.effort)
       }
     } catch refusal {
       return io.report(refusal.verdict.exit_code, system.unquoted_line("{refusal}"))

@@ -1,5 +1,5 @@
 // These tests run the real main on a simulated machine.
-import server/scenarios { CommandResult, run_command }
+import server/scenarios { CommandResult, run_command, write_file }
 
 fn with_tool(scene: fn()) { scenarios.run(main, autostart: false, scene) }
 
@@ -131,9 +131,203 @@ test "options that don't go together are refused" with scenarios {
       expect run_command("{options} pi") == usage_error("give only one of --digits, --dp and --sf")
     }
 
+    for options in ["pi", "--scroll"] {
+      expect run_command("--paper paper.txt {options}")
+        == usage_error("--paper can't be used with an expression or --scroll")
+    }
+
     for options in ["--dp 2", "--sf 3", "--dp 2 --scroll pi", "--sf 3 -s pi"] {
       expect run_command(options)
         == usage_error("the screen doesn't round, so it can't take --dp or --sf")
     }
+  })
+}
+
+fn run_paper(options: Str, contents: [u8]) -> CommandResult {
+  write_file("paper.txt", contents)
+  run_command("{options} --paper paper.txt".trim())
+}
+
+test "a paper's lines are rounded as they ask, or else as the options do" with scenarios {
+  contents = """
+    # Question 1: a triangle
+    a = sqrt(8^2 + 11^2 - 2*8*11*cos(37*deg))
+    B = asin(8*sin(37*deg)/a)/deg to 1 dp
+
+    # Question 2
+    savings = 1000*(1 + 0.05/365)^(365*30) to 2 dp  # daily interest
+    q2b = 5/6 - 3/8
+    q2c = ln(8)/ln(2)
+    q2d = (3 + sqrt(5))*(3 - sqrt(5))
+    """
+  answers = """
+    a = 6.67 (3 sf)
+    B = 46.2 (1 dp)
+    savings = 4481.23 (2 dp)
+    q2b = 0.458 (3 sf), exactly 11/24
+    q2c = 3.00 (3 sf)
+    q2d = 4.00 (3 sf)
+    """
+  with_tool(() => {
+    expect run_paper("--sf 3", "{contents}\n") == CommandResult { stdout: "{answers}\n" }
+  })
+}
+
+test "a name stands for the true value, in a paper with Windows line endings" with scenarios {
+  contents = """
+    third = 1/3 to 1 dp
+    whole = 3*third
+    s = sqrt(2) to 2 sf
+    S = s*s
+    d = 1 - 3
+    square = d^2
+    r = s/2
+    eighth = 1/8
+    short = 1/999999999999
+    long = 1e-12
+    """
+  answers = """
+    third = 0.3 (1 dp), exactly 1/3
+    whole = 1
+    s = 1.4 (2 sf)
+    S = 2
+    d = -2
+    square = 4
+    r = 0.70710...
+    eighth = 0.125, exactly 1/8
+    short = 0.00000..., exactly 1/999999999999
+    long = 0.00000...
+    """
+  with_tool(() => {
+    expect run_paper("--digits 5", "{contents}\n".replace("\n", "\r\n"))
+      == CommandResult { stdout: "{answers}\n" }
+  })
+}
+
+test "a paper's answers are rounded as a mark scheme asks" with scenarios {
+  contents = """
+    a = 0.125 to 2 dp
+    b = -2.5 to 0 dp
+    c = -pi/1000 to 2 dp
+    d = 9.995 to 3 sf
+    f = 12345 to 3 sf
+    g = 999499999 to 3 sf
+    h = 999500000 to 3 sf
+    i = 0.00009995 to 3 sf
+    j = -pi/10^5 to 1 sf
+    k = 0 to 3 sf
+    l = log(2) + log(5) to 3 sf
+    m = sin(1)^2 + cos(1)^2 - 1 to 2 dp
+    n = 0.125 - pi*1e-3000 to 2 dp
+    """
+  answers = """
+    a = 0.13 (2 dp), exactly 1/8
+    b = -3 (0 dp), exactly -5/2
+    c = 0.00 (2 dp)
+    d = 10.0 (3 sf), exactly 1999/200
+    f = 12300 (3 sf)
+    g = 999000000 (3 sf)
+    h = 1.00e9 (3 sf)
+    i = 0.000100 (3 sf), exactly 1999/20000000
+    j = -3e-5 (1 sf)
+    k = 0 (3 sf)
+    l = 1.00 (3 sf)
+    m = 0.00 (2 dp)
+    n = 0.12 (2 dp)
+    """
+  with_tool(() => {
+    expect run_paper("", "{contents}\n") == CommandResult { stdout: "{answers}\n" }
+  })
+}
+
+test "a paper goes on past a line that's undecided" with scenarios {
+  contents = """
+    half = sin(1)^2/8 + cos(1)^2/8
+    more = half + 0.001
+
+    zero = sin(1)^2 + cos(1)^2 - 1 to 3 sf
+    one = zero + 1
+    over = 1/zero
+    after = 0*over
+    """
+  answers = """
+    half = undecided
+    more = 0.13 (2 dp)
+    zero = undecided
+    one = 1.00 (2 dp)
+    over = undecided
+    after = undecided
+    """
+  reasons = """
+    line 1: undecided: the answer can't be told from a half, so it may round either way to 2 dp
+    line 4: undecided: the answer can't be told from zero
+    line 6: undecided: a divisor can't be told from zero
+    line 7: undecided: over has no value
+    """
+  with_tool(() => {
+    expect run_paper("--dp 2", "{contents}\n")
+      == CommandResult { exit_code: 3, stdout: "{answers}\n", stderr: "{reasons}\n" }
+  })
+}
+
+test "undefined and too large outrank undecided" with scenarios {
+  contents = """
+    a = ln(0)
+    b = 10^(10^7)
+    c = b + a
+    d = 0*a
+    f = 1/(sin(1)^2 + cos(1)^2 - 1)
+    g = pi
+    """
+  answers = """
+    a = undefined
+    b = too large
+    c = too large
+    d = undefined
+    f = undecided
+    g = 3.142 (4 sf)
+    """
+  reasons = """
+    line 1: undefined: the logarithm of a number that isn't positive
+    line 2: too large: a value has over a million digits before the point
+    line 3: too large: b has no value
+    line 4: undefined: a has no value
+    line 5: undecided: a divisor can't be told from zero
+    """
+  with_tool(() => {
+    expect run_paper("--sf 4", "{contents}\n")
+      == CommandResult { exit_code: 1, stdout: "{answers}\n", stderr: "{reasons}\n" }
+  })
+}
+
+test "a paper that can't be read is refused before any of it is printed" with scenarios {
+  with_tool(() => {
+    expect run_command("--paper missing.txt") == CommandResult {
+      exit_code: 2,
+      stderr: "can't open the paper: \"missing.txt\": no such file or folder\n",
+    }
+
+    expect run_paper("", "# Question 1\na = 2\n\nb = a + c\nc = 3\n") == CommandResult {
+      exit_code: 2,
+      stderr: "line 4: can't read: column 9: nothing is named c\n",
+    }
+  })
+}
+
+test "only a comment may have bytes that aren't UTF-8" with scenarios {
+  degrees: List<u8> = [0xb0]
+  with_tool(() => {
+    expect run_paper("", concat(["a = 30  # 30", degrees])) == CommandResult { stdout: "a = 30\n" }
+    result = run_paper("", concat(["\na = 30", degrees]))
+    expect result.exit_code == 2
+      and result.stdout.is_empty()
+      and result.stderr.starts_with("line 2")
+  })
+}
+
+test "a paper is cut off at 50 places unless I say otherwise" with scenarios {
+  with_tool(() => {
+    expect run_paper("", "a = 1/3").stdout == "a = 0.{"3".repeat(50)}..., exactly 1/3\n"
+    expect run_paper("", "# To do") == CommandResult {}
   })
 }
