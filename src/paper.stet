@@ -22,10 +22,17 @@ pub fn work_out(paper: [Question], usual: Style, effort: Places) -> List<Outcome
   // Every value is fixed before any digits are asked for, so no style can have a bearing on one.
   var reals = Reals(effort)
   evaluations = evaluate_all(edit reals, paper)
-  List.filled_by(paper.size, at => {
-    style = if paper[at].rounding is some(own) { Style.rounded(own) } else { usual }
-    outcome_of(edit reals, evaluations[at], style)
-  })
+
+  // A line asks more of the lines that it uses than their own answers do. So starting from the last
+  // works out a chain once, and not once for each step.
+  var outcomes = List<Outcome>()
+  for at, question in reverse paper {
+    style = if question.rounding is some(own) { Style.rounded(own) } else { usual }
+    outcomes.push(outcome_of(edit reals, evaluations[at], style))
+  }
+
+  outcomes.reverse()
+  outcomes
 }
 
 fn evaluate_all(edit reals: Reals, paper: [Question]) -> List<Evaluation> {

@@ -17,6 +17,13 @@ ends_with 5779458151... --digits 1000000 pi
 # The most places, and the most effort.
 ends_with 7213158971... --digits 10000000 --effort 10000000 'sqrt(2)'
 
+# The most places and figures when rounding, and the largest and smallest values to round.
+ends_with '66667 (10000000 dp)' --dp 10000000 2/3
+ends_with '721315897e-999999 (10000000 sf)' --sf 10000000 'sqrt(2) * 1e-999999'
+ends_with '9.11e999999 (3 sf)' --sf 3 'exp(2302585)'
+ends_with '1.10e-1000000 (3 sf)' --sf 3 'exp(-2302585)'
+ends_with '3.14e-2000000 (3 sf)' --sf 3 --effort 1000000 'pi * 1e-2000000'
+
 # Each function's method for long answers. These digits came from an earlier build, which summed
 # other series and had no Fourier transform.
 ends_with 6098995697... --digits 100000 'exp(sqrt(2))'

@@ -1,0 +1,72 @@
+#!/usr/bin/env python3
+"""Compares the built program's rounding and papers with Python's decimal module, and times them."""
+import os
+import random
+import subprocess
+import time
+from decimal import ROUND_HALF_UP, Context, Decimal
+from pathlib import Path
+
+from plain import pi, set_places, sin
+
+
+def rounded(x, count, unit):
+    if unit == "dp":
+        result = x.quantize(Decimal(1).scaleb(-count), ROUND_HALF_UP)
+        return f"{result if result else abs(result):f} ({count} dp)"
+    result = Context(prec=count, rounding=ROUND_HALF_UP).plus(x)
+    if Decimal("0.0001") <= abs(result) < 10**9:
+        return f"{result:.{max(count - 1 - result.adjusted(), 0)}f} ({count} sf)"
+    return f"{result:.{count - 1}e} ({count} sf)".replace("+", "")
+
+
+def answers(lines, *options):
+    Path("paper.txt").write_text("\n".join(lines))
+    start = time.monotonic()
+    command = [os.environ["PROGRAM"], *options, "--paper", "paper.txt"]
+    run = subprocess.run(command, capture_output=True, text=True)
+    assert run.returncode == 0, run.stderr
+    assert time.monotonic() - start < 10, f"{lines[-1]} was slow"
+    return [line.partition(" = ")[2].partition(", exactly")[0] for line in run.stdout.splitlines()]
+
+
+def random_question(rng):
+    """Its digits often end in a half or carry, and it may be nudged either way from there."""
+    digits = "".join(rng.choices("0145999", k=rng.randrange(6))) + rng.choice("15")
+    number = f"{rng.choice('+-')}{digits}e{rng.randrange(-12, 12) * rng.choice([1, 1, 15])}"
+    factor, truth = rng.choice([
+        ("1", 1),
+        ("1/7", Decimal(1) / 7),
+        ("pi", pi()),
+        ("(1 + pi * 1e-50)", 1 + pi() / 10**50),
+        ("(1 - pi * 1e-50)", 1 - pi() / 10**50),
+    ])
+    unit = rng.choice(["dp", "sf"])
+    count = rng.randrange(rng.choice([7, 7, 100])) + (unit == "sf")
+    return f"{number} * {factor} to {count} {unit}", rounded(Decimal(number) * truth, count, unit)
+
+
+set_places(400)
+rng = random.Random(1)
+questions = [random_question(rng) for _ in range(20_000)]
+found = answers([f"q{n} = {text}" for n, (text, _) in enumerate(questions)])
+for (text, expected), answer in zip(questions, found, strict=True):
+    assert answer == expected, (text, answer, expected)
+
+# Written out, these would double in length at each step. The last two start as fractions that do.
+STEPS = [
+    ("(# + cos(#))/2", lambda x: (x + sin(x + pi() / 2)) / 2),
+    ("# - (exp(#) - 2)/exp(#)", lambda x: x - (x.exp() - 2) / x.exp()),
+    ("(# + 2/#)/2", lambda x: (x + 2 / x) / 2),
+    ("3.7 * # * (1 - #)", lambda x: Decimal("3.7") * x * (1 - x)),
+]
+for template, step in STEPS:
+    lines, truths = ["x0 = 0.3"], [Decimal("0.3")]
+    for n in range(100):
+        lines.append(f"x{n + 1} = {template.replace('#', f'x{n}')}")
+        truths.append(step(truths[-1]))
+    assert answers(lines, "--sf", "300") == [rounded(x, 300, "sf") for x in truths], template
+
+# This is only quick if the chain is worked out once, and not again for each of its steps.
+lines = ["x0 = 1"] + [f"x{n + 1} = (x{n} + cos(x{n}))/2" for n in range(100)]
+assert answers(lines, "--digits", "30000")[-1].startswith("0.73908513321516064165")
