@@ -73,8 +73,8 @@ pub spec fn Answer.is_true_of(self, q: Ratio) -> Bool {
     }
 }
 
-spec fn as_ratio(x: Number) -> Ratio { Ratio { above: x.grains, below: unity() } }
-spec fn ratio_of(x: Fraction) -> Ratio { Ratio { above: x.above(), below: x.below() } }
+pub spec fn as_ratio(x: Number) -> Ratio { Ratio { above: x.grains, below: unity() } }
+pub spec fn ratio_of(x: Fraction) -> Ratio { Ratio { above: x.above(), below: x.below() } }
 
 pub fn Answer.new(text: Str, effort: Places) -> Answer {
   claim if succeeds and result.source is :fraction(x) { result.is_true_of(ratio_of(x)) }

@@ -106,7 +106,7 @@ proof fn power_grows_strictly(low: Int, high: Int, n: Int) {
   claim low.power(n) < high.power(n)
 }
 
-proof fn bits_cover_places(places: Int, bits: Int) {
+pub proof fn bits_cover_places(places: Int, bits: Int) {
   require places >= 0, 3322 * places <= 1000 * bits
   claim pow10(places) <= pow2(bits)
 
@@ -314,7 +314,7 @@ proof fn padded_digits(n: Int, width: Int) {
   claim digits.size == max(width, 1) or digits[0] != '0'
 }
 
-proof fn places_cover_bits(bits: Int, places: Int) {
+pub proof fn places_cover_bits(bits: Int, places: Int) {
   require bits >= 0, 28 * bits <= 93 * places
   claim pow2(bits) <= pow10(places)
 
