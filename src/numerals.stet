@@ -43,6 +43,19 @@ pub spec fn without_sign(whole: [u8]) -> [u8] {
   if whole.size > 0 and whole[0] == '-' { whole[1..] } else { whole }
 }
 
+// Says whether the text reads as units / 10^places, with just that many places. Zero has no sign.
+pub spec fn spells(text: [u8], units: Int, places: Int) -> Bool {
+  figure = without_sign(text)
+  point = if places == 0 { figure.size } else { figure.size - places - 1 }
+  places >= 0
+    and point > 0
+    and (figure.size < text.size) == (units < 0)
+    and (places == 0 or figure[point] == '.')
+    and (point == 1 or figure[0] != '0')
+    and is_digits(figure[..point] + figure[figure.size - places..])
+    and number(figure[..point] + figure[figure.size - places..]) == size_of(units)
+}
+
 pub proof fn number_fits(digits: [u8]) {
   require is_digits(digits)
   claim number(digits) < pow10(digits.size)

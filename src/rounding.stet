@@ -8,7 +8,7 @@ import ./decimal
 import ./dyadic { Number, two_to, unity }
 import ./effort { Places, max_places }
 import ./meaning { is_quotient, size_of }
-import ./numerals { Ratio, is_digits, number, without_sign }
+import ./numerals { Ratio, spells }
 import ./products { transform_is_exact }
 import ./real { Real, Reals }
 
@@ -64,8 +64,48 @@ spec fn Rounded.is_rounding_of(self, q: Ratio, rounding: Rounding) -> Bool {
     }
 }
 
+// Says whether the text is this number and its label, in standard form only where that's asked for.
+spec fn Rounded.is_written_as(self, text: [u8], rounding: Rounding) -> Bool {
+  opaque
+
+  (units, places) = (@units.value(), @places)
+  (plain_units, plain_places) = (units * pow10(max(-places, 0)), max(places, 0))
+  match rounding {
+    :places(count) => is_numeral(text, plain_units, plain_places, " ({count} dp)")
+    :figures(count) if units == 0 or -4 <= count - 1 - places < 9 =>
+      is_numeral(text, plain_units, plain_places, " ({count} sf)")
+    :figures(count) => is_numeral(text, units, count - 1, "e{count - 1 - places} ({count} sf)")
+  }
+}
+
+spec fn is_numeral(text: [u8], units: Int, places: Int, ending: [u8]) -> Bool {
+  size = text.size - ending.size
+  size >= 0 and text[size..] == ending and spells(text[..size], units, places)
+}
+
+spec fn is_rounded_text(text: [u8], q: Ratio, rounding: Rounding) -> Bool {
+  any rounded: Rounded {
+    rounded.is_rounding_of(q, rounding) and rounded.is_written_as(text, rounding)
+  }
+}
+
 // Fails if the rounding can't be settled.
 pub fn text(edit reals: Reals, quantity: Quantity, rounding: Rounding) -> Text {
+  // A fraction always has an answer, which is right.
+  claim if transform_is_exact() and quantity.source is :fraction(x) {
+    succeeds and is_rounded_text(result, ratio_of(x), rounding)
+  }
+
+  // Any other number's answer is right too, as long as it's in each ball that's found for it.
+  claim every x: Number {
+    if transform_is_exact()
+        and succeeds
+        and quantity.source is :real(_)
+        and every Reals.enclose(_, _, _) returned around { around.holds(x.grains) } {
+      is_rounded_text(result, as_ratio(x), rounding)
+    }
+  }
+
   rounded = match quantity.source {
     :fraction(x) => round(Exact { above: x.numerator, below: x.denominator, twos: 0 }, rounding)
     :real(x) => round_real(edit reals, x, rounding)
@@ -213,6 +253,8 @@ fn Exact.least_exponent(self) -> Int {
 }
 
 fn Rounded.labeled(self, rounding: Rounding) -> Text {
+  claim if transform_is_exact() { @is_written_as(result, rounding) }
+
   if rounding is :figures(count) and not @units.is_zero() {
     exponent = count - 1 - @places
     if not (least_plain_exponent <= exponent <= most_plain_exponent) {
@@ -225,6 +267,8 @@ fn Rounded.labeled(self, rounding: Rounding) -> Text {
 
 // Writes units / 10^places, with all those places.
 fn plain(units: Big, places: Size) -> Text {
+  claim if transform_is_exact() { spells(result, units.value(), places) }
+
   digits = decimal.digits(units.abs(), places + 1)
   (whole, after_point) = (digits[..digits.size - places], digits[digits.size - places..])
   sign = if units.is_negative { "-" } else { "" }
