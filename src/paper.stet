@@ -20,6 +20,10 @@ type Evaluation = found(Quantity) | no_value(Refusal)
 // Returns an outcome for each question. `usual` is for those that don't say how to round.
 pub fn work_out(paper: [Question], usual: Style, effort: Places) -> List<Outcome> {
   // Every value is fixed before any digits are asked for, so no style can have a bearing on one.
+  claim before answer.evaluate(_, _, _) {
+    answer.cut_off never called and rounding.text never called
+  }
+
   var reals = Reals(effort)
   evaluations = evaluate_all(edit reals, paper)
 
