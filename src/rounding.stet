@@ -197,7 +197,21 @@ fn Exact.halves(self, places: Int) -> Big {
   claim if transform_is_exact() { are_halves(result.value(), @ratio(), places) }
 
   top = @above.abs().times(decimal.power_of_ten(max(places, 0))).shifted(1)
-  top.shifted(-@twos).divided_by(@below.times(decimal.power_of_ten(max(-places, 0))))
+  bottom = @below.times(decimal.power_of_ten(max(-places, 0)))
+  shifted = top.shifted(-@twos)
+  halves = shifted.divided_by(bottom)
+  proof if transform_is_exact() {
+    meaning.quotient_of_quotient(
+      halves.value(),
+      shifted.value(),
+      top.value(),
+      bottom.value(),
+      pow2(@twos),
+    )
+    quotient_gives_halves(@ratio(), halves.value(), places)
+  }
+
+  halves
 }
 
 // Also returns which place that is. It starts with places to spare, and drops them until rounding

@@ -5,6 +5,16 @@ spec fn are_halves(halves: Int, q: Ratio, places: Int) -> Bool {
   halves >= 0 and reaches(q, halves, places) and not reaches(q, halves + 1, places)
 }
 
+proof fn quotient_gives_halves(q: Ratio, halves: Int, places: Int) {
+  require halves >= 0
+  require is_quotient(
+    halves,
+    2 * size_of(q.above) * pow10(max(places, 0)),
+    q.below * pow10(max(-places, 0)),
+  )
+  claim are_halves(halves, q, places)
+}
+
 proof fn more_places(q: Ratio, halves: Int, places: Int, more: Int) {
   require more >= 0
   claim reaches(q, halves * pow10(more), places + more) == reaches(q, halves, places)
