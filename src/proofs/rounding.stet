@@ -19,10 +19,7 @@ proof fn more_places(q: Ratio, halves: Int, places: Int, more: Int) {
   require more >= 0
   claim reaches(q, halves * pow10(more), places + more) == reaches(q, halves, places)
 
-  if more > 0 {
-    more_places(q, halves, places, more - 1)
-    one_more_place(q, halves * pow10(more - 1), places + more - 1)
-  }
+  if more > 0 { more_places(q, halves, places, more - 1) }
 }
 
 proof fn one_more_place(q: Ratio, halves: Int, places: Int) {
@@ -40,8 +37,6 @@ proof fn one_place_fewer(q: Ratio, halves: Int, places: Int, too_many: Int) {
 proof fn enough_figures(q: Ratio, halves: Int, places: Int, least: Int) {
   require q.below > 0, are_halves(halves, q, places), reaches(q, 20 * least - 1, places + 1)
   claim halves >= 2 * least - 1
-
-  one_more_place(q, halves + 1, places)
 }
 
 proof fn halves_give_nearest(q: Ratio, halves: Int, places: Int) {
@@ -64,11 +59,9 @@ proof fn lengths_give_exponent(q: Ratio, above: Int, below: Int, exponent: Int) 
   if bits >= 0 {
     decimal.bits_cover_places(exponent, bits)
     pow2_of_sum(bits, below)
-    dyadic.products_are_ordered(q.below, pow10(exponent), pow2(below), pow2(bits))
   } else {
     decimal.places_cover_bits(-bits, -exponent)
     pow2_of_sum(-bits, above)
-    dyadic.products_are_ordered(pow2(above), pow2(-bits), size_of(q.above), pow10(-exponent))
   }
 }
 
@@ -104,9 +97,6 @@ proof fn ends_settle_rounding(
   size = rounded.units.size()
   larger_reaches(inner, q, 2 * size - 1, rounded.places)
   larger_reaches(q, outer, 2 * size + 1, rounded.places)
-  if rounding is :figures(count) {
-    larger_reaches(inner, q, 2 * pow10(count) - 1, rounded.places + 1)
-  }
 }
 
 // How far a rounded number is from q, in units of 10^-finest / q.below.
@@ -145,12 +135,6 @@ pub proof fn nothing_is_nearer(
   } else if rounding is :figures(count) and q.above != 0 {
     in_steps(q, 2 * pow10(count) - 1, places + 1, finest)
     pow10_grows(finest - other.places, finest - places - 1)
-    dyadic.products_are_ordered(
-      other.units.size(),
-      pow10(finest - other.places) * q.below,
-      pow10(count) - 1,
-      step,
-    )
     nearest_multiple(truth, 10 * step, size, pow10(count - 1))
   }
 }
@@ -159,8 +143,6 @@ proof fn in_steps(q: Ratio, halves: Int, places: Int, finest: Int) {
   require finest >= 0, finest >= places
   claim reaches(q, halves, places)
     == (halves * (pow10(finest - places) * q.below) <= 2 * (size_of(q.above) * pow10(finest)))
-
-  more_places(q, halves, places, finest - places)
 }
 
 proof fn nearest_multiple(truth: Int, step: Int, nearest: Int, other: Int) {
