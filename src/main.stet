@@ -32,10 +32,11 @@ const default_digits: Places = 50
 // one of --digits, --dp and --sf. The screen never rounds.
 //
 // A paper has lines of `name = expression`, which may end in `to N dp` or `to N sf`. Other lines
-// follow the options, and # starts a comment. A name is a letter and then any letters or digits. In
-// later lines it stands for the true value, and not the printed one. Each line prints its answer,
-// with a short fraction's exact form, or else undefined, too large or undecided. So does a line
-// that uses a name with no value.
+// follow the options, and # starts a comment. A name is a letter and then any letters or digits. It
+// can't be `to`, a built-in name or an earlier line's. In later lines it stands for the true value,
+// and not the printed one. Each line prints its answer, and a short fraction exactly too. A line
+// with no answer prints undefined, too large or undecided, and its reason goes to standard error. A
+// line that uses names with no value gets the leftmost one's verdict.
 //
 // The exit code is 2 if anything can't be read. Otherwise it's 1 if an answer is undefined or too
 // large, or else 3 if one is undecided.
