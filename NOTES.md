@@ -1,7 +1,7 @@
 # Notes
 
 ## Open questions
-- Does a name whose line is too large still have a value? `ln(exp(10^100))` works on one line, so `a = exp(10^100)` could be usable in `b = ln(a)`. The ticket only excepts names whose digits or rounding are undecided, so for now `b` is too large as well.
+- Should more values be known to be whole? The ticket says that `floor` and `ceil` leave a whole x unchanged, but no approximation can tell `ln(8)/ln(2)` from a number just above or below 3. Rule 4 forbids a guess, so for now `ceil(ln(8)/ln(2))` is undecided, while `ceil(log(8, 2))` is 3.
 
 ## Rules that must always hold
 1. Unless an answer is labeled as rounded, every digit that I'm shown is a true digit of it, and so is the sign. An answer that's called exact is exact, whatever kind of value I give a function.
@@ -13,6 +13,7 @@
 7. However many places I ask for, by option, `@` or scrolling, I get digits up to the limit of 10,000,000 or am told the limit.
 8. A rounded answer is the true value correctly rounded, and is labeled. It's never a guess.
 9. How one line of a paper is printed never changes the value that another uses.
+10. The result of `floor` or `ceil` is as good in later working as the same whole number typed in.
 
 ## Other rules that a user would notice
 - Where digits are cut off, the sign is settled like a digit. A value that can't be told from zero shows nothing, not even 0.000.
@@ -34,6 +35,9 @@
 - `--digits` is only for printing, and has no effect on the screen.
 - An exact zero keeps its decimal places, as in `0.00 (2 dp)`.
 - For figures, a value is told from zero as a divisor is, however many figures I ask for. The effort at a half then counts from the last figure.
+- For `floor` and `ceil`, the effort counts from the point, however large x is. Next to zero the sign is enough, so `ceil(exp(-10^100))` is 1.
+- A `floor` or `ceil` that's undecided has no value, so the rest of its expression is undecided too, and so is any line that uses it.
+- A line that's too large has no value for later lines, as the owner has settled. After `a = exp(10^100)`, `b = ln(a)` is too large, though `ln(exp(10^100))` works on one line.
 - A line that uses a name with no value gets that name's verdict, even if it has a fault of its own further left.
 - A paper's answers are printed together, once they've all been worked out. A paper with no questions prints nothing, and exits with 0.
 - In a paper, `to 2dp` is read as `to 2 dp`. A byte-order mark is skipped, and a comment needn't be UTF-8.
