@@ -1,7 +1,7 @@
 // Exact fractions.
 import ./bigint { Big }
 import ./decimal
-import ./meaning
+import ./meaning { is_quotient }
 import ./products { transform_is_exact }
 
 // A fraction is always in its lowest terms, so `==` compares values.
@@ -57,6 +57,14 @@ pub fn Fraction.inverse(self) -> Fraction {
   claim if transform_is_exact() { result.is_ratio(@below(), @above()) }
 
   Fraction { numerator: @denominator.times(Big(@sign())), denominator: @numerator.abs() }
+}
+
+// Returns the greatest whole number that isn't above it.
+pub fn Fraction.floor(self) -> Big {
+  claim if transform_is_exact() { is_quotient(result.value(), @above(), @below()) }
+
+  (quotient, rest) = @numerator.divided_with_remainder(@denominator)
+  if rest.is_negative { quotient.minus(bigint.one) } else { quotient }
 }
 
 // Only a factor that the denominators share can cancel, so a long fraction plus a short one never

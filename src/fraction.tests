@@ -12,6 +12,12 @@ test "arithmetic follows the rules from school" (a: i32, b: Denominator, c: i32,
 
 expect "{Fraction(6, -4)} {Fraction(-6, -3)} {Fraction(0, -3)}" == "-3/2 2 0"
 
+test "a floor is never above its fraction, or as much as 1 below it" {
+  (above, below) = (each(-9..=9), each(1..=4))
+  floor = Fraction(above, below).floor().to_int() else panic("it's small")
+  expect floor * below <= above < (floor + 1) * below
+}
+
 test "a root is found only if it's a fraction" {
   expect Fraction(8, 27).root(3) == Fraction(2, 3) and zero.root(2) == zero
   expect Fraction(8, 9).root(2) is none and Fraction(9, 8).root(2) is none
