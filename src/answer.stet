@@ -104,10 +104,7 @@ pub fn evaluate(
   } catch e {
     fail match e {
       Problem(:undefined(what)) => Refusal { verdict: :undefined, reason: what }
-      Problem(:undecided(role)) => Refusal {
-        verdict: :undecided,
-        reason: "{role} can't be told from zero",
-      }
+      Problem(:undecided(why)) => Refusal { verdict: :undecided, reason: why }
       real.TooLarge(_) => Refusal {
         verdict: :too_large,
         reason: "a value has over a million digits before the point",

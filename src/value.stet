@@ -21,7 +21,7 @@ pub data Value { coefficient: Fraction, factor: Factor }
 // Why an expression has no value to show.
 pub type Problem =
   | undefined(Text)  // It says what has no value.
-  | undecided(Text)  // It names the operand that can't be told from zero.
+  | undecided(Text)  // It says what can't be told from what.
 
 pub const zero = exact(fraction.zero)
 pub const one = exact(fraction.one)
@@ -72,7 +72,8 @@ fn piece(edit reals: Reals, x: Fraction) -> Real { reals.make(:constant(x), x.bi
 
 // `role` names the value for the user, in case it can't be told from zero.
 pub fn nonzero(edit reals: Reals, value: Value, role: Str) -> Nonzero {
-  reals.separate(to_real(edit reals, value)) else fail Problem.undecided(role)
+  reals.separate(to_real(edit reals, value))
+    else fail Problem.undecided("{role} can't be told from zero")
 }
 
 // Returns -1, 0 or 1.

@@ -76,7 +76,7 @@ test "a divisor has to be told from zero, even if it would cancel" {
   hidden_zero = inexact(reals.make(:sine(reals.make(:pi))))
   expect divide(edit reals, one, zero) fails Problem.undefined("division by zero")
   expect divide(edit reals, each(zero, one, hidden_zero), hidden_zero) fails Problem.undecided(
-    "a divisor"
+    "a divisor can't be told from zero"
   )
 }
 

@@ -1,0 +1,51 @@
+// The whole numbers on either side of a value. They're settled before anything goes on from them,
+// so they're plain integers, which keep nothing of where they came from.
+import ./ball { Ball }
+import ./bigint { Big }
+import ./decimal
+import ./effort
+import ./real { Real, Reals }
+import ./value { Problem, Value }
+
+// Even with no extra effort, bounds are this many bits finer than a whole number.
+const guard_bits = 16
+
+// Returns the greatest whole number that isn't above x.
+pub fn floor(edit reals: Reals, x: Value) -> Big {
+  if x.fraction() is some(exact) { return exact.floor() }
+  real = value.to_real(edit reals, x)
+  floor_of_real(edit reals, real, known_sign(edit reals, x))
+    else fail Problem.undecided("the argument of floor or ceil can't be told from a whole number")
+}
+
+// Returns the least whole number that isn't below x.
+pub fn ceiling(edit reals: Reals, x: Value) -> Big { floor(edit reals, x.negated()).negated() }
+
+// Returns none if that's undecided, though the floor may yet be settled.
+fn known_sign(edit reals: Reals, x: Value) -> Int? {
+  value.sign(edit reals, x, "the argument of floor or ceil") catch Problem(_) { return none }
+}
+
+// Returns none if the number can't be told from a whole number with the effort that's allowed.
+fn floor_of_real(edit reals: Reals, real: Real, sign: Int?) -> Big? {
+  for extra in effort.attempts(decimal.bits_for(reals.effort), guard_bits) {
+    if floor_of_ball(reals.enclose(real, guard_bits + extra), sign) is some(found) { return found }
+  }
+
+  none
+}
+
+// Returns none unless everything of this sign in the ball has the same floor. The sign settles a
+// number such as exp(-10^100), which no ball could tell from zero.
+fn floor_of_ball(around: Ball, sign: Int?) -> Big? {
+  low = floor_of_units(around.low(), around.precision)
+  high = floor_of_units(around.high(), around.precision)
+  if low == high or (sign == -1 and low == Big(-1)) { return low }
+  if sign == 1 and high.is_zero() { high } else { none }
+}
+
+// Returns the floor of units * 2^-precision. A shift is much faster than a division.
+fn floor_of_units(units: Big, precision: Int) -> Big {
+  cut = units.shifted(-precision)
+  if units.is_below(cut.shifted(precision)) { cut.minus(bigint.one) } else { cut }
+}
