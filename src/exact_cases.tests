@@ -98,6 +98,8 @@ fn model(function: Function, x: Integer) -> Integer? {
     :asin => arcsine(x)
     :acos => plain.pi().shr(1).sub(try arcsine(x))
     :atan => plain.arctangent(x)
+    :floor => plain.floor(x)
+    :ceil => plain.ceiling(x)
   }
 }
 

@@ -1,6 +1,7 @@
 // Reads an expression, and works out its value.
 import scan { Scanner }
 import ./decimal
+import ./floors
 import ./fraction { Fraction }
 import ./functions
 import ./real { Reals }
@@ -28,6 +29,8 @@ pub table Function | min_arguments: Size | max_arguments: Size {
   asin             | 1                   | 1
   acos             | 1                   | 1
   atan             | 1                   | 1
+  floor            | 1                   | 1
+  ceil             | 1                   | 1
 }
 
 // Sums and products are lists, so that a long one doesn't make a deep tree.
@@ -219,5 +222,7 @@ fn call(edit reals: Reals, function: Function, arguments: [Value]) -> Value {
     :asin => functions.arcsine(edit reals, x)
     :acos => functions.arccosine(edit reals, x)
     :atan => functions.arctangent(edit reals, x)
+    :floor => value.exact(fraction.whole(floors.floor(edit reals, x)))
+    :ceil => value.exact(fraction.whole(floors.ceiling(edit reals, x)))
   }
 }

@@ -28,6 +28,7 @@ test exact_text {
   "(asin(1/2) + acos(-1)) / deg" => "210"
   "atan(1) * 180 / pi"           => "45"
   "sin(1) + 2 - sin(1)"          => "2"
+  "(-2)^floor(pi) / ceil(pi)"    => "-2"
   "sqrt(2)"                      => "inexact"
 }
 
@@ -39,16 +40,19 @@ fn complaint(text: Str) -> Text {
 }
 
 test complaint {
-  ""          => "1: expected a number, a name or ("
-  "1 +"       => "4: expected a number, a name or ("
-  "2 pi"      => "3: expected an operator"
-  "(1"        => "3: expected an operator or )"
-  "."         => "2: expected a digit"
-  "2e"        => "3: expected the digits of an exponent"
-  "1 + log2"  => "5: nothing is named log2"
-  "sin 1"     => "5: expected ( after sin"
-  "sin(1, 2)" => "6: expected an operator or )"
-  "root(2)"   => "7: expected a comma and another argument"
+  ""           => "1: expected a number, a name or ("
+  "1 +"        => "4: expected a number, a name or ("
+  "2 pi"       => "3: expected an operator"
+  "(1"         => "3: expected an operator or )"
+  "."          => "2: expected a digit"
+  "2e"         => "3: expected the digits of an exponent"
+  "1 + log2"   => "5: nothing is named log2"
+  "sin 1"      => "5: expected ( after sin"
+  "sin(1, 2)"  => "6: expected an operator or )"
+  "root(2)"    => "7: expected a comma and another argument"
+  "floor()"    => "7: expected a number, a name or ("
+  "ceil(1, 2)" => "7: expected an operator or )"
+  "ceil 2.5"   => "6: expected ( after ceil"
 }
 
 test "an undefined part spoils the whole" {
@@ -139,4 +143,24 @@ test "a name has just the value of its expression in brackets" {
   with_name = parse_start(edit input, edit names)
   with_brackets = parse(form.replace("x", "(#)").replace("#", part))
   expect evaluate(edit reals, with_name, named) == evaluate(edit reals, with_brackets)
+}
+
+test "a floor or a ceiling has just the value of the whole number typed in" {
+  (found, typed) = each(
+    ("floor(pi)", "3"),
+    ("ceil(-7/2)", "-3"),
+    ("ceil(-1/pi)", "0"),
+    ("ceil(exp(-10^100))", "1"),
+    ("floor(1e30 + sin(1))", "1e30"),
+  )
+  form = each("#", "1 / (# + 1)", "(-1)^#", "sin(# * pi)", "sqrt(#^2)", "e^-#")
+  var reals = Reals(100)
+  expect evaluate(edit reals, parse(form.replace("#", "({found})")))
+    == evaluate(edit reals, parse(form.replace("#", "({typed})")))
+}
+
+test "a floor or a ceiling is undefined or too large if its argument is" {
+  name = each("floor", "ceil")
+  expect exact_text("{name}({each("1/0", "sqrt(-2)")})") fails Problem.undefined(_)
+  expect exact_text("0 * {name}({each("exp(10^100)", "-10^(10^7)")})") fails real.TooLarge {}
 }

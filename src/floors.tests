@@ -1,5 +1,4 @@
 import ./answer
-import ./fraction { Fraction }
 import ./operands { Operand, ends }
 
 const hidden_zero = "(sin(1)^2 + cos(1)^2 - 1)"

@@ -27,6 +27,15 @@ test "a name whose digits or rounding alone are undecided still has a value" {
   expect answers(["a = {hidden_zero} to 1 sf", "b = a + pi"]) == ["undecided", "3.14159..."]
 }
 
+test "a floor that's undecided leaves its name with no value" {
+  expect answers(["a = floor(3 + {hidden_zero})", "b = a / 100 to 0 dp", "c = floor(pi)"])
+    == ["undecided", "undecided", "3"]
+}
+
+test "a floor is of a name's true value, and not its printed one" {
+  expect answers(["a = 2.96 to 1 dp", "b = floor(a)"]) == ["3.0 (1 dp), exactly 74/25", "2"]
+}
+
 test "the leftmost name with no value gives its verdict" {
   earlier = "u = 1/0\nl = exp(10^7)\nd = 1/{hidden_zero}\nfine = 2"
   (formula, verdict) = each(
@@ -48,6 +57,8 @@ table Formula | text: Str {
   root        | "sqrt(x)"
   logarithm   | "ln(x)"
   sine        | "sin(x)"
+  floor       | "floor(x)"
+  ceiling     | "ceil(x * y)"
   disguised   | "x + sin(y)^2 + cos(y)^2 - 1"
 }
 

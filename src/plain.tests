@@ -19,6 +19,14 @@ fn part(a: Integer, n: Int) -> Integer {
   a.div_rem_truncated(Integer.from_int(n))?.quotient else panic("the model divided by zero")
 }
 
+pub fn floor(x: Integer) -> Integer {
+  x.sub(x.div_rem_floor(whole(1))?.remainder else panic("1 isn't zero"))
+}
+
+pub fn ceiling(x: Integer) -> Integer {
+  if floor(x) == x { x } else { floor(x).add(whole(1)) }
+}
+
 pub fn square_root(x: Integer) -> Integer { x.magnitude.shl(bits).sqrt().to_integer() }
 
 // Adds the terms x^k / k!, each multiplied by the next of `signs`.

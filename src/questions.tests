@@ -32,6 +32,7 @@ test complaint {
   "to = 3"                           => "1: to already has a meaning, so it can't be a name"
   "deg = 3"                          => "1: deg already has a meaning, so it can't be a name"
   "sin = 3"                          => "1: sin already has a meaning, so it can't be a name"
+  "ceil = 3"                         => "1: ceil already has a meaning, so it can't be a name"
   "b = A"                            => "5: nothing is named A"
   "b = b + 1"                        => "5: nothing is named b"
   "b = a + later"                    => "9: nothing is named later"

@@ -14,7 +14,7 @@ const introduction = """
 
   + - * / ^ ( )   pi e deg
   sqrt cbrt root(x, n)   exp ln log log(x, base)
-  sin cos tan asin acos atan
+  sin cos tan asin acos atan   floor ceil
   """
 
 const quiet = Style { dim: true }

@@ -93,6 +93,15 @@ test "scrolling stops at a digit that's undecided, and keeps those before it" {
   expect body(screen.press(up.repeat(9)))[..4] == first[..4]
 }
 
+test "floor and ceil are listed, and their answers are exact" {
+  var screen = calculator(rows: 12)
+  expect screen.press("").text().contains("floor ceil")
+  lines = body(screen.press("floor(-pi)\r"))
+  expect lines[..2] == ["floor(-pi)", "-4"] and lines.last() == "Exact: the digits end."
+  expect body(screen.press("1/ceil(pi)\r"))[0] == "1/ceil(pi) = 1/4 exactly"
+  expect screen.press("ceil(ln(8)/ln(2))\r").text().contains("undecided")
+}
+
 test "a mistake is explained, and can be recalled and mended" {
   var screen = calculator()
   expect screen.press("sqrt(4\r").text().contains("can't read: column 7")
