@@ -40,6 +40,14 @@ status=0
 "$PROGRAM" '10^1000100' 2> /dev/null || status=$?
 [ $status = 1 ]
 
+# The floors and ceilings of the largest and smallest values, and of the longest fractions.
+ends_with 5779458151 'floor(pi * 1e1000000)'
+ends_with 5779458151 'ceil(-pi * 1e1000000)'
+ends_with 1 'floor(exp(2302585)) + 2 - ceil(exp(2302585))'
+ends_with 3333333334 'ceil((10^1000000 + 1) / (3 * 10^500000))'
+ends_with -1 --effort 10000000 'floor(ln(1/2) * 1e-1000000)'
+ends_with 2 --effort 1000000 'floor(3 - pi * 1e-1000000)'
+
 # A small value isn't too large, however long the parts that it's kept in.
 ends_with 1.41421... --digits 5 'sqrt(2 + 1e-600000)'
 ends_with 0.30469... --digits 5 'asin(0.3 + 1e-300000)'

@@ -1,5 +1,6 @@
 #!/usr/bin/env python3
-"""Compares the built program's rounding and papers with Python's decimal module, and times them."""
+"""Compares the built program's rounding, floors and papers with Python's decimal module, and times them."""
+import math
 import os
 import random
 import subprocess
@@ -30,7 +31,7 @@ def answers(lines, *options):
     return [line.partition(" = ")[2].partition(", exactly")[0] for line in run.stdout.splitlines()]
 
 
-def random_question(rng):
+def random_value(rng):
     """Its digits often end in a half or carry, and it may be nudged either way from there."""
     digits = "".join(rng.choices("0145999", k=rng.randrange(6))) + rng.choice("15")
     number = f"{rng.choice('+-')}{digits}e{rng.randrange(-12, 12) * rng.choice([1, 1, 15])}"
@@ -41,9 +42,14 @@ def random_question(rng):
         ("(1 + pi * 1e-50)", 1 + pi() / 10**50),
         ("(1 - pi * 1e-50)", 1 - pi() / 10**50),
     ])
+    return f"{number} * {factor}", Decimal(number) * truth
+
+
+def random_question(rng):
+    text, truth = random_value(rng)
     unit = rng.choice(["dp", "sf"])
     count = rng.randrange(rng.choice([7, 7, 100])) + (unit == "sf")
-    return f"{number} * {factor} to {count} {unit}", rounded(Decimal(number) * truth, count, unit)
+    return f"{text} to {count} {unit}", rounded(truth, count, unit)
 
 
 set_places(400)
@@ -52,6 +58,13 @@ questions = [random_question(rng) for _ in range(20_000)]
 found = answers([f"q{n} = {text}" for n, (text, _) in enumerate(questions)])
 for (text, expected), answer in zip(questions, found, strict=True):
     assert answer == expected, (text, answer, expected)
+
+# The model's seventh is only close, so it's rounded again to make a multiple of 7 come out whole.
+values = [random_value(rng) for _ in range(10_000)]
+for function in (math.floor, math.ceil):
+    found = answers([f"q{n} = {function.__name__}({text})" for n, (text, _) in enumerate(values)])
+    for (text, truth), answer in zip(values, found, strict=True):
+        assert answer == str(function(Context(prec=400).plus(truth))), (function, text, answer)
 
 # Written out, these would double in length at each step. The last two start as fractions that do.
 STEPS = [
