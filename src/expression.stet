@@ -208,6 +208,11 @@ fn evaluate_all(
 fn call(edit reals: Reals, function: Function, arguments: [Value]) -> Value {
   require function.min_arguments <= arguments.size <= function.max_arguments
 
+  // A floor or a ceiling is kept just as a typed number is, whatever kind of value it came from.
+  claim if succeeds and function is :floor | :ceil {
+    result.fraction() is some(n) and n.is_whole() and result == value.exact(n)
+  }
+
   x = arguments[0]
   match function {
     :sqrt => functions.square_root(edit reals, x)
