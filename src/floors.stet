@@ -89,7 +89,6 @@ fn floor_of_units(units: Big, precision: Int) -> Big {
   proof if precision > 0 {
     prove is_quotient(found.value(), units.value(), pow2(precision))
     dyadic.two_to_more(-precision, precision)
-    meaning.factor_cancels(found.value(), units.value(), pow2(precision), two_to(-precision))
   } else {
     prove found.value() == units.value() * pow2(-precision)
     dyadic.two_to_more(0, -precision)

@@ -95,6 +95,8 @@ proof fn ends_settle_rounding(
 
   (inner, outer) = if q.above < 0 { (high, low) } else { (low, high) }
   size = rounded.units.size()
+
+  // The end nearer zero keeps q from rounding lower, and the other keeps it from rounding higher.
   larger_reaches(inner, q, 2 * size - 1, rounded.places)
   larger_reaches(q, outer, 2 * size + 1, rounded.places)
 }
