@@ -41,3 +41,33 @@ None of these is counted as a bug, but each could hurt a user.
 - Papers of over 20 kinds of repeated step, with fractions that outgrow being exact. Papers with odd names, tabs, byte-order marks, UTF-16 and other line endings, and one read through a link and one from a pipe.
 - Options that clash or are out of range, expressions that start with `-`, and a full output device.
 - The screen, in tmux: scrolling, `@` at and over the limit, going back or quitting during a long stride, recalling an expression, resizing, and answers that become undecided partway.
+
+## 2027-01-07, second review, at b51f298
+
+The code is as it was for the review above, so that bug is still open. I found one more kind of paper that's as slow, and no wrong digit or panic.
+
+### Bug: a running total in a paper takes minutes
+
+Here no function is given an earlier line. Each line only adds one term to the last, so try this too when the bug above is fixed.
+
+    python3 -c 'print("s0 = 0"); [print(f"s{n} = s{n-1} + ln({n})") for n in range(1, 2001)]' > total.txt
+    ./endless --dp 2 --paper total.txt
+
+**The right answer** ends in `s2000 = 13206.52 (2 dp)`, which is ln(2000!), within seconds. The calculator gives the same sum in 0.4 s when it's written as one expression, and mpmath, in pure Python, gives all 2,000 totals to 1,000 digits in 2.4 s.
+
+**What it did:** it printed nothing for 337 s, and then gave that answer. The first 250 lines take 0.8 s, 500 take 5 s and 1,000 take 40 s. A total of `sqrt(n)` over 3,000 lines takes about a minute.
+
+### For the owner to decide
+
+1. **"Exact: the digits end." can stand under digits that don't end there.** In a terminal of 80 by 24, run `./endless --scroll '1/2^1200'` and press Down once. The last row ends at place 900 with that message below it, and nothing shows that 300 more places follow. Someone who copied the screen would take a cut-off answer for the whole.
+2. **Whether the screen is undecided can depend on what was shown before.** `./endless --effort 5 --scroll 'exp(pi*sqrt(163))'` says undecided and shows no digit. Enter `2` and then the same expression, and it shows 250 right places. Without `--scroll` it prints 50. At the usual effort, `1+exp(-23100)` does the same.
+
+### What I tried
+
+- Long answers: 26,000 random expressions at 400 to 200,000 places, many with arguments chosen to leave nothing after an angle is reduced. None panicked or took 10 s. I compared 3,500 with mpmath, at up to 22,000 places, and they were right.
+- 16 expressions at 10,000,000 places, covering each series and shortcut. All finished within a minute. I had no outside answer for these.
+- A build with `--no-avx512` against the usual one. They agreed on 1,085 random expressions at up to 630,000 places, and on the last digits of four answers at 10,000,000.
+- Verdicts: 619 random papers of 30 lines that use one another, mixing cut-off and rounded lines. By mpmath, all 15,418 answers were right, all 3,144 undefined lines were undefined, and the 8 undecided ones were at a boundary or zero.
+- Papers that a setter might write: Newton's and the secant method on fractions, mortgages, interest rates, coupled equations and the trapezium rule, and one of 100,000 separate lines. These took seconds.
+- A reader that waits two minutes, a paper that arrives after 100 s, a closed output, no terminal, odd file names, and signals during a long answer. A paper's size has no limit, so `--paper /dev/zero` runs until the system kills it.
+- The screen: pasted lines and tabs, text that isn't ASCII, heights of 1 to 7 rows, long whole parts and headings, nesting 200 deep, keys sent in one burst, and closing the terminal during a stride. No frame showed an old answer under a new expression.
