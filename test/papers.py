@@ -4,11 +4,10 @@ import math
 import os
 import random
 import subprocess
-import time
 from decimal import ROUND_HALF_UP, Context, Decimal
 from pathlib import Path
 
-from plain import pi, set_places, sin
+from plain import atan, pi, set_places, sin
 
 
 def rounded(x, count, unit):
@@ -23,11 +22,9 @@ def rounded(x, count, unit):
 
 def answers(lines, *options):
     Path("paper.txt").write_text("\n".join(lines))
-    start = time.monotonic()
     command = [os.environ["PROGRAM"], *options, "--paper", "paper.txt"]
-    run = subprocess.run(command, capture_output=True, text=True)
+    run = subprocess.run(command, capture_output=True, text=True, timeout=10)
     assert run.returncode == 0, run.stderr
-    assert time.monotonic() - start < 10, f"{lines[-1]} was slow"
     return [line.partition(" = ")[2].partition(", exactly")[0] for line in run.stdout.splitlines()]
 
 
@@ -83,3 +80,36 @@ for template, step in STEPS:
 # This is only quick if the chain is worked out once, and not again for each of its steps.
 lines = ["x0 = 1"] + [f"x{n + 1} = (x{n} + cos(x{n}))/2" for n in range(100)]
 assert answers(lines, "--digits", "30000")[-1].startswith("0.73908513321516064165")
+
+
+def cut_off(x, places):
+    return f"{x:.{places + 50}f}"[:-50] + "..."
+
+
+def acos(x):
+    return pi() / 2 - atan(x / (1 - x * x).sqrt())
+
+
+def check_chain(start, template, step, count):
+    """In the template, # is the last line's name and @ is the number of the step."""
+    lines, truths = [f"x0 = {start}"], [Decimal(start)]
+    for n in range(1, count + 1):
+        lines.append(f"x{n} = {template.replace('#', f'x{n - 1}').replace('@', str(n))}")
+        truths.append(step(truths[-1], Decimal(n)))
+    assert answers(lines, "--dp", "2") == [rounded(x, 2, "dp") for x in truths], template
+    assert answers(lines, "--sf", "9")[2:] == [rounded(x, 9, "sf") for x in truths[2:]], template
+
+    # The first two lines may be exact.
+    assert answers(lines)[2:] == [cut_off(x, 50) for x in truths[2:]], template
+    return rounded(truths[-1], 2, "dp")
+
+
+set_places(0)
+for start, template, step, count, last in [
+    ("100", "# + 0.01*#*ln(1000/#)", lambda x, n: x + x * (1000 / x).ln() / 100, 365, "942.31"),
+    ("0", "# + ln(@)", lambda x, n: x + n.ln(), 2000, "13206.52"),
+    ("2", "ln(# + 2)", lambda x, n: (x + 2).ln(), 1000, "1.15"),
+    ("1", "exp(-#)", lambda x, n: (-x).exp(), 1000, "0.57"),
+    ("0.5", "acos(#/2)", lambda x, n: acos(x / 2), 365, "1.03"),
+]:
+    assert check_chain(start, template, step, count) == f"{last} (2 dp)"
