@@ -113,3 +113,45 @@ for start, template, step, count, last in [
     ("0.5", "acos(#/2)", lambda x, n: acos(x / 2), 365, "1.03"),
 ]:
     assert check_chain(start, template, step, count) == f"{last} (2 dp)"
+
+# Each of these takes any positive number to another, so they can be put together in any way.
+PARTS = [
+    ("ln(# + 2)", lambda x: (x + 2).ln()),
+    ("log(# + 5, 3)", lambda x: (x + 5).ln() / Decimal(3).ln()),
+    ("exp(-#/(# + 3))", lambda x: (-x / (x + 3)).exp()),
+    ("2^(1/(# + 1))", lambda x: 2 ** (1 / (x + 1))),
+    ("sqrt(# + 3)", lambda x: (x + 3).sqrt()),
+    ("cbrt(# + 2)", lambda x: (x + 2) ** (Decimal(1) / 3)),
+    ("(2 + sin(#))", lambda x: 2 + sin(x)),
+    ("(2 + cos(#))", lambda x: 2 + sin(x + pi() / 2)),
+    ("tan(1/(# + 1))", lambda x: sin(1 / (x + 1)) / sin(1 / (x + 1) + pi() / 2)),
+    ("asin(1/(# + 2))", lambda x: pi() / 2 - acos(1 / (x + 2))),
+    ("acos(1/(# + 2))", lambda x: acos(1 / (x + 2))),
+    ("atan(#)", atan),
+    ("(ceil(#)/(# + pi))", lambda x: math.ceil(x) / (x + pi())),
+    ("(pi/(#^2 + 1))", lambda x: pi() / (x * x + 1)),
+]
+
+# These make a step of two parts, f and g. Some settle down, some grow and some die away.
+SHAPES = [
+    ("{f_of_g}", lambda f, g, x, n: f(g(x))),
+    ("({f} + {g})/2", lambda f, g, x, n: (f(x) + g(x)) / 2),
+    ("# + {f_of_n} * {g_of_n}", lambda f, g, x, n: x + f(n) * g(n)),
+    ("# + {f}/@ + {g_of_n}", lambda f, g, x, n: x + f(x) / n + g(n)),
+    ("1.05*# + {f_of_n}/{g_of_n}", lambda f, g, x, n: Decimal("1.05") * x + f(n) / g(n)),
+    ("#/(1 + {f}/(@ + {g}))", lambda f, g, x, n: x / (1 + f(x) / (n + g(x)))),
+    ("#/(1.1 + {f}*{g_of_n}/@)", lambda f, g, x, n: x / (Decimal("1.1") + f(x) * g(n) / n)),
+]
+
+# Whatever its steps are, a paper of a thousand takes seconds at most, and has the right answers.
+parts = rng.sample(PARTS, len(PARTS)) + rng.sample(PARTS, len(PARTS))
+for shape, step in 2 * SHAPES:
+    (f_text, f), (g_text, g) = parts.pop(), parts.pop()
+    template = shape.format(
+        f=f_text,
+        g=g_text,
+        f_of_g=f_text.replace("#", g_text),
+        f_of_n=f_text.replace("#", "@"),
+        g_of_n=g_text.replace("#", "@"),
+    )
+    check_chain("0.7", template, lambda x, n: step(f, g, x, n), 1000)
