@@ -90,3 +90,31 @@ test "each line has the answer that it would have alone, with its names written 
 
   expect answers([lines.join("\n")]) == alone
 }
+
+// Returns what `work_out` would, but a number is only in a chain beyond this depth.
+fn outcomes_at_depth(paper: [Question], depth: Size) -> List<Outcome> {
+  var reals = Reals(100, max_direct_depth: depth), outcomes = List<Outcome>()
+  for at, evaluation in evaluate_all(edit reals, paper) {
+    style = if paper[at].rounding is some(own) { Style.rounded(own) } else { :cut_off(5) }
+    outcomes.push(outcome_of(edit reals, evaluation, style))
+  }
+
+  outcomes
+}
+
+type Cycle = List<Step> where 1 <= it.size <= 4
+
+test "a paper has the same answers and reasons, whether or not it's worked out as a chain" (
+  cycle: Cycle,
+) {
+  var lines: List<Text> = ["n0 = ln(3)", "n1 = 1/pi"]
+  for n in 2..20 {
+    step = cycle[n % cycle.size]
+    (x, y) = (n - 1 - step.x % 2, n - 1 - step.y % n)
+    formula = step.formula.text.replace("x", "n{x}").replace("y", "n{y}")
+    lines.push("n{n} = {formula} {step.ending.text}")
+  }
+
+  paper = questions.parse(lines.join("\n"))
+  expect outcomes_at_depth(paper, each(0, 5)) == outcomes_at_depth(paper, 1000)
+}

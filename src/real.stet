@@ -3,7 +3,7 @@
 //
 // Whatever may be undecidable, such as whether a divisor is zero, is settled before the number is
 // made. So a number that exists can be approximated to any precision, and that never fails.
-part shortcuts, magnitudes
+part shortcuts, magnitudes, chains
 
 import ./algebraic
 import ./ball { Ball, is_within_one_unit }
@@ -60,9 +60,16 @@ pub type Operation =
 data Request { real: Real, precision: Int }
 data Approximation { units: Big, precision: Int }
 
-type Node { operation: Operation, shortcut: Shortcut?, magnitude: Int, best: Approximation? = none }
+type Node {
+  operation: Operation,
+  shortcut: Shortcut?,
+  magnitude: Int,
+  depth: Size,  // This counts the operations on the longest way down to a constant.
+  best: Approximation? = none,
+  attempt: Attempt? = none,  // Only a number in a chain has one.
+}
 
-// Says whether all that the node records is true of x.
+// Says whether the node's magnitude and best approximation are true of x.
 spec fn Node.is_true_of(self, x: Number) -> Bool {
   size_of(x.grains) < two_to(@magnitude)
     and if @best is some(best) { is_within_one_unit(best.units, best.precision, x) }
@@ -76,14 +83,19 @@ type Result = one(Ball) | point(Point)
 pub type Reals {
   pub readonly effort: Places,
   pub readonly max_magnitude: Size,
+  max_direct_depth: Size,
   nodes: List<Node> = [],
   known: Map<Operation, Real> = Map(),
   // Evidence is part of an operation, so a number's has to be the same each time.
   separated: Map<Real, Nonzero> = Map(),
 }
 
-pub fn Reals.new(effort: Places, max_magnitude: Size = default_max_magnitude) -> Reals {
-  var reals = Reals { effort, max_magnitude }
+pub fn Reals.new(
+  effort: Places,
+  max_magnitude: Size = default_max_magnitude,
+  max_direct_depth: Size = default_max_direct_depth,
+) -> Reals {
+  var reals = Reals { effort, max_magnitude, max_direct_depth }
   _ = reals.make_small(:pi)
   reals
 }
@@ -122,7 +134,7 @@ fn Reals.add_node(edit self, operation: Operation, magnitude: Int) -> Real {
 
   // A shortcut may make operands of its own, which have to come first.
   shortcut = @shortcut_for(operation)
-  @nodes.push(Node { operation, shortcut, magnitude })
+  @nodes.push(Node { operation, shortcut, magnitude, depth: @depth_of(operation) })
   Real.at(@nodes, @nodes.size - 1)
 }
 
@@ -188,8 +200,14 @@ fn Reals.approximate(edit self, real: Real, precision: Int) -> Big {
     if @nodes[real].is_true_of(x) { is_within_one_unit(result, precision, x) }
   }
 
-  for request in reverse @plan(Request { real, precision }) { @refresh(request) }
-  @cached(Request { real, precision }) else panic("the plan meets its request")
+  goal = Request { real, precision }
+  if @is_in_chain(real) {
+    @meet_in_chain(goal)
+  } else {
+    for request in reverse @plan(goal) { @refresh(request) }
+  }
+
+  @cached(goal) else panic("the plan meets its request")
 }
 
 // Returns none if the request needs work.
@@ -230,13 +248,18 @@ fn Reals.needs_work(self, request: Request) -> Bool {
 
 // Lists the numbers that need work to meet a request, each before its operands. A number that has
 // several users is listed once, with the most that any of them asks, so it's only worked out once.
-fn Reals.plan(self, goal: Request) -> List<Request> {
+// No number in a chain is asked for more than `max_bits` significant bits.
+fn Reals.plan(self, goal: Request, max_bits: Int? = none) -> List<Request> {
   var planned = List<Request>(), waiting = Heap<Request>()
   waiting.push(@delegated(goal), is_more_urgent)
-  while waiting.pop(is_more_urgent) is some(request) {
-    if planned.last()?.real == request.real or not @needs_work(request) { continue }
+  while waiting.pop(is_more_urgent) is some(asked) {
+    if planned.last()?.real == asked.real { continue }
+    request = @work_for(asked) else continue
     planned.push(request)
-    for operand in @operand_requests(request) { waiting.push(@delegated(operand), is_more_urgent) }
+    for operand in @operand_requests(request) {
+      passed_on = @passed_on(operand, request.precision - asked.precision, max_bits)
+      waiting.push(@delegated(passed_on), is_more_urgent)
+    }
   }
 
   planned
@@ -273,21 +296,40 @@ fn Reals.operand_requests(self, request: Request) -> List<Request> {
 }
 
 fn Reals.refresh(edit self, request: Request) {
-  operands = @operand_requests(request).map(operand => {
-    ball.within_one_unit(@cached(operand) else panic("operands come first"), operand.precision)
-  })
+  operands = @operand_requests(request).map(operand => @operand_ball(operand))
+  if @is_in_chain(request.real) and not @can_compute(request.real, operands) {
+    return @keep(request, @widest_ball(request.real))
+  }
 
   match take compute(@nodes[request.real], operands, request.precision + guard_bits) {
-    :one(around) => @store(request, around)
+    :one(around) => @keep(request, around)
     :point(point) => {
-      @store(request, point.cosine)
-      @store(Request { ..request, real: @sine_beside(request.real) }, point.sine)
+      @keep(request, point.cosine)
+      @keep(Request { ..request, real: @sine_beside(request.real) }, point.sine)
     }
   }
 }
 
-// The precisions are chosen to make the ball narrow enough, but they aren't trusted to. Nor is the
-// estimate of the number's magnitude.
+fn Reals.operand_ball(self, request: Request) -> Ball {
+  if @cached(request) is some(units) { return ball.within_one_unit(units, request.precision) }
+  if not @is_in_chain(request.real) { panic("operands come first") }
+  @latest_ball(request.real).cut_to(request.precision)
+}
+
+// The estimate of the number's magnitude isn't trusted.
+fn Reals.keep(edit self, request: Request, around: Ball) {
+  if around.least() is some(least) and least.magnitude() > @magnitude(request.real) {
+    panic("a number is below its magnitude")
+  }
+
+  if @is_in_chain(request.real) {
+    @nodes[request.real].attempt = Attempt { around, aim: request.precision }
+  } else {
+    @store(request, around)
+  }
+}
+
+// The precisions are chosen to make the ball narrow enough, but they aren't trusted to.
 fn Reals.store(edit self, request: Request, around: Ball) {
   claim every x: Number {
     if around.holds(x.grains) and (old self).nodes[request.real].is_true_of(x) {
@@ -296,10 +338,6 @@ fn Reals.store(edit self, request: Request, around: Ball) {
   }
 
   units = around.to_units(request.precision) else panic("an approximation is within one unit")
-  if around.least() is some(least) and least.magnitude() > @magnitude(request.real) {
-    panic("a number is below its magnitude")
-  }
-
   @nodes[request.real].best = Approximation { units, precision: request.precision }
 }
 

@@ -29,6 +29,9 @@ fn start(edit reals: Reals, numerator: Int, denominator: Int) -> Pair {
   }
 }
 
+// Every operation makes a chain in one of these, and none does in the other.
+fn direct_or_chained() -> Reals { Reals(100, max_direct_depth: each(0, 64)) }
+
 // Returns none for a step that's undefined, or beyond what the model can follow.
 fn take_step(edit reals: Reals, made: [Pair], step: Step) -> Pair? {
   Pair { real: x, truth } = made[made.size - 1]
@@ -60,7 +63,7 @@ test "every approximation, cached or fresh, is within one unit" (
   steps: Steps,
   precisions: [Precision; 4],
 ) {
-  var reals = Reals(100)
+  var reals = direct_or_chained()
   var made: List<Pair> = [start(edit reals, first, 7)]
   for step in steps {
     if take_step(edit reals, made, step) is some(pair) { made.push(pair) }
@@ -78,7 +81,7 @@ test "every approximation, cached or fresh, is within one unit" (
 }
 
 test "each operation is within one unit as the precision climbs, and as it falls again" {
-  var reals = Reals(100)
+  var reals = direct_or_chained()
   operand = start(edit reals, each(1, 900, 30_001), 1000)
   step = each(
     Step.sum(0),
@@ -142,7 +145,7 @@ test "a number that has several users is worked out once for each request" {
 }
 
 test "a shortcut gives the same number as the long way round" {
-  var reals = Reals(100)
+  var reals = direct_or_chained()
   ratio = reals.make(:constant(Fraction(each(-700, -3, 1, 22), each(1, 7, 180))))
   base = reals.make(:sum(reals.make(:pi), reals.make(:constant(Fraction(each(-3, 1000))))))
   positive = Positive(reals.separate(base) else panic("it isn't zero"))
@@ -224,4 +227,55 @@ test "taking whole turns away allows for the error in pi" {
   rest = without_whole_turns([ball.whole(angle), series.pi(100).cut_to(20)])
   turns = plain.pi().mul_int(2 * (angle * 7 / 44))
   expect plain.holds(rest, plain.whole(angle).sub(turns))
+}
+
+fn constant(edit reals: Reals, x: Fraction) -> Real { reals.make(:constant(x), x.bit_length()) }
+
+// Adds 2^bits and takes it away again, and then scales by 2^scale and back.
+fn disguised(edit reals: Reals, x: Real, bits: Size, scale: Size) -> Real {
+  (large, factor) = (Fraction(2).power(bits), Fraction(2).power(scale))
+  more = reals.make(:sum(x, constant(edit reals, large)))
+  same = reals.make(:sum(more, constant(edit reals, large.negated())))
+  small = reals.make(:product(same, constant(edit reals, factor.inverse())))
+  reals.make(:product(small, constant(edit reals, factor)))
+}
+
+test "in a chain, each operation is within one unit, however many bits its operand has lost" {
+  step = each(Step.product(0), :inverse, :square_root, :exponential, :logarithm, :sine, :arctangent)
+  (numerator, depth) = (each(3, 900, 30_001), each(0, 3))
+  for lost in 0..300 by 7 {
+    var reals = Reals(100, max_direct_depth: depth)
+    operand = start(edit reals, numerator, 1000)
+    hidden = Pair { ..operand, real: disguised(edit reals, operand.real, lost, lost / 2) }
+    pair = take_step(edit reals, [hidden], step) else panic("the operand suits every step")
+    for precision in [0, 50, 130, 400] {
+      expect plain.holds(reals.enclose(pair.real, precision), pair.truth)
+      expect plain.holds(reals.latest_ball(pair.real), pair.truth)
+    }
+  }
+}
+
+// The logistic map is chaotic, so each step needs the ones before it more precisely.
+test "a chain is seldom worked out again as it grows, even if each step is asked about" {
+  var reals = Reals(100)
+  (rate, minus_rate) = (constant(edit reals, Fraction(4)), constant(edit reals, Fraction(-4)))
+  var steps: List<Real> = [constant(edit reals, Fraction(1, 3))], aims = Set<Int>()
+  for n in 0..500 {
+    x = steps[n]
+    rest = reals.make(:sum(rate, reals.make(:product(minus_rate, x))))
+    steps.push(reals.make(:product(x, rest)))
+    expect reals.separate(steps[n + 1])?.is_negative == false
+    if n >= 50 and reals.nodes[steps[50]].attempt is some(last) { aims.add(last.aim) }
+  }
+
+  expect 2 <= aims.size <= 8 and aims.all(aim => aim <= 5 * 500)
+}
+
+test "a chain isn't worked out to the length of a large angle that it's part of" {
+  var reals = Reals(100, max_direct_depth: 5)
+  var x = constant(edit reals, fraction.one)
+  for _ in 0..20 { x = reals.make(:arctangent(x)) }
+  angle = reals.make(:sum(x, constant(edit reals, Fraction(2).power(10_000))))
+  _ = reals.enclose(reals.make(:sine(angle)), 100)
+  expect reals.nodes[x].attempt is some(last) and last.aim < 2000
 }
