@@ -427,3 +427,16 @@ test "a floor or a ceiling with no answer is refused" with scenarios {
     }
   })
 }
+
+test "a line and its comment end at a carriage return too" with scenarios {
+  with_tool(() => {
+    expect run_paper("", "# Q1\ra = 1\rb = 2\r") == CommandResult { stdout: "a = 1\nb = 2\n" }
+
+    mixed = "# Q1\ra = 1 # first\rb = a + 1\r\n\r# Q2\nc = 1/(b - 2)\rd = sqrt(b) to 2 dp\r"
+    expect run_paper("", mixed) == CommandResult {
+      exit_code: 1,
+      stdout: "a = 1\nb = 2\nc = undefined\nd = 1.41 (2 dp)\n",
+      stderr: "line 6: undefined: division by zero\n",
+    }
+  })
+}
