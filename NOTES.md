@@ -15,6 +15,7 @@
 9. How one line of a paper is printed never changes the value that another uses.
 10. The result of `floor` or `ceil` is as good in later working as the same whole number typed in.
 11. Speed costs no certainty: a paper whose lines build on each other gets the answers that it would if it were worked out slowly, and a thousand or two ordinary steps take seconds at most.
+12. A paper has the same answers and line numbers, whichever line endings it's saved with.
 
 ## Other rules that a user would notice
 - Where digits are cut off, the sign is settled like a digit. A value that can't be told from zero shows nothing, not even 0.000.

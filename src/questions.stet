@@ -19,10 +19,10 @@ pub LineRefusal is Shown {
   fn text(self) -> Text { "line {@line}: {@refusal}" }
 }
 
-// Fails at the first line that can't be read.
+// Fails at the first line that can't be read. A line ends at LF, at CR, or at CR and LF together.
 pub fn parse(text: Str) -> List<Question> {
   var questions = List<Question>(), names = Names {}
-  for index, with_comment in text.lines() {
+  for index, with_comment in text.replace("\r\n", "\n").replace("\r", "\n").lines() {
     line = index + 1
     var input = scan.new(with_comment.cut('#').0)
     if input.skip_to_token() is none { continue }
