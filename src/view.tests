@@ -224,3 +224,12 @@ test "an answer that ends before the limit says that instead" {
   frame = screen.press("@{limit}\r")
   expect says(frame, "Exact") and not says(frame, "limit")
 }
+
+test "an exact answer doesn't say that its digits end while some are below the view" {
+  var screen = calculator(80, 24)
+  _ = screen.press("1/2^1200\r")
+  lines = body(screen.press(down))
+  expect lines[lines.size - 2].starts_with("851  ") and lines.last() == "Exact: more digits below."
+  expect body(screen.press(page_down)).last() == "Exact: the digits end."
+  expect body(screen.press("2^10000\r")).last() == "Exact: more digits below."
+}
