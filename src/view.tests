@@ -233,3 +233,33 @@ test "an exact answer doesn't say that its digits end while some are below the v
   expect body(screen.press(page_down)).last() == "Exact: the digits end."
   expect body(screen.press("2^10000\r")).last() == "Exact: more digits below."
 }
+
+type Move = press(Action) | resize(Columns, Rows)
+type Moves = List<Move> where it.size <= 8
+type Length = Int where 0 <= it <= 500
+
+// Says whether a row of digits ends in a 7.
+fn shows_seven(frame: Frame) -> Bool {
+  frame.text().lines().any(line => {
+    line.trim_end().ends_with("7")
+      and line.bytes.all(c => "0123456789^. ".has(c))
+      and line.size > 12
+  })
+}
+
+// The answer's last digit is its only 7. A narrow screen has only the start of a message.
+test "the screen says that the digits end just when the last is in view, however I got there" (
+  whole: Length,
+  places: Length,
+  first_size: (Columns, Rows),
+  moves: Moves,
+) {
+  var screen = calculator()
+  _ = screen.press("((10^{whole + places + 1} - 1)/9 + 6) / 10^{places}\r")
+  for move in [Move.resize(first_size.0, first_size.1)] + moves {
+    if move is :resize(columns, rows) { screen.session.resize((columns, rows)) }
+    frame = screen.press(if move is :press(action) { action.pressed } else { "" })
+    expect says(frame, "Exact: t") == shows_seven(frame)
+    if says(frame, "Exact: m") { expect not shows_seven(frame) }
+  }
+}
