@@ -16,6 +16,7 @@
 10. The result of `floor` or `ceil` is as good in later working as the same whole number typed in.
 11. Speed costs no certainty: a paper whose lines build on each other gets the answers that it would if it were worked out slowly, and a thousand or two ordinary steps take seconds at most.
 12. A paper has the same answers and line numbers, whichever line endings it's saved with.
+13. The screen says that the digits end only when the last one is in view.
 
 ## Other rules that a user would notice
 - Where digits are cut off, the sign is settled like a digit. A value that can't be told from zero shows nothing, not even 0.000.
@@ -31,7 +32,7 @@
 - The limit on size may also apply to 1/y in `x / y`, to y ln x in `x^y`, and to x^2 in `asin(x)` and `acos(x)`. So `asin(10^600000)` may say "too large".
 - In `a * b / c * d`, the factors are multiplied before they're divided, which matters only for the limit on size.
 - An expression nests up to 200 deep, counting itself and each bracket, sign or power. A sum or a product may be any length.
-- A narrow screen has shorter rows, and never leaves a digit out. Below 14 columns it says "Too narrow".
+- A narrow screen has shorter rows, and never leaves a digit out. Below 14 columns it says "Too narrow". If there's no room for any digit, an exact answer's digits count as below the view.
 - Scrolling stops when the row with place 10,000,000 is at the top, and the screen says that it's the limit once that place is in view. A fraction keeps its heading there, as in `1/7 = 1/7 exactly`, which isn't about the digits.
 - A refused `@` leaves the view as it was. Its message stays until I scroll or press Enter.
 - `--digits` is only for printing, and has no effect on the screen.

@@ -60,15 +60,20 @@ pub fn show(edit app: App, outcome: Outcome) {
     }
   })
 
+  var shows_last_digit = false
   if app.request is some(request) {
     ui.label(heading(request.expression, outcome), style: Style { bold: true })
-    if outcome is :answered(answer) { digit_rows(edit app, answer.value) } else { ui.spacer() }
+    if outcome is :answered(answer) {
+      shows_last_digit = digit_rows(edit app, answer.value)
+    } else {
+      ui.spacer()
+    }
   } else {
     ui.text(introduction)
     ui.spacer()
   }
 
-  status(app, outcome)
+  status(app, outcome, shows_last_digit)
   ui.label(keys, style: quiet)
   if ui.is_pressed(:escape) { ui.quit() }
 }
@@ -83,8 +88,10 @@ fn heading(expression: Str, outcome: Outcome) -> Text {
   expression
 }
 
-fn digit_rows(edit app: App, answer: Answer) {
+// Says whether the last digit that's settled is in view.
+fn digit_rows(edit app: App, answer: Answer) -> Bool {
   whole = answer.whole_part()
+  var shows_last_digit = false
   ui.with_size((columns, rows) => {
     row_size = sheet.row_size(columns) else return ui.label("Too narrow", style: alarm)
     page = Sheet { whole, places: answer.places(), row_size }
@@ -120,8 +127,11 @@ fn digit_rows(edit app: App, answer: Answer) {
 
     for row in top..min(top + rows, page.last_row() + 1) {
       ui.styled_text(row_runs(page, row, app.marked), wraps: false)
+      shows_last_digit = row == page.last_row()
     }
   })
+
+  shows_last_digit
 }
 
 // Returns the nearest row to `row` that can be at the top of a screen of this many rows.
@@ -156,7 +166,7 @@ fn row_runs(page: Sheet, row: Int, marked: Places?) -> List<Run> {
   runs
 }
 
-fn status(app: App, outcome: Outcome) {
+fn status(app: App, outcome: Outcome, shows_last_digit: Bool) {
   if not app.notice.is_empty() { return ui.text(app.notice, style: alarm) }
   request = app.request else return
   match outcome {
@@ -164,7 +174,8 @@ fn status(app: App, outcome: Outcome) {
     :refused(refusal) => ui.text("{refusal}", style: alarm)
     :answered(answer) => match answer.value.ending {
       :stuck(refusal) => ui.text("{refusal}", style: alarm)
-      :exact => ui.label("Exact: the digits end.")
+      :exact if shows_last_digit => ui.label("Exact: the digits end.")
+      :exact => ui.label("Exact: more digits below.")
       :goes_on if answer.value.needs_work(request.places) => ui.spinner(title: "Working")
       :goes_on =>
         ui.label("{answer.value.places().size.with_noun("place", "places")} settled so far.")
