@@ -482,3 +482,44 @@ test "every question is answered, under its own line number, whatever the line e
       == CommandResult { exit_code: if stderr.is_empty() { 0 } else { 1 }, stdout, stderr }
   })
 }
+
+test "a negative number to a power that isn't known to be a fraction is undecided" with scenarios {
+  reason = "a negative number to a power that isn't known to be an exact fraction"
+  with_tool(() => {
+    for text in ["(-2)^(ln(8)/ln(2))", "(-2)^((3+pi)-pi)", "(-2)^pi", "root(-8,ln(8)/ln(2))"] {
+      expect run_command(text) == CommandResult { exit_code: 3, stderr: "undecided: {reason}\n" }
+    }
+
+    expect run_command("(-8)^(1/2)")
+      == CommandResult { exit_code: 1, stderr: "undefined: an even root of a negative number\n" }
+  })
+}
+
+test "in a paper, such a power leaves its name with no value" with scenarios {
+  contents = """
+    n = ln(8)/ln(2) to 1 dp
+    a = (-2)^n
+    b = a + 1
+    c = (-2)^pi
+    d = root(-8, n)
+    f = (-8)^(1/3)
+    g = (-2)^log(8, 2)
+    h = 2^n to 1 dp
+    """
+  answers = """
+    n = 3.0 (1 dp)
+    a = undecided
+    b = undecided
+    c = undecided
+    d = undecided
+    f = -2
+    g = -8
+    h = 8.0 (1 dp)
+    """
+  with_tool(() => {
+    result = run_paper("", "{contents}\n")
+    expect result.exit_code == 3 and result.stdout == "{answers}\n"
+    expect result.stderr.starts_with("line 2: undecided: a negative number")
+    expect result.stderr.contains("line 3: undecided: a has no value\n")
+  })
+}
