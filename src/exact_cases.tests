@@ -200,3 +200,43 @@ test "whole turns don't change an angle's answers, however many there are" {
     )
   }
 }
+
+// Each of these is just #, but isn't known to be.
+const disguises = ["((# + pi) - pi)", "ln(exp(# * pi) / exp(# * (pi - 1)))"]
+
+fn is_called_undefined(text: Str) -> Bool {
+  var reals = Reals(20)
+  _ = expression.evaluate(edit reals, expression.parse(text)) catch e {
+    return e is Problem(:undefined(_))
+  }
+
+  false
+}
+
+// It may be undecided. But a question that has an answer is sound, however it's written.
+test "a value that exists is never called undefined, though its operands are disguised" {
+  disguise = each(disguises)
+  operands = [-8, -1, 0, 1, 2, 3].map(n => ratio(n)) + [ratio(1, 2), ratio(-1, 3), ratio(2, 3)]
+  var sound = List<Text>()
+  for x in operands {
+    hidden_x = Operand { ..x, text: disguise.replace("#", x.text) }
+    for function in Function.all {
+      if model(function, x.truth) is not none { sound.push(call_text(function, hidden_x.text)) }
+    }
+
+    for y in operands {
+      hidden_y = Operand { ..y, text: disguise.replace("#", y.text) }
+      for (left, right) in [(hidden_x, y), (x, hidden_y), (hidden_x, hidden_y)] {
+        for operator in Operator.all {
+          if combine(operator, left, right) is (text, some(_)) { sound.push(text) }
+        }
+
+        if not is_called_undefined("root({x.text}, {y.text})") {
+          sound.push("root({left.text}, {right.text})")
+        }
+      }
+    }
+  }
+
+  expect sound.filter(text => is_called_undefined(text)) == []
+}
