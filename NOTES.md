@@ -17,6 +17,7 @@
 11. Speed costs no certainty: a paper whose lines build on each other gets the answers that it would if it were worked out slowly, and a thousand or two ordinary steps take seconds at most.
 12. A paper has the same answers and line numbers, whichever line endings it's saved with.
 13. The screen says that the digits end only when the last one is in view.
+14. A value that exists is never called undefined.
 
 ## Other rules that a user would notice
 - Where digits are cut off, the sign is settled like a digit. A value that can't be told from zero shows nothing, not even 0.000.
@@ -25,7 +26,7 @@
 - Only simple cases are exact. `cbrt(2)^3` and `asin(1/2) * (180/pi)` are undecided, though `asin(1/2) * 180/pi` is 30.
 - An argument that can't be told from the edge of a function's domain is undecided, as in `sqrt(x)` for an x that can't be told from zero.
 - Every part of an expression has to have a value, so `0 * (1/0)` is undefined. `0^0` is 1.
-- A negative number can only be raised to an exact fraction with an odd denominator, so `(-8)^(1/3)` is -2.
+- A negative number to an exact fraction has a value if the denominator is odd, and is undefined if it's even. To any other power it's undecided, even one such as `sqrt(2)` that can't be a fraction.
 - A fraction with more than about a million digits above or below its line is approximated instead of kept exact. A value below about 10^-1000000, such as `0.5^(10^7)`, may be undecided, and so may its significant figures.
 - A root, and a whole power above 64, need the sign of their base, and are undecided if it can't be told from zero.
 - A value with more than about a million digits before the point is refused, even partway through an expression. Only a power of e can get past that, if the rest takes it back exactly, as in `ln(exp(10^100))`.

@@ -165,7 +165,12 @@ test "each operator is right for every two kinds of value" {
   for x in operands {
     for y in operands {
       (text, truth) = combine(operator, x, y)
-      if not is_right(text, truth) { wrong.push(text) }
+      if operator is :power and x.truth.sign() < 0 and y.ratio is none {
+        var reals = Reals(100)
+        expect evaluate(edit reals, text) fails Problem.undecided(_)
+      } else if not is_right(text, truth) {
+        wrong.push(text)
+      }
     }
   }
 

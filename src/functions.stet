@@ -41,8 +41,10 @@ pub fn power(edit reals: Reals, base: Value, exponent: Value) -> Value {
     0 => value.zero
     1 => positive_power(edit reals, base, exponent)
     else => {
-      ratio = exponent.fraction()
-        else fail Problem.undefined("a negative number to a power that isn't an exact fraction")
+      // The exponent may yet equal a fraction, as ln(8) / ln(2) does, so there may be a value.
+      ratio = exponent.fraction() else fail Problem.undecided(
+        "a negative number to a power that isn't known to be an exact fraction"
+      )
       if not ratio.denominator.is_odd() {
         fail Problem.undefined("an even root of a negative number")
       }

@@ -68,16 +68,17 @@ test "answers that are fractions are exact" {
 test "an argument outside the domain is undefined" {
   var reals = Reals(100)
   expect square_root(edit reals, cosine(edit reals, number(3))) fails Problem.undefined(_)
-  expect power(
-    edit reals,
-    number(-2),
-    each(number(1, 2), number(1, 4), value.pi),
-  ) fails Problem.undefined(_)
+  expect power(edit reals, number(-2), each(number(1, 2), number(1, 4))) fails Problem.undefined(_)
   expect power(edit reals, value.zero, each(number(-1), number(-1, 3))) fails Problem.undefined(_)
   expect natural_logarithm(edit reals, each(number(0), number(-1))) fails Problem.undefined(_)
   expect logarithm(edit reals, number(2), value.one) fails Problem.undefined(_)
   expect tangent(edit reals, twelfths_of_pi(18)) fails Problem.undefined(_)
   expect arcsine(edit reals, number(101, 100)) fails Problem.undefined(_)
+}
+
+test "a negative number to a power that isn't kept as a fraction is undecided" {
+  var reals = Reals(100)
+  expect power(edit reals, number(-2), value.pi) fails Problem.undecided(_)
 }
 
 test "an argument that may be at the edge of the domain is undecided" {

@@ -21,7 +21,7 @@ pub data Value { coefficient: Fraction, factor: Factor }
 // Why an expression has no value to show.
 pub type Problem =
   | undefined(Text)  // It says what has no value.
-  | undecided(Text)  // It says what can't be told from what.
+  | undecided(Text)  // It says what can't be settled.
 
 pub const zero = exact(fraction.zero)
 pub const one = exact(fraction.one)
