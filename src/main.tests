@@ -523,3 +523,18 @@ test "in a paper, such a power leaves its name with no value" with scenarios {
     expect result.stderr.contains("line 3: undecided: a has no value\n")
   })
 }
+
+test "a huge fraction is left out, unless I ask for as many digits" with scenarios {
+  with_tool(() => {
+    expect run_command("(1+0.05/365)^(365*30)")
+      == CommandResult { stdout: "4.48122868852451524775228008582748255848482978098991...\n" }
+
+    digits = "-1{"428571".repeat(16)}428.42857..."
+    expect run_command("--digits 5 (1-10^100)/7")
+      == CommandResult { stdout: "{digits}\nexactly -{"9".repeat(100)}/7\n" }
+
+    power = "15684240429131529254685698284890751184639406145730291592802676915731672495230992603635422093849215049"
+    expect run_command("--digits 101 1/3^210")
+      == CommandResult { stdout: "0.{"0".repeat(100)}6...\nexactly 1/{power}\n" }
+  })
+}
