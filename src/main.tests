@@ -538,3 +538,25 @@ test "a huge fraction is left out, unless I ask for as many digits" with scenari
       == CommandResult { stdout: "0.{"0".repeat(100)}6...\nexactly 1/{power}\n" }
   })
 }
+
+test "a fraction is spelled out just if neither of its numbers is over the limit" with scenarios {
+  (option, places, limit) = each(
+    ("", 50, 100),
+    ("-d 0", 0, 100),
+    ("-d 100", 100, 100),
+    ("-d 101", 101, 101),
+    ("-d 250", 250, 250),
+  )
+  (length, sign) = (each(2, limit - 1, limit, limit + 1, 10 * limit), each("", "-"))
+
+  // These are the least and the greatest numbers of that length.
+  (long, short) = each(("1" + "0".repeat(length - 1), "3"), ("9".repeat(length), "2"))
+  text = each("{sign}{long}/{short}", "{sign}{short}/{long}")
+  var answer = Answer(text, 0)
+  answer.reach(places)
+  exactly = if length <= limit { "exactly {text}\n" } else { "" }
+  with_tool(() => {
+    expect run_command("{option} ({text})".trim())
+      == CommandResult { stdout: "{answer.text(places)}\n{exactly}" }
+  })
+}
