@@ -23,13 +23,17 @@ claim never uses fourier.square except [products.square_by_transform]
 
 const default_digits: Places = 50
 
+// A lone fraction is spelled out if its numbers are no longer than this, or than the places asked.
+const max_spelled_digits = 100
+
 // Works out a real number, and shows only the digits that it has established. With no expression
 // or paper, it opens a screen on which to type expressions and scroll through their answers.
 //
 // Digits are cut off, unless --dp or --sf rounds them to the nearest, as in 3.00 (3 sf). An exact
 // half goes away from zero. A value that can't be told from a half, or for figures from zero, is
 // undecided. Figures below 0.0001 or from 10^9 up are in standard form, as in 5.08e-435. Give only
-// one of --digits, --dp and --sf. The screen never rounds.
+// one of --digits, --dp and --sf. The screen never rounds. A fraction that's cut off is also given
+// exactly, if neither of its numbers has over 100 digits, or over --digits if that's more.
 //
 // A paper has lines of `name = expression`, which may end in `to N dp` or `to N sf`. Other lines
 // follow the options, and # starts a comment. A name is a letter and then any letters or digits. It
@@ -88,7 +92,14 @@ fn print_answer(text: Str, places: Places, effort: Places) {
   var answer = Answer(text, effort)
   answer.reach(places)
   if answer.has(0) { Console.print(answer.text(places)) }
-  if answer.fraction() is some(x) { Console.print("exactly {x}") }
+  if answer.fraction() is some(x) {
+    spelled = "{x}"
+    limit = max(max_spelled_digits, places)
+    if spelled.trim_prefix("-").split('/').all(number => number.size <= limit) {
+      Console.print("exactly {spelled}")
+    }
+  }
+
   if answer.ending is :stuck(refusal) { fail refusal }
 }
 

@@ -25,6 +25,10 @@ def random_expression(rng, depth, shared):
     return f"({left} {symbol} {right})", OPERATORS[symbol](x, y)
 
 
+def length(x):
+    return len(str(max(abs(x.numerator), x.denominator)))
+
+
 def expected(x, places):
     sign = "-" if x < 0 else ""
     if x.denominator == 1:
@@ -32,7 +36,8 @@ def expected(x, places):
     scaled, rest = divmod(abs(x.numerator) * 10**places, x.denominator)
     digits = str(scaled).zfill(places + 1)
     text = f"{sign}{digits[:-places]}.{digits[-places:]}"
-    return f"{text + '...' if rest else text.rstrip('0')}\nexactly {x}\n"
+    exactly = f"exactly {x}\n" if length(x) <= max(100, places) else ""
+    return f"{text + '...' if rest else text.rstrip('0')}\n{exactly}"
 
 
 sys.set_int_max_str_digits(0)
@@ -40,4 +45,6 @@ rng = random.Random(1)
 for _ in range(400):
     text, truth = random_expression(rng, rng.randrange(1, 4), rng.getrandbits(100) + 1)
     power, places = rng.choice([1, 1, 2, -3] if truth else [1]), rng.choice([1, 17, 18, 19, 900])
-    assert printed(f"{text}^{power}", places) == expected(truth**power, places), (text, power, places)
+    # A long fraction is only spelled out if as many places are asked for.
+    for count in (places, length(truth**power)):
+        assert printed(f"{text}^{power}", count) == expected(truth**power, count), (text, power, count)
