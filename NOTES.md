@@ -1,7 +1,7 @@
 # Notes
 
 ## Open questions
-- Should more values be known to be whole? The ticket says that `floor` and `ceil` leave a whole x unchanged, but no approximation can tell `ln(8)/ln(2)` from a number just above or below 3. Rule 4 forbids a guess, so for now `ceil(ln(8)/ln(2))` is undecided, while `ceil(log(8, 2))` is 3.
+None.
 
 ## Rules that must always hold
 1. Unless an answer is labeled as rounded, every digit that I'm shown is a true digit of it, and so is the sign. An answer that's called exact is exact, whatever kind of value I give a function.
@@ -40,6 +40,7 @@
 - An exact zero keeps its decimal places, as in `0.00 (2 dp)`.
 - For figures, a value is told from zero as a divisor is, however many figures I ask for. The effort at a half then counts from the last figure.
 - For `floor` and `ceil`, the effort counts from the point, however large x is. Next to zero the sign is enough, so `ceil(exp(-10^100))` is 1.
+- `floor` or `ceil` of a value that can't be told from a whole number is undecided, as the owner has settled. So `ceil(ln(8)/ln(2))` is undecided, while `ceil(log(8, 2))` is 3.
 - A `floor` or `ceil` that's undecided has no value, so the rest of its expression is undecided too, and so is any line that uses it.
 - A line that's too large has no value for later lines, as the owner has settled. After `a = exp(10^100)`, `b = ln(a)` is too large, though `ln(exp(10^100))` works on one line.
 - A line that uses a name with no value gets that name's verdict, even if it has a fault of its own further left.
