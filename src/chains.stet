@@ -34,8 +34,8 @@ fn Reals.meet_in_chain(edit self, goal: Request) {
   while not is_good_to(@latest_ball(goal.real), goal.precision + guard_bits) {
     aim = @on_rung(Request { ..goal, precision: goal.precision + spare })
 
-    // If more bits go missing than a chain's guard bits would come to, some step really needs them.
-    // So it gets them, and not the whole chain.
+    // The whole chain is limited to the goal's bits, so that guard bits don't add up. But if more
+    // go missing than those would come to, some step really needs them, and each gets what it asks.
     is_limited = spare <= 2 * guard_bits * @nodes[goal.real].depth
     max_bits = if is_limited { some(@significant_bits(aim)) } else { none }
     for request in reverse @plan(aim, max_bits) { @refresh(request) }

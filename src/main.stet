@@ -32,8 +32,8 @@ const max_spelled_digits = 100
 // Digits are cut off, unless --dp or --sf rounds them to the nearest, as in 3.00 (3 sf). An exact
 // half goes away from zero. A value that can't be told from a half, or for figures from zero, is
 // undecided. Figures below 0.0001 or from 10^9 up are in standard form, as in 5.08e-435. Give only
-// one of --digits, --dp and --sf. The screen never rounds. A fraction that's cut off is also given
-// exactly, if neither of its numbers has over 100 digits, or over --digits if that's more.
+// one of --digits, --dp and --sf. The screen never rounds. Unless it's rounded, a lone fraction is
+// also given exactly, if neither of its numbers has over 100 digits, or --digits if that's more.
 //
 // A paper has lines of `name = expression`, which may end in `to N dp` or `to N sf`. Other lines
 // follow the options, and # starts a comment. A name is a letter and then any letters or digits. It
