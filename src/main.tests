@@ -3,6 +3,31 @@ import server/scenarios { CommandResult, run_command, write_file }
 
 fn with_tool(scene: fn()) { scenarios.run(main, autostart: false, scene) }
 
+fn usage_error(message: Str) -> CommandResult {
+  CommandResult { exit_code: 2, stderr: "endless: {message} (see --help)\n" }
+}
+
+fn run_paper(options: Str, contents: [u8]) -> CommandResult {
+  write_file("paper.txt", contents)
+  run_command("{options} --paper paper.txt".trim())
+}
+
+// Checks all that a paper prints. The texts are given without their last line ending.
+fn check_paper(
+  options: Str,
+  contents: Str,
+  answers: Str,
+  reasons: Str = "",
+  exit_code: u8 = 0,
+  line_ending: Str = "\n",
+) {
+  stderr = if reasons.is_empty() { "" } else { "{reasons}\n" }
+  with_tool(() => {
+    expect run_paper(options, "{contents}\n".replace("\n", line_ending))
+      == CommandResult { exit_code, stdout: "{answers}\n", stderr }
+  })
+}
+
 test "an answer is printed to the places that are asked" with scenarios {
   with_tool(() => {
     expect run_command("pi")
@@ -39,16 +64,8 @@ test "scrolling needs a terminal" with scenarios {
 
 test "more than ten million places are refused" with scenarios {
   with_tool(() => {
-    expect run_command("--digits 10000001 1/3") == CommandResult {
-      exit_code: 2,
-      stderr: "endless: --digits must be 0 to 10000000 (see --help)\n",
-    }
-
-    expect run_command("--effort 10000001 pi") == CommandResult {
-      exit_code: 2,
-      stderr: "endless: --effort must be 0 to 10000000 (see --help)\n",
-    }
-
+    expect run_command("--digits 10000001 1/3") == usage_error("--digits must be 0 to 10000000")
+    expect run_command("--effort 10000001 pi") == usage_error("--effort must be 0 to 10000000")
     expect run_command("--digits 10000000 --effort 10000000 1/8")
       == CommandResult { stdout: "0.125\nexactly 1/8\n" }
   })
@@ -64,8 +81,7 @@ test "a number of places is taken if it's within the limit, and otherwise I'm to
         if number.size < 8 or number == "10000000" {
           expect result == CommandResult { stdout: "2\n" }
         } else {
-          expect result.exit_code == 2 and result.stdout.is_empty()
-          expect result.stderr == "endless: {name} must be 0 to 10000000 (see --help)\n"
+          expect result == usage_error("{name} must be 0 to 10000000")
         }
       }
     }
@@ -112,10 +128,6 @@ test "nothing is printed if there's no rounded answer" with scenarios {
   })
 }
 
-fn usage_error(message: Str) -> CommandResult {
-  CommandResult { exit_code: 2, stderr: "endless: {message} (see --help)\n" }
-}
-
 test "rounding to too few or too many digits is refused, and I'm told the limit" with scenarios {
   with_tool(() => {
     number = each("-1", "10000001", "9".repeat(30))
@@ -143,11 +155,6 @@ test "options that don't go together are refused" with scenarios {
   })
 }
 
-fn run_paper(options: Str, contents: [u8]) -> CommandResult {
-  write_file("paper.txt", contents)
-  run_command("{options} --paper paper.txt".trim())
-}
-
 test "a paper's lines are rounded as they ask, or else as the options do" with scenarios {
   contents = """
     # Question 1: a triangle
@@ -168,9 +175,7 @@ test "a paper's lines are rounded as they ask, or else as the options do" with s
     q2c = 3.00 (3 sf)
     q2d = 4.00 (3 sf)
     """
-  with_tool(() => {
-    expect run_paper("--sf 3", "{contents}\n") == CommandResult { stdout: "{answers}\n" }
-  })
+  check_paper("--sf 3", contents, answers)
 }
 
 test "a name stands for the true value, in a paper with Windows line endings" with scenarios {
@@ -198,10 +203,7 @@ test "a name stands for the true value, in a paper with Windows line endings" wi
     short = 0.00000..., exactly 1/999999999999
     long = 0.00000...
     """
-  with_tool(() => {
-    expect run_paper("--digits 5", "{contents}\n".replace("\n", "\r\n"))
-      == CommandResult { stdout: "{answers}\n" }
-  })
+  check_paper("--digits 5", contents, answers, line_ending: "\r\n")
 }
 
 test "a paper's answers are rounded as a mark scheme asks" with scenarios {
@@ -235,9 +237,7 @@ test "a paper's answers are rounded as a mark scheme asks" with scenarios {
     m = 0.00 (2 dp)
     n = 0.12 (2 dp)
     """
-  with_tool(() => {
-    expect run_paper("", "{contents}\n") == CommandResult { stdout: "{answers}\n" }
-  })
+  check_paper("", contents, answers)
 }
 
 test "a paper goes on past a line that's undecided" with scenarios {
@@ -264,10 +264,7 @@ test "a paper goes on past a line that's undecided" with scenarios {
     line 6: undecided: a divisor can't be told from zero
     line 7: undecided: over has no value
     """
-  with_tool(() => {
-    expect run_paper("--dp 2", "{contents}\n")
-      == CommandResult { exit_code: 3, stdout: "{answers}\n", stderr: "{reasons}\n" }
-  })
+  check_paper("--dp 2", contents, answers, reasons, exit_code: 3)
 }
 
 test "undefined and too large outrank undecided" with scenarios {
@@ -294,10 +291,7 @@ test "undefined and too large outrank undecided" with scenarios {
     line 4: undefined: a has no value
     line 5: undecided: a divisor can't be told from zero
     """
-  with_tool(() => {
-    expect run_paper("--sf 4", "{contents}\n")
-      == CommandResult { exit_code: 1, stdout: "{answers}\n", stderr: "{reasons}\n" }
-  })
+  check_paper("--sf 4", contents, answers, reasons, exit_code: 1)
 }
 
 test "a paper that can't be read is refused before any of it is printed" with scenarios {
@@ -367,9 +361,7 @@ test "a paper goes on from its whole-number answers" with scenarios {
     shelves = 6.00 (3 sf)
     left = 0.731 (3 dp)
     """
-  with_tool(() => {
-    expect run_paper("", "{contents}\n") == CommandResult { stdout: "{answers}\n" }
-  })
+  check_paper("", contents, answers)
 }
 
 test "floor goes down and ceil goes up, whatever the sign" with scenarios {
@@ -397,9 +389,7 @@ test "floor goes down and ceil goes up, whatever the sign" with scenarios {
     j = -8
     k = 7
     """
-  with_tool(() => {
-    expect run_paper("", "{contents}\n") == CommandResult { stdout: "{answers}\n" }
-  })
+  check_paper("", contents, answers)
 }
 
 test "a floor or a ceiling with no answer is refused" with scenarios {
@@ -483,11 +473,13 @@ test "every question is answered, under its own line number, whatever the line e
   })
 }
 
+const unknown_power = "a negative number to a power that isn't known to be an exact fraction"
+
 test "a negative number to a power that isn't known to be a fraction is undecided" with scenarios {
-  reason = "a negative number to a power that isn't known to be an exact fraction"
   with_tool(() => {
     for text in ["(-2)^(ln(8)/ln(2))", "(-2)^((3+pi)-pi)", "(-2)^pi", "root(-8,ln(8)/ln(2))"] {
-      expect run_command(text) == CommandResult { exit_code: 3, stderr: "undecided: {reason}\n" }
+      expect run_command(text)
+        == CommandResult { exit_code: 3, stderr: "undecided: {unknown_power}\n" }
     }
 
     expect run_command("(-8)^(1/2)")
@@ -516,12 +508,13 @@ test "in a paper, such a power leaves its name with no value" with scenarios {
     g = -8
     h = 8.0 (1 dp)
     """
-  with_tool(() => {
-    result = run_paper("", "{contents}\n")
-    expect result.exit_code == 3 and result.stdout == "{answers}\n"
-    expect result.stderr.starts_with("line 2: undecided: a negative number")
-    expect result.stderr.contains("line 3: undecided: a has no value\n")
-  })
+  reasons = """
+    line 2: undecided: {unknown_power}
+    line 3: undecided: a has no value
+    line 4: undecided: {unknown_power}
+    line 5: undecided: {unknown_power}
+    """
+  check_paper("", contents, answers, reasons, exit_code: 3)
 }
 
 test "a huge fraction is left out, unless I ask for as many digits" with scenarios {
