@@ -1,0 +1,41 @@
+// Which fractions are also given exactly.
+import server/scenarios { CommandResult, run_command }
+import ../answer { Answer }
+import ../main { with_tool }
+
+test "a huge fraction is left out, unless I ask for as many digits" with scenarios {
+  with_tool(() => {
+    expect run_command("(1+0.05/365)^(365*30)")
+      == CommandResult { stdout: "4.48122868852451524775228008582748255848482978098991...\n" }
+
+    digits = "-1{"428571".repeat(16)}428.42857..."
+    expect run_command("--digits 5 (1-10^100)/7")
+      == CommandResult { stdout: "{digits}\nexactly -{"9".repeat(100)}/7\n" }
+
+    power = "15684240429131529254685698284890751184639406145730291592802676915731672495230992603635422093849215049"
+    expect run_command("--digits 101 1/3^210")
+      == CommandResult { stdout: "0.{"0".repeat(100)}6...\nexactly 1/{power}\n" }
+  })
+}
+
+test "a fraction is spelled out just if neither of its numbers is over the limit" with scenarios {
+  (option, places, limit) = each(
+    ("", 50, 100),
+    ("-d 0", 0, 100),
+    ("-d 100", 100, 100),
+    ("-d 101", 101, 101),
+    ("-d 250", 250, 250),
+  )
+  (length, sign) = (each(2, limit - 1, limit, limit + 1, 10 * limit), each("", "-"))
+
+  // These are the least and the greatest numbers of that length.
+  (long, short) = each(("1" + "0".repeat(length - 1), "3"), ("9".repeat(length), "2"))
+  text = each("{sign}{long}/{short}", "{sign}{short}/{long}")
+  var answer = Answer(text, 0)
+  answer.reach(places)
+  exactly = if length <= limit { "exactly {text}\n" } else { "" }
+  with_tool(() => {
+    expect run_command("{option} ({text})".trim())
+      == CommandResult { stdout: "{answer.text(places)}\n{exactly}" }
+  })
+}
