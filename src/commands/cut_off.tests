@@ -44,3 +44,19 @@ test "a tiny root isn't taken for zero" with scenarios {
       == CommandResult { stdout: "2.1057871842...\n" }
   })
 }
+
+test "a value on a digit boundary shows the digits before it, at the usual effort" with scenarios {
+  with_tool(() => {
+    expect run_command("exp(ln(0.125))") == CommandResult {
+      exit_code: 3,
+      stdout: "0.12...\n",
+      stderr: "undecided: the value is within 10^-10050 of 0.125, too close to tell which side it's on\n",
+    }
+  })
+}
+
+test "a negative value keeps its sign when all the digits shown are zero" with scenarios {
+  with_tool(() => {
+    expect run_command("--digits 2 -pi/1000") == CommandResult { stdout: "-0.00...\n" }
+  })
+}

@@ -1,7 +1,7 @@
 // Which fractions are also given exactly.
 import server/scenarios { CommandResult, run_command }
 import ../answer { Answer }
-import ../main { with_tool }
+import ../main { check_paper, with_tool }
 
 test "a huge fraction is left out, unless I ask for as many digits" with scenarios {
   with_tool(() => {
@@ -38,4 +38,22 @@ test "a fraction is spelled out just if neither of its numbers is over the limit
     expect run_command("{option} ({text})".trim())
       == CommandResult { stdout: "{answer.text(places)}\n{exactly}" }
   })
+}
+
+test "a paper gives a fraction of up to 12 digits, however many places I ask for" with scenarios {
+  contents = """
+    a = 1/3^25
+    b = 1/3^26
+    c = -(10^12 - 1)/2
+    d = -(10^12 + 1)/2
+    f = 10^13/5
+    """
+  answers = """
+    a = 0.000000000001180235387157383256511216967588821772249450782942714273120102310979840726545080412075419955811761609054500586..., exactly 1/847288609443
+    b = 0.000000000000393411795719127752170405655862940590749816927647571424373367436993280242181693470691806651937253869684833528...
+    c = -499999999999.5, exactly -999999999999/2
+    d = -500000000000.5
+    f = 2000000000000
+    """
+  check_paper("--digits 120", contents, answers)
 }

@@ -1,6 +1,6 @@
 // How a paper is saved: its encoding and its line endings.
 import server/scenarios { CommandResult }
-import ../main { run_paper, with_tool }
+import ../main { check_paper, run_paper, with_tool }
 
 test "only a comment may have bytes that aren't UTF-8" with scenarios {
   degrees: List<u8> = [0xb0]
@@ -66,4 +66,32 @@ test "every question is answered, under its own line number, whatever the line e
     expect run_paper("", contents)
       == CommandResult { exit_code: if stderr.is_empty() { 0 } else { 1 }, stdout, stderr }
   })
+}
+
+test "a paper may have a byte-order mark, tabs and any kind of expression" with scenarios {
+  contents = """
+    a = -2^2
+    b\t=\t2^3^2
+    c = 0^0
+    d = 8^(2/3)
+    f = sqrt(2)*sqrt(8)
+    g = asin(1/2)*180/pi
+    h = log(1,024)
+    i = 12/2/3*5
+    j = root(-32, 5)
+    k = e to 2dp
+    """
+  answers = """
+    a = -4
+    b = 512
+    c = 1
+    d = 4
+    f = 4
+    g = 30
+    h = 0
+    i = 10
+    j = -2
+    k = 2.72 (2 dp)
+    """
+  check_paper("", "\u{feff}{contents}", answers)
 }

@@ -104,3 +104,81 @@ test "a paper that can't be read is refused before any of it is printed" with sc
     }
   })
 }
+
+test "--effort says how far a paper's roundings and floors look" with scenarios {
+  contents = """
+    a = 0.125 - pi*1e-15
+    b = 0.125 - pi*1e-50
+    c = floor(3 - pi*1e-15)
+    d = floor(3 - pi*1e-50)
+    f = ceil(exp(-10^100))
+    """
+  answers = """
+    a = 0.12 (2 dp)
+    b = undecided
+    c = 2.00 (2 dp)
+    d = undecided
+    f = 1.00 (2 dp)
+    """
+  reasons = """
+    line 2: undecided: the answer can't be told from a half, so it may round either way to 2 dp
+    line 4: undecided: the argument of floor or ceil can't be told from a whole number
+    """
+  check_paper("--effort 20 --dp 2", contents, answers, reasons, exit_code: 3)
+}
+
+test "a line that's too large has no value, though one line may take it back" with scenarios {
+  contents = """
+    a = exp(10^100)
+    b = ln(a)
+    c = ln(exp(10^100))/10^99
+    d = tan(90*deg)
+    f = 1/0 + b
+    g = asin(1.01)
+    """
+  answers = """
+    a = too large
+    b = too large
+    c = 10
+    d = undefined
+    f = too large
+    g = undefined
+    """
+  reasons = """
+    line 1: too large: a value has over a million digits before the point
+    line 2: too large: a has no value
+    line 4: undefined: the tangent of a right angle
+    line 5: too large: b has no value
+    line 6: undefined: asin or acos of a number outside -1 to 1
+    """
+  check_paper("", contents, answers, reasons, exit_code: 1)
+}
+
+test "a long chain of lines has the same kinds of answer as a short one" with scenarios {
+  steps = """
+    3.142 3.297 3.445 3.587 3.724 3.856 3.984 4.107 4.227 4.344 4.458 4.568 4.676 4.782 4.886
+    4.987 5.086 5.184 5.279 5.373 5.465 5.556 5.645 5.733 5.820 5.905 5.989 6.072 6.154 6.235
+    6.314 6.393 6.471 6.547 6.623 6.698 6.773 6.846 6.919 6.991 7.062 7.132 7.202 7.271 7.340
+    7.407 7.475 7.541 7.607 7.673 7.738 7.802 7.866 7.929 7.992 8.054 8.116 8.177 8.238 8.299
+    8.359 8.418 8.478 8.536 8.595 8.653 8.710 8.768 8.824 8.881 8.937 8.993 9.048 9.103 9.158
+    9.212 9.267 9.320 9.374 9.427 9.480
+    """
+  var contents = "x0 = pi\n", answers = ""
+  for n in 1..=80 { contents.add("x{n} = sqrt(x{n - 1}^2 + 1)\n") }
+  for n, step in steps.words().list() { answers.add("x{n} = {step} (3 dp)\n") }
+
+  last_lines = """
+    gain = x80^2 - pi^2
+    whole = floor(gain)
+    safe = floor(gain + 1/2)
+    long = x80 to 60 sf
+    """
+  last_answers = """
+    gain = 80.000 (3 dp)
+    whole = undecided
+    safe = 80.000 (3 dp)
+    long = 9.47995803793926920242929047710319499188620588986635593906353 (60 sf)
+    """
+  reason = "line 83: undecided: the argument of floor or ceil can't be told from a whole number"
+  check_paper("--dp 3", contents + last_lines, answers + last_answers, reason, exit_code: 3)
+}
