@@ -3,7 +3,10 @@
 //
 // Whatever may be undecidable, such as whether a divisor is zero, is settled before the number is
 // made. So a number that exists can be approximated to any precision, and that never fails.
-part shortcuts, magnitudes, chains
+//
+// `approximate` has two ways to fill a number's cache. Most numbers take the one in direct.stet,
+// and those at the end of a long chain take the one in chains.stet. This file has what both share.
+part shortcuts, magnitudes, direct, chains
 
 import ./algebraic
 import ./ball { Ball, is_within_one_unit }
@@ -57,6 +60,7 @@ pub type Operation =
   | arctangent(Real)
   | inverse_tanh(Int)  // atanh(1 / n), for an n of at least 2
 
+// A request is met when the number is known to within one unit of this precision.
 data Request { real: Real, precision: Int }
 data Approximation { units: Big, precision: Int }
 
@@ -66,7 +70,7 @@ type Node {
   magnitude: Int,
   depth: Size,  // This counts the operations on the longest way down to a constant.
   best: Approximation? = none,
-  attempt: Attempt? = none,  // Only a number in a chain has one.
+  aimed: AimedBall? = none,  // Only a number in a chain has one.
 }
 
 // Says whether the node's magnitude and best approximation are true of x.
@@ -141,10 +145,9 @@ fn Reals.add_node(edit self, operation: Operation, magnitude: Int) -> Real {
 // A sine is made with its cosine, and comes just after it.
 fn Reals.sine_beside(self, cosine: Real) -> Real { Real.at(@nodes, Int(cosine) + 1) }
 
-// Returns the request that does the work for this one, which for a sine is its cosine's.
-fn Reals.delegated(self, request: Request) -> Request {
-  if @nodes[request.real].operation is not :sine(_) { return request }
-  Request { ..request, real: Real.at(@nodes, Int(request.real) - 1) }
+// Returns the number whose working out gives this one, which for a sine is its cosine.
+fn Reals.worked_out_by(self, real: Real) -> Real {
+  if @nodes[real].operation is :sine(_) { Real.at(@nodes, Int(real) - 1) } else { real }
 }
 
 fn Reals.magnitude(self, real: Real) -> Int { @nodes[real].magnitude }
@@ -201,13 +204,8 @@ fn Reals.approximate(edit self, real: Real, precision: Int) -> Big {
   }
 
   goal = Request { real, precision }
-  if @is_in_chain(real) {
-    @meet_in_chain(goal)
-  } else {
-    for request in reverse @plan(goal) { @refresh(request) }
-  }
-
-  @cached(goal) else panic("the plan meets its request")
+  if @is_in_chain(real) { @meet_in_chain(goal) } else { @meet_directly([goal]) }
+  @cached(goal) else panic("the request was just met")
 }
 
 // Returns none if the request needs work.
@@ -246,29 +244,42 @@ fn Reals.needs_work(self, request: Request) -> Bool {
   not @is_negligible(request)
 }
 
-// Lists the numbers that need work to meet a request, each before its operands. A number that has
-// several users is listed once, with the most that any of them asks, so it's only worked out once.
-// No number in a chain is asked for more than `max_bits` significant bits.
-fn Reals.plan(self, goal: Request, max_bits: Int? = none) -> List<Request> {
-  var planned = List<Request>(), waiting = Heap<Request>()
-  waiting.push(@delegated(goal), is_more_urgent)
-  while waiting.pop(is_more_urgent) is some(asked) {
-    if planned.last()?.real == asked.real { continue }
-    request = @work_for(asked) else continue
-    planned.push(request)
-    for operand in @operand_requests(request) {
-      passed_on = @passed_on(operand, request.precision - asked.precision, max_bits)
-      waiting.push(@delegated(passed_on), is_more_urgent)
+// Returns the ball for a request that has been met.
+fn Reals.cached_ball(self, request: Request) -> Ball {
+  units = @cached(request) else panic("operands come first")
+  ball.within_one_unit(units, request.precision)
+}
+
+// Meets a request from a ball that holds the number, by making that its best approximation. The
+// caller chose its precisions to make the ball narrow enough, but they aren't trusted to.
+fn Reals.cache(edit self, request: Request, around: Ball) {
+  claim every x: Number {
+    if around.holds(x.grains) and (old self).nodes[request.real].is_true_of(x) {
+      @nodes[request.real].is_true_of(x)
     }
   }
 
-  planned
+  units = around.to_units(request.precision) else panic("an approximation is within one unit")
+  @nodes[request.real].best = Approximation { units, precision: request.precision }
 }
 
-// A number is made after its operands, so all its users have made their requests before its turn.
-fn is_more_urgent(a: Request, b: Request) -> Bool {
-  (Int(a.real), a.precision) > (Int(b.real), b.precision)
+// The numbers that are waiting to be planned, each with a precision.
+type Agenda { waiting: Heap<(Real, Int)> = Heap() }
+
+fn Agenda.add(edit self, real: Real, precision: Int) {
+  @waiting.push((real, precision), is_more_urgent)
 }
+
+// Removes the number that was made last, and returns it with the most that any user asked of it. So
+// a number that has several users is only worked out once.
+fn Agenda.next(edit self) -> (Real, Int)? {
+  (real, precision) = try @waiting.pop(is_more_urgent)
+  while @waiting.peek() is some((other, _)) and other == real { _ = @waiting.pop(is_more_urgent) }
+  (real, precision)
+}
+
+// A number is made after its operands, so all its users have asked before its turn.
+fn is_more_urgent(a: (Real, Int), b: (Real, Int)) -> Bool { (Int(a.0), a.1) > (Int(b.0), b.1) }
 
 // Returns what an operation asks of its operands, so that the error of each moves the result by
 // only a few units of the working precision.
@@ -295,50 +306,22 @@ fn Reals.operand_requests(self, request: Request) -> List<Request> {
   needs.map(((real, precision)) => Request { real, precision })
 }
 
-fn Reals.refresh(edit self, request: Request) {
-  operands = @operand_requests(request).map(operand => @operand_ball(operand))
-  if @is_in_chain(request.real) and not @can_compute(request.real, operands) {
-    return @keep(request, @widest_ball(request.real))
+// Returns the number with a ball that holds it, and after a cosine its sine too. The balls are only
+// as narrow as the operands allow.
+fn Reals.work_out(self, real: Real, precision: Int, operands: [Ball]) -> List<(Real, Ball)> {
+  found: List<(Real, Ball)> = match take compute(@nodes[real], operands, precision + guard_bits) {
+    :one(around) => [(real, around)]
+    :point(point) => [(real, point.cosine), (@sine_beside(real), point.sine)]
   }
 
-  match take compute(@nodes[request.real], operands, request.precision + guard_bits) {
-    :one(around) => @keep(request, around)
-    :point(point) => {
-      @keep(request, point.cosine)
-      @keep(Request { ..request, real: @sine_beside(request.real) }, point.sine)
-    }
-  }
-}
-
-fn Reals.operand_ball(self, request: Request) -> Ball {
-  if @cached(request) is some(units) { return ball.within_one_unit(units, request.precision) }
-  if not @is_in_chain(request.real) { panic("operands come first") }
-  @latest_ball(request.real).cut_to(request.precision)
-}
-
-// The estimate of the number's magnitude isn't trusted.
-fn Reals.keep(edit self, request: Request, around: Ball) {
-  if around.least() is some(least) and least.magnitude() > @magnitude(request.real) {
-    panic("a number is below its magnitude")
-  }
-
-  if @is_in_chain(request.real) {
-    @nodes[request.real].attempt = Attempt { around, aim: request.precision }
-  } else {
-    @store(request, around)
-  }
-}
-
-// The precisions are chosen to make the ball narrow enough, but they aren't trusted to.
-fn Reals.store(edit self, request: Request, around: Ball) {
-  claim every x: Number {
-    if around.holds(x.grains) and (old self).nodes[request.real].is_true_of(x) {
-      @nodes[request.real].is_true_of(x)
+  // The estimate of a number's magnitude isn't trusted.
+  for (number, around) in found {
+    if around.least() is some(least) and least.magnitude() > @magnitude(number) {
+      panic("a number is below its magnitude")
     }
   }
 
-  units = around.to_units(request.precision) else panic("an approximation is within one unit")
-  @nodes[request.real].best = Approximation { units, precision: request.precision }
+  found
 }
 
 // Returns a ball that holds the number. `operands` are as `operand_requests` lists them.

@@ -138,10 +138,10 @@ test "a number that has several users is worked out once for each request" {
   }
 
   // A sine comes with its cosine, and the first cosine has a shortcut that needs no operand.
-  expect reals.plan(Request { real: x, precision: 200 }).size == 2 * 30
+  expect reals.plan([Request { real: x, precision: 200 }]).size == 2 * 30
 
   _ = reals.enclose(x, 200)
-  expect reals.plan(Request { real: x, precision: 200 }).is_empty()
+  expect reals.plan([Request { real: x, precision: 200 }]).is_empty()
 }
 
 test "a shortcut gives the same number as the long way round" {
@@ -265,7 +265,7 @@ test "a chain is seldom worked out again as it grows, even if each step is asked
     rest = reals.make(:sum(rate, reals.make(:product(minus_rate, x))))
     steps.push(reals.make(:product(x, rest)))
     expect reals.separate(steps[n + 1])?.is_negative == false
-    if n >= 50 and reals.nodes[steps[50]].attempt is some(last) { aims.add(last.aim) }
+    if n >= 50 and reals.nodes[steps[50]].aimed is some(last) { aims.add(last.aim) }
   }
 
   expect 2 <= aims.size <= 8 and aims.all(aim => aim <= 5 * 500)
@@ -277,5 +277,5 @@ test "a chain isn't worked out to the length of a large angle that it's part of"
   for _ in 0..20 { x = reals.make(:arctangent(x)) }
   angle = reals.make(:sum(x, constant(edit reals, Fraction(2).power(10_000))))
   _ = reals.enclose(reals.make(:sine(angle)), 100)
-  expect reals.nodes[x].attempt is some(last) and last.aim < 2000
+  expect reals.nodes[x].aimed is some(last) and last.aim < 2000
 }
