@@ -1,19 +1,19 @@
 // The decimal expansion of an expression, which grows as more places are asked for. Its digits are
 // cut off and never rounded, since rounding would change digits that had been shown.
-import scan
 import ./ball { Ball }
 import ./bigint { Big }
 import ./decimal
 import ./digits { Tape }
 import ./dyadic { Number, two_to, unity }
 import ./effort { Places }
-import ./expression { Expression }
-import ./fraction { Fraction }
+import ./fraction { Fraction, ratio_of }
 import ./meaning { size_of }
-import ./numerals { Ratio, is_all_of, is_cut_off, is_start_of, is_true_text, number }
+import ./numerals { Ratio, as_ratio, is_all_of, is_cut_off, is_start_of, is_true_text, number }
 import ./products { transform_is_exact }
+import ./quantities { Quantity, Source }
 import ./real { Real, Reals }
-import ./value { Problem, Value }
+import ./refusals { Refusal }
+import ./value { Problem }
 
 // Even with no extra effort, bounds are this many bits finer than the last place.
 const guard_bits = 16
@@ -21,27 +21,8 @@ const guard_bits = 16
 // A longer number than this isn't spelled out in a message.
 const max_quoted_digits = 40
 
-pub table Verdict | label: Str   | exit_code: u8 {
-  undefined       | "undefined"  | 1
-  too_large       | "too large"  | 1
-  unreadable      | "can't read" | 2
-  undecided       | "undecided"  | 3
-}
-
-// Why there are no digits, or no more of them.
-pub data Refusal { verdict: Verdict, reason: Text }
-
-pub Refusal is Shown {
-  fn text(self) -> Text { "{@verdict.label}: {@reason}" }
-}
-
 // What comes after the digits that are settled.
 pub type Ending = goes_on | exact | stuck(Refusal)
-
-pub type Source = fraction(Fraction) | real(Real)
-
-// A value that's defined and isn't too large, and the number that its digits come from.
-pub type Quantity { pub readonly value: Value, pub readonly source: Source }
 
 pub type Answer {
   reals: Reals,
@@ -73,44 +54,12 @@ pub spec fn Answer.is_true_of(self, q: Ratio) -> Bool {
     }
 }
 
-pub spec fn as_ratio(x: Number) -> Ratio { Ratio { above: x.grains, below: unity() } }
-pub spec fn ratio_of(x: Fraction) -> Ratio { Ratio { above: x.above(), below: x.below() } }
-
 pub fn Answer.new(text: Str, effort: Places) -> Answer {
   claim if succeeds and result.source is :fraction(x) { result.is_true_of(ratio_of(x)) }
 
   var reals = Reals(effort)
-  found = evaluate(edit reals, parse(text))
+  found = quantities.evaluate(edit reals, quantities.parse(text))
   Answer.of(reals, found)
-}
-
-pub fn parse(text: Str) -> Expression {
-  expression.parse(text) catch error { fail unreadable(error) }
-}
-
-pub fn unreadable(error: scan.ParseError) -> Refusal {
-  Refusal { verdict: :unreadable, reason: "column {error.column}: {error.message}" }
-}
-
-pub fn evaluate(
-  edit reals: Reals,
-  formula: Expression,
-  named: Map<Text, Value> = Map(),
-) -> Quantity {
-  {
-    found = expression.evaluate(edit reals, formula, named)
-    if found.fraction() is some(x) { return Quantity { value: found, source: :fraction(x) } }
-    Quantity { value: found, source: :real(value.to_real(edit reals, found)) }
-  } catch e {
-    fail match e {
-      Problem(:undefined(what)) => Refusal { verdict: :undefined, reason: what }
-      Problem(:undecided(why)) => Refusal { verdict: :undecided, reason: why }
-      real.TooLarge(_) => Refusal {
-        verdict: :too_large,
-        reason: "a value has over a million digits before the point",
-      }
-    }
-  }
 }
 
 fn Answer.of(take reals: Reals, quantity: Quantity) -> Answer {

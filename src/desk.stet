@@ -2,8 +2,9 @@
 // work that's no longer wanted can be dropped.
 import cores
 import tasks
-import ./answer { Answer, Refusal }
+import ./answer { Answer }
 import ./effort { Places }
+import ./refusals { Refusal }
 
 pub const requested = tasks.Notify.new()
 pub const progressed = tasks.Notify.new()

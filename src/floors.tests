@@ -1,12 +1,12 @@
-import ./answer
 import ./operands { Operand, ends }
+import ./quantities
 
 const hidden_zero = "(sin(1)^2 + cos(1)^2 - 1)"
 
 // Returns the floor and the ceiling.
 fn both(text: Str, effort: effort.Places = 100) -> Text {
   var reals = Reals(effort)
-  x = answer.evaluate(edit reals, answer.parse(text)).value
+  x = quantities.evaluate(edit reals, quantities.parse(text)).value
   {
     "{decimal.text(floor(edit reals, x))} {decimal.text(ceiling(edit reals, x))}"
   } catch e {

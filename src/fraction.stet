@@ -2,6 +2,7 @@
 import ./bigint { Big }
 import ./decimal
 import ./meaning { is_quotient }
+import ./numerals { Ratio }
 import ./products { transform_is_exact }
 
 // A fraction is always in its lowest terms, so `==` compares values.
@@ -19,6 +20,8 @@ pub spec fn Fraction.below(self) -> Int {
 pub spec fn Fraction.is_ratio(self, above: Int, below: Int) -> Bool {
   below != 0 and @above() * below == above * @below()
 }
+
+pub spec fn ratio_of(x: Fraction) -> Ratio { Ratio { above: x.above(), below: x.below() } }
 
 pub const zero = Fraction(0)
 pub const one = Fraction(1)

@@ -11,6 +11,7 @@ import ./effort { Places }
 import ./fourier
 import ./paper { Style }
 import ./products
+import ./quantities
 import ./questions { LineRefusal }
 import ./real { Reals }
 import ./rounding { Figures, Rounding }
@@ -105,7 +106,7 @@ fn print_answer(text: Str, places: Places, effort: Places) {
 
 fn print_rounded(text: Str, wanted: Rounding, effort: Places) {
   var reals = Reals(effort)
-  quantity = answer.evaluate(edit reals, answer.parse(text))
+  quantity = quantities.evaluate(edit reals, quantities.parse(text))
   Console.print(rounding.text(edit reals, quantity, wanted))
 }
 

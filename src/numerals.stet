@@ -1,4 +1,5 @@
 // The words that the claims about decimal digits are written in. None of this is compiled.
+import ./dyadic { Number, unity }
 import ./meaning { is_quotient, size_of }
 
 pub spec fn is_digits(text: [u8]) -> Bool {
@@ -16,6 +17,8 @@ pub spec fn is_cut_off(digits: [u8], places: Int, above: Int, below: Int) -> Boo
 
 // Any fraction. An Int in a spec type has no limit, so `every q: Ratio` covers them all.
 pub spec data Ratio { above: Int, below: Int }
+
+pub spec fn as_ratio(x: Number) -> Ratio { Ratio { above: x.grains, below: unity() } }
 
 // Says whether q starts with these digits. `whole` has its sign too, if it's negative.
 pub spec fn is_start_of(whole: [u8], places: [u8], q: Ratio) -> Bool {

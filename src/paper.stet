@@ -1,11 +1,13 @@
 // Works out a whole paper. Its lines share one set of numbers, so a name costs nothing to use
 // again.
-import ./answer { Quantity, Refusal }
+import ./answer
 import ./bigint { Big }
 import ./effort { Places }
 import ./fraction { Fraction }
+import ./quantities { Quantity }
 import ./questions { Question }
 import ./real { Reals }
+import ./refusals { Refusal }
 import ./rounding { Rounding }
 import ./value { Value }
 
@@ -20,7 +22,7 @@ type Evaluation = found(Quantity) | no_value(Refusal)
 // Returns an outcome for each question. `usual` is for those that don't say how to round.
 pub fn work_out(paper: [Question], usual: Style, effort: Places) -> List<Outcome> {
   // Every value is fixed before any digits are asked for, so no style can have a bearing on one.
-  claim before answer.evaluate(_, _, _) {
+  claim before quantities.evaluate(_, _, _) {
     answer.cut_off never called and rounding.text never called
   }
 
@@ -68,7 +70,7 @@ fn evaluate(
     }
   }
 
-  :found(answer.evaluate(edit reals, question.formula, values) catch e { return :no_value(e) })
+  :found(quantities.evaluate(edit reals, question.formula, values) catch e { return :no_value(e) })
 }
 
 fn outcome_of(edit reals: Reals, evaluation: Evaluation, style: Style) -> Outcome {

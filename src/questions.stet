@@ -1,8 +1,8 @@
 // Reads a paper, whose lines are like `b = 2 * a to 3 sf  # a comment`.
 import scan { Scanner }
-import ./answer { Refusal }
 import ./effort { Places, max_places }
 import ./expression { Expression, Names, digit_set, letter_set, name_set }
+import ./refusals { Refusal }
 import ./rounding { Figures, Rounding }
 
 pub data Question {
@@ -27,7 +27,7 @@ pub fn parse(text: Str) -> List<Question> {
     var input = scan.new(with_comment.cut('#').0)
     if input.skip_to_token() is none { continue }
     questions.push(parse_question(edit input, edit names, line) catch error {
-      fail LineRefusal { line, refusal: answer.unreadable(error) }
+      fail LineRefusal { line, refusal: refusals.unreadable(error) }
     })
   }
 

@@ -1,16 +1,18 @@
 // Rounds to decimal places or significant figures, as a mark scheme does.
 part proofs/rounding
 
-import ./answer { Quantity, Refusal, as_ratio, ratio_of }
 import ./ball { Ball }
 import ./bigint { Big }
 import ./decimal
 import ./dyadic { Number, two_to, unity }
 import ./effort { Places, max_places }
+import ./fraction { ratio_of }
 import ./meaning { is_quotient, size_of }
-import ./numerals { Ratio, spells }
+import ./numerals { Ratio, as_ratio, spells }
 import ./products { transform_is_exact }
+import ./quantities { Quantity }
 import ./real { Real, Reals }
+import ./refusals { Refusal }
 
 // Even with no extra effort, bounds are this many bits finer than the last digit.
 const guard_bits = 16

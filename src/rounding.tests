@@ -1,6 +1,6 @@
 fn rounded(formula: Str, rounding: Rounding) -> Text {
   var reals = Reals(100)
-  quantity = answer.evaluate(edit reals, answer.parse(formula))
+  quantity = quantities.evaluate(edit reals, quantities.parse(formula))
   text(edit reals, quantity, rounding) catch refusal { "{refusal}" }
 }
 
