@@ -13,7 +13,7 @@ import ./products { transform_is_exact }
 import ./quantities { Quantity, Source }
 import ./real { Real, Reals }
 import ./refusals { Refusal }
-import ./value { Problem }
+import ./value
 
 // Even with no extra effort, bounds are this many bits finer than the last place.
 const guard_bits = 16
@@ -74,13 +74,7 @@ fn is_below_zero(edit reals: Reals, quantity: Quantity) -> Bool? {
   claim if quantity.source is :fraction(x) { result == some(x.above() < 0) }
 
   if quantity.source is :fraction(x) { return x.sign() < 0 }
-  sign = value.sign(edit reals, quantity.value, "the answer") catch e {
-    match e {
-      Problem(_) => return none
-      real.TooLarge(_) => panic("a quantity isn't too large")
-    }
-  }
-
+  sign = try value.known_sign(edit reals, quantity.value)
   sign < 0
 }
 

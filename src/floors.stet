@@ -28,7 +28,7 @@ pub fn floor(edit reals: Reals, x: Value) -> Big {
 
   if x.fraction() is some(exact) { return exact.floor() }
   real = value.to_real(edit reals, x)
-  floor_of_real(edit reals, real, known_sign(edit reals, x))
+  floor_of_real(edit reals, real, value.known_sign(edit reals, x))
     else fail Problem.undecided("the argument of floor or ceil can't be told from a whole number")
 }
 
@@ -39,11 +39,6 @@ pub fn ceiling(edit reals: Reals, x: Value) -> Big {
   }
 
   floor(edit reals, x.negated()).negated()
-}
-
-// Returns none if that's undecided, though the floor may yet be settled.
-fn known_sign(edit reals: Reals, x: Value) -> Int? {
-  value.sign(edit reals, x, "the argument of floor or ceil") catch Problem(_) { return none }
 }
 
 // Returns none if the number can't be told from a whole number with the effort that's allowed.

@@ -72,19 +72,22 @@ fn piece(edit reals: Reals, x: Fraction) -> Real { reals.make(:constant(x), x.bi
 
 // `role` names the value for the user, in case it can't be told from zero.
 pub fn nonzero(edit reals: Reals, value: Value, role: Str) -> Nonzero {
-  reals.separate(to_real(edit reals, value))
-    else fail Problem.undecided("{role} can't be told from zero")
+  reals.separate(to_real(edit reals, value)) else fail too_near_zero(role)
 }
 
-// Returns -1, 0 or 1.
+// Returns -1, 0 or 1. `role` is as for `nonzero`.
 pub fn sign(edit reals: Reals, value: Value, role: Str) -> Int {
+  known_sign(edit reals, value) else fail too_near_zero(role)
+}
+
+fn too_near_zero(role: Str) -> Problem { :undecided("{role} can't be told from zero") }
+
+// Returns -1, 0 or 1, or none if the value isn't exactly zero and can't be told from it.
+pub fn known_sign(edit reals: Reals, value: Value) -> Int? {
   // Every other kind of factor is positive.
   :other(x) = value.factor else return value.coefficient.sign()
-  if nonzero(edit reals, inexact(x), role).is_negative {
-    -value.coefficient.sign()
-  } else {
-    value.coefficient.sign()
-  }
+  factor = try reals.separate(x)
+  if factor.is_negative { -value.coefficient.sign() } else { value.coefficient.sign() }
 }
 
 // Like terms are collected first, so that they cancel exactly.

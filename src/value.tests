@@ -96,3 +96,13 @@ test "what's under a root doesn't grow without limit" {
   expect product(edit reals, roots[..2]).factor is :square_root(_)
   expect product(edit reals, roots).factor is :other(_)
 }
+
+test "a sign is known, unless the value can't be told from zero" {
+  var reals = Reals(100)
+  hidden_zero = inexact(reals.make(:sine(reals.make(:pi))))
+  minus_one = inexact(reals.make(:cosine(reals.make(:pi))))
+  expect known_sign(edit reals, zero) == 0 and known_sign(edit reals, pi.negated()) == -1
+  expect known_sign(edit reals, minus_one) == -1
+  expect known_sign(edit reals, minus_one.negated()) == 1
+  expect known_sign(edit reals, hidden_zero) is none
+}
