@@ -1,5 +1,7 @@
-// The decimal expansion of an expression, which grows as more places are asked for. Its digits are
+// The decimal expansion of a quantity, which grows as more places are asked for. Its digits are
 // cut off and never rounded, since rounding would change digits that had been shown.
+//
+// Whatever takes `reals` has to be given the numbers that the quantity was made in.
 import ./ball { Ball }
 import ./bigint { Big }
 import ./decimal
@@ -25,7 +27,6 @@ const max_quoted_digits = 40
 pub type Ending = goes_on | exact | stuck(Refusal)
 
 pub type Answer {
-  reals: Reals,
   source: Source,
   is_negative: Bool?,
   // The tape is empty until all the digits before the point are settled.
@@ -54,19 +55,10 @@ pub spec fn Answer.is_true_of(self, q: Ratio) -> Bool {
     }
 }
 
-pub fn Answer.new(text: Str, effort: Places) -> Answer {
-  claim if succeeds and result.source is :fraction(x) { result.is_true_of(ratio_of(x)) }
-
-  var reals = Reals(effort)
-  found = quantities.evaluate(edit reals, quantities.parse(text))
-  Answer.of(reals, found)
-}
-
-fn Answer.of(take reals: Reals, quantity: Quantity) -> Answer {
+pub fn Answer.new(edit reals: Reals, quantity: Quantity) -> Answer {
   claim if result.source is :fraction(x) { result.is_true_of(ratio_of(x)) }
 
-  is_negative = is_below_zero(edit reals, quantity)
-  Answer { reals, source: quantity.source, is_negative }
+  Answer { source: quantity.source, is_negative: is_below_zero(edit reals, quantity) }
 }
 
 // Returns none if that's undecided, though more places may yet settle it.
@@ -80,10 +72,8 @@ fn is_below_zero(edit reals: Reals, quantity: Quantity) -> Bool? {
 
 // Returns the digits up to this place, or fails if any of them is undecided.
 pub fn cut_off(edit reals: Reals, quantity: Quantity, places: Places) -> Text {
-  // The answer is lent the numbers, so that what it works out is kept without being copied.
-  var answer = Answer.of(replace(edit reals, Reals(0)), quantity)
-  answer.reach(places)
-  swap(edit reals, edit answer.reals)
+  var answer = Answer(edit reals, quantity)
+  answer.reach(edit reals, places)
   if answer.ending is :stuck(refusal) { fail refusal }
   answer.text(places)
 }
@@ -118,7 +108,7 @@ pub fn Answer.has(self, places: Size) -> Bool { @whole_size > 0 and @places().si
 pub fn Answer.needs_work(self, places: Size) -> Bool { @ending is :goes_on and not @has(places) }
 
 // Settles at least this many places, unless the answer ends or gets stuck first.
-pub fn Answer.reach(edit self, wanted: Places) {
+pub fn Answer.reach(edit self, edit reals: Reals, wanted: Places) {
   claim if transform_is_exact() { not @needs_work(wanted) }
 
   // A fraction's digits are true.
@@ -140,7 +130,7 @@ pub fn Answer.reach(edit self, wanted: Places) {
   stride = digits.next_stride(@places().size, wanted)
   match @source {
     :fraction(x) => @expand_fraction(x, stride)
-    :real(x) => @expand_real(x, wanted, stride)
+    :real(x) => @expand_real(edit reals, x, wanted, stride)
   }
 }
 
@@ -179,7 +169,7 @@ fn Answer.expand_fraction(edit self, x: Fraction, places: Size) {
   if is_exact { @ending = :exact }
 }
 
-fn Answer.expand_real(edit self, real: Real, wanted: Size, places: Size) {
+fn Answer.expand_real(edit self, edit reals: Reals, real: Real, wanted: Size, places: Size) {
   claim @source == old @source and not @needs_work(wanted)
   claim every x: Number {
     if transform_is_exact()
@@ -192,7 +182,7 @@ fn Answer.expand_real(edit self, real: Real, wanted: Size, places: Size) {
 
   var boundary = "0"
   base = decimal.bits_for(places) + guard_bits
-  for extra in effort.attempts(decimal.bits_for(@reals.effort), base) {
+  for extra in effort.attempts(decimal.bits_for(reals.effort), base) {
     invariant every x: Number {
       if transform_is_exact()
           and old @ending is :goes_on
@@ -202,12 +192,12 @@ fn Answer.expand_real(edit self, real: Real, wanted: Size, places: Size) {
       }
     }
 
-    around = @reals.enclose(real, base + extra)
+    around = reals.enclose(real, base + extra)
     if @settle(around, places) is some(unsettled) { boundary = unsettled }
     if @has(wanted) { return }
   }
 
-  reason = "the value is within 10^-{places + @reals.effort} of {boundary}, too close to tell which side it's on"
+  reason = "the value is within 10^-{places + reals.effort} of {boundary}, too close to tell which side it's on"
   @ending = :stuck(Refusal { verdict: :undecided, reason })
 }
 

@@ -1,9 +1,15 @@
 import sim
 import tasks
 
+fn start(edit reals: Reals, text: Str) -> Answer {
+  quantity = quantities.evaluate(edit reals, quantities.parse(text))
+  Answer(edit reals, quantity)
+}
+
 fn shown(text: Str, places: Places) -> Text {
-  var answer = Answer(text, 100) catch refusal { return "{refusal}" }
-  answer.reach(places)
+  var reals = Reals(100)
+  var answer = start(edit reals, text) catch refusal { return "{refusal}" }
+  answer.reach(edit reals, places)
   if answer.ending is :stuck(refusal) {
     "{answer.text(places)} {refusal}"
   } else {
@@ -75,11 +81,12 @@ table Example | text: Str {
 type Requests = List<u8> where it.size <= 6
 
 test "scrolling only ever adds to what's shown" (example: Example, requests: Requests) {
-  var direct = Answer(example.text, 100), scrolled = Answer(example.text, 100)
-  direct.reach(600)
+  var direct_reals = Reals(100), reals = Reals(100)
+  var direct = start(edit direct_reals, example.text), scrolled = start(edit reals, example.text)
+  direct.reach(edit direct_reals, 600)
   for wanted in requests {
     before = copy scrolled.places()
-    scrolled.reach(wanted)
+    scrolled.reach(edit reals, wanted)
     expect not scrolled.needs_work(wanted)
     expect scrolled.whole_part() == direct.whole_part()
     expect scrolled.places().starts_with(before) and direct.places().starts_with(scrolled.places())
@@ -87,10 +94,11 @@ test "scrolling only ever adds to what's shown" (example: Example, requests: Req
 }
 
 test "scrolling a row at a time seldom has to work" {
-  var answer = Answer("sqrt(2) + pi", 100), strides = 0
+  var reals = Reals(100)
+  var answer = start(edit reals, "sqrt(2) + pi"), strides = 0
   for wanted in 50..=3200 by 50 {
     strides += Int(answer.needs_work(wanted))
-    answer.reach(wanted)
+    answer.reach(edit reals, wanted)
   }
 
   expect strides == 7
@@ -100,8 +108,9 @@ test "a ball that contradicts what has been shown is never believed" {
   sim.allow_panics(1)
   units = each(-7 << 40, 5 << 40, 70 << 40)
   expect tasks.isolated(() => {
-    var answer = Answer("pi + 0.25", 100) catch _ { return "" }
-    answer.reach(3)
+    var reals = Reals(100)
+    var answer = start(edit reals, "pi + 0.25") catch _ { return "" }
+    answer.reach(edit reals, 3)
     _ = answer.settle(ball.within_one_unit(Big(units + (1 << 39) + 12_345), 40), 3)
     answer.text(3)
   }) fails tasks.StopReport { .. }

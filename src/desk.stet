@@ -4,6 +4,8 @@ import cores
 import tasks
 import ./answer { Answer }
 import ./effort { Places }
+import ./quantities
+import ./real { Reals }
 import ./refusals { Refusal }
 
 pub const requested = tasks.Notify.new()
@@ -12,9 +14,12 @@ pub const progressed = tasks.Notify.new()
 // What the screen needs: an expression, to this many places.
 pub data Request { expression: Text, places: Places }
 
-pub type Outcome = pending | refused(Refusal) | answered(Frozen<Answer>)
+// An answer so far, and the numbers that its next stride will go on from.
+pub type Progress { reals: Reals, pub readonly answer: Answer }
 
-pub data Job { request: Request, so_far: Frozen<Answer>? }
+pub type Outcome = pending | refused(Refusal) | answered(Frozen<Progress>)
+
+pub data Job { request: Request, so_far: Frozen<Progress>? }
 
 pub type Board { request: Request? = none, outcome: Outcome = :pending }
 
@@ -41,7 +46,7 @@ pub fn Board.next_job(self) -> Job? {
   request = try @request
   match @outcome {
     :pending => Job { request, so_far: none }
-    :answered(answer) if answer.value.needs_work(request.places) => Job { request, so_far: answer }
+    :answered(so_far) if so_far.value.answer.needs_work(request.places) => Job { request, so_far }
     :answered(_) | :refused(_) => none
   }
 }
@@ -59,15 +64,22 @@ pub fn Board.finish(edit self, expression: Str, take outcome: Outcome) {
   progressed.wake_all()
 }
 
+fn Progress.new(expression: Str, effort: Places) -> Progress {
+  var reals = Reals(effort)
+  quantity = quantities.evaluate(edit reals, quantities.parse(expression))
+  answer = Answer(edit reals, quantity)
+  Progress { reals, answer }
+}
+
 // This works on a copy, so a job that's dropped leaves the answer as it was.
 pub fn Job.run(self, effort: Places) -> Outcome {
-  var answer = match @so_far {
+  var progress = match @so_far {
     some(so_far) => copy so_far.value
-    none => Answer(@request.expression, effort) catch refusal { return :refused(refusal) }
+    none => Progress(@request.expression, effort) catch refusal { return :refused(refusal) }
   }
 
-  answer.reach(@request.places)
-  :answered(Frozen.of(answer))
+  progress.answer.reach(edit progress.reals, @request.places)
+  :answered(Frozen.of(progress))
 }
 
 // Runs until it's canceled.

@@ -41,8 +41,8 @@ test "the screen and the worker can act in any order" (questions: Questions) wit
         for (question, pause) in questions {
           Desk.ask(Request { expression: question.text, places: 10 + Int(pause) })
           if pause % 2 == 0 { _ = tasks.sleep(1ms * pause) }
-          if Desk.outcome_of(question.text) is :answered(answer) {
-            expect answer.value.text(10) == question.digits
+          if Desk.outcome_of(question.text) is :answered(so_far) {
+            expect so_far.value.answer.text(10) == question.digits
           }
         }
 

@@ -11,10 +11,10 @@ import ./effort { Places }
 import ./fourier
 import ./paper { Style }
 import ./products
-import ./quantities
+import ./quantities { Quantity }
 import ./questions { LineRefusal }
 import ./real { Reals }
-import ./rounding { Figures, Rounding }
+import ./rounding { Figures }
 import ./view { App }
 
 // Nothing gets a product from the transform without checking it.
@@ -88,10 +88,19 @@ fn Options.conflict(self) -> LogLine? {
   none
 }
 
+fn print_expression(text: Str, style: Style, effort: Places) {
+  var reals = Reals(effort)
+  quantity = quantities.evaluate(edit reals, quantities.parse(text))
+  match style {
+    :cut_off(places) => print_cut_off(edit reals, quantity, places)
+    :rounded(wanted) => Console.print(rounding.text(edit reals, quantity, wanted))
+  }
+}
+
 // If the answer gets stuck, this prints the digits before that place, and then fails.
-fn print_answer(text: Str, places: Places, effort: Places) {
-  var answer = Answer(text, effort)
-  answer.reach(places)
+fn print_cut_off(edit reals: Reals, quantity: Quantity, places: Places) {
+  var answer = Answer(edit reals, quantity)
+  answer.reach(edit reals, places)
   if answer.has(0) { Console.print(answer.text(places)) }
   if answer.fraction() is some(x) {
     spelled = "{x}"
@@ -102,12 +111,6 @@ fn print_answer(text: Str, places: Places, effort: Places) {
   }
 
   if answer.ending is :stuck(refusal) { fail refusal }
-}
-
-fn print_rounded(text: Str, wanted: Rounding, effort: Places) {
-  var reals = Reals(effort)
-  quantity = quantities.evaluate(edit reals, quantities.parse(text))
-  Console.print(rounding.text(edit reals, quantity, wanted))
 }
 
 // Returns the exit code.
@@ -170,12 +173,7 @@ fn main() -> u8 {
   }
 
   if options.expression is some(expression) and not options.scroll {
-    {
-      match options.style() {
-        :cut_off(places) => print_answer(expression.text(), places, options.effort)
-        :rounded(wanted) => print_rounded(expression.text(), wanted, options.effort)
-      }
-    } catch refusal {
+    print_expression(expression.text(), options.style(), options.effort) catch refusal {
       return io.report(refusal.verdict.exit_code, system.unquoted_line("{refusal}"))
     }
   } else {

@@ -63,8 +63,8 @@ pub fn show(edit app: App, outcome: Outcome) {
   var shows_last_digit = false
   if app.request is some(request) {
     ui.label(heading(request.expression, outcome), style: Style { bold: true })
-    if outcome is :answered(answer) {
-      shows_last_digit = digit_rows(edit app, answer.value)
+    if outcome is :answered(so_far) {
+      shows_last_digit = digit_rows(edit app, so_far.value.answer)
     } else {
       ui.spacer()
     }
@@ -79,8 +79,8 @@ pub fn show(edit app: App, outcome: Outcome) {
 }
 
 fn heading(expression: Str, outcome: Outcome) -> Text {
-  if outcome is :answered(answer)
-      and answer.value.fraction() is some(x)
+  if outcome is :answered(so_far)
+      and so_far.value.answer.fraction() is some(x)
       and x.bit_length() <= max_fraction_bits {
     return "{expression} = {x} exactly"
   }
@@ -172,13 +172,13 @@ fn status(app: App, outcome: Outcome, shows_last_digit: Bool) {
   match outcome {
     :pending => ui.spinner(title: "Working")
     :refused(refusal) => ui.text("{refusal}", style: alarm)
-    :answered(answer) => match answer.value.ending {
+    :answered(so_far) => match so_far.value.answer.ending {
       :stuck(refusal) => ui.text("{refusal}", style: alarm)
       :exact if shows_last_digit => ui.label("Exact: the digits end.")
       :exact => ui.label("Exact: more digits below.")
-      :goes_on if answer.value.needs_work(request.places) => ui.spinner(title: "Working")
+      :goes_on if so_far.value.answer.needs_work(request.places) => ui.spinner(title: "Working")
       :goes_on =>
-        ui.label("{answer.value.places().size.with_noun("place", "places")} settled so far.")
+        ui.label("{so_far.value.answer.places().size.with_noun("place", "places")} settled so far.")
     }
   }
 }

@@ -1,7 +1,9 @@
 // Which fractions are also given exactly.
 import server/scenarios { CommandResult, run_command }
-import ../answer { Answer }
+import ../answer
 import ../main { check_paper, with_tool }
+import ../quantities
+import ../real { Reals }
 
 test "a huge fraction is left out, unless I ask for as many digits" with scenarios {
   with_tool(() => {
@@ -31,12 +33,13 @@ test "a fraction is spelled out just if neither of its numbers is over the limit
   // These are the least and the greatest numbers of that length.
   (long, short) = each(("1" + "0".repeat(length - 1), "3"), ("9".repeat(length), "2"))
   text = each("{sign}{long}/{short}", "{sign}{short}/{long}")
-  var answer = Answer(text, 0)
-  answer.reach(places)
+  var reals = Reals(0)
+  quantity = quantities.evaluate(edit reals, quantities.parse(text))
+  digits = answer.cut_off(edit reals, quantity, places)
   exactly = if length <= limit { "exactly {text}\n" } else { "" }
   with_tool(() => {
     expect run_command("{option} ({text})".trim())
-      == CommandResult { stdout: "{answer.text(places)}\n{exactly}" }
+      == CommandResult { stdout: "{digits}\n{exactly}" }
   })
 }
 
