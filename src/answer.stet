@@ -20,14 +20,14 @@ import ./value
 // Even with no extra effort, bounds are this many bits finer than the last place.
 const guard_bits = 16
 
-// A longer number than this isn't spelled out in a message.
-const max_quoted_digits = 40
+// A longer number than this isn't named in a message, as the boundary that's in the way.
+const max_boundary_digits = 40
 
 // What comes after the digits that are settled.
 pub type Ending = goes_on | exact | stuck(Refusal)
 
 pub type Answer {
-  source: Source,
+  pub readonly source: Source,
   is_negative: Bool?,
   // The tape is empty until all the digits before the point are settled.
   tape: Tape = Tape(),
@@ -95,11 +95,6 @@ pub fn Answer.whole_part(self) -> Text {
 
 // Returns the digits after the point that are settled.
 pub fn Answer.places(self) -> [u8] { @tape.digits[@whole_size..] }
-
-// Returns the answer as a fraction, if it's known to be one and isn't whole.
-pub fn Answer.fraction(self) -> Fraction? {
-  if @source is :fraction(x) and not x.is_whole() { x } else { none }
-}
 
 // Says whether this many places are settled.
 pub fn Answer.has(self, places: Size) -> Bool { @whole_size > 0 and @places().size >= places }
@@ -268,7 +263,7 @@ fn settled_digits(around: Ball, places: Size) -> (List<u8>, Size) {
 
 // Describes the number that has these leading digits, and then only zeros.
 fn boundary_text(is_negative: Bool, leading: Str, whole_size: Size) -> Text {
-  if max(leading.size, whole_size) > max_quoted_digits { return "a digit boundary" }
+  if max(leading.size, whole_size) > max_boundary_digits { return "a digit boundary" }
   sign = if is_negative { "-" } else { "" }
   if leading.size <= whole_size { return sign + leading.pad_end(whole_size, '0') }
   "{sign}{leading[..whole_size]}.{leading[whole_size..]}"

@@ -31,6 +31,20 @@ pub fn bits_for(places: Size) -> Size {
   (places * 3322).ceil_div(1000)
 }
 
+// Says whether the number's size is below 10^count, without writing it out.
+pub fn fits_in_digits(n: Big, count: Size) -> Bool {
+  claim if transform_is_exact() { result == (n.size() < pow10(count)) }
+
+  // The power may be far longer than the number, so it's avoided. log10(2) is just under 28/93.
+  length = n.bit_length()
+  if 28 * length <= 93 * count {
+    proof places_cover_bits(length, count)
+    return true
+  }
+
+  (copy n).abs().is_below(power_of_ten(count))
+}
+
 // `digits` has to be one or more decimal digits.
 pub fn parse(digits: Str) -> Big {
   claim if transform_is_exact() { result.value() == number(digits) }

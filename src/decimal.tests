@@ -65,3 +65,12 @@ test "a fraction's places match the plain way" (n: u64, d: u64, twos: u8, places
   expect concat(["1", found, "0".repeat(places - found.size)]) == all.bytes
   expect if is_exact { not found.ends_with("0") } else { found.size == places }
 }
+
+test "a number fits in as many digits as it's written with, and no fewer" {
+  (count, sign) = (each(1..=200), each(1, -1))
+  least = power_of_ten(count - 1).times(Big(sign))
+  greatest = power_of_ten(count).minus(bigint.one).times(Big(sign))
+  for n in [least, greatest] {
+    expect fits_in_digits(n, count) and not fits_in_digits(n, count - 1)
+  }
+}

@@ -8,6 +8,7 @@ import extra/term_ui as ui
 import ./answer { Answer }
 import ./desk { Board, Desk }
 import ./effort { Places }
+import ./exactly
 import ./fourier
 import ./paper { Style }
 import ./products
@@ -23,9 +24,6 @@ claim never uses fourier.product_in_chunks except [products.by_transform]
 claim never uses fourier.square except [products.square_by_transform]
 
 const default_digits: Places = 50
-
-// A lone fraction is spelled out if its numbers are no longer than this, or than the places asked.
-const max_spelled_digits = 100
 
 // Works out a real number, and shows only the digits that it has established. With no expression
 // or paper, it opens a screen on which to type expressions and scroll through their answers.
@@ -102,12 +100,8 @@ fn print_cut_off(edit reals: Reals, quantity: Quantity, places: Places) {
   var answer = Answer(edit reals, quantity)
   answer.reach(edit reals, places)
   if answer.has(0) { Console.print(answer.text(places)) }
-  if answer.fraction() is some(x) {
-    spelled = "{x}"
-    limit = max(max_spelled_digits, places)
-    if spelled.trim_prefix("-").split('/').all(number => number.size <= limit) {
-      Console.print("exactly {spelled}")
-    }
+  if exactly.fraction_to_give(quantity.source, exactly.alone(places)) is some(x) {
+    Console.print("exactly {x}")
   }
 
   if answer.ending is :stuck(refusal) { fail refusal }

@@ -1,18 +1,14 @@
 // Works out a whole paper. Its lines share one set of numbers, so a name costs nothing to use
 // again.
 import ./answer
-import ./bigint { Big }
 import ./effort { Places }
-import ./fraction { Fraction }
+import ./exactly
 import ./quantities { Quantity }
 import ./questions { Question }
 import ./real { Reals }
 import ./refusals { Refusal }
 import ./rounding { Rounding }
 import ./value { Value }
-
-// A fraction is spelled out if both its numbers are below this, and so have at most 12 digits.
-const too_long_to_quote = Big(1_000_000_000_000)
 
 pub type Style = cut_off(Places) | rounded(Rounding)
 pub type Outcome = answered(Text) | refused(Refusal)
@@ -87,17 +83,11 @@ fn answer_text(edit reals: Reals, quantity: Quantity, style: Style) -> Text {
     :rounded(wanted) => rounding.text(edit reals, quantity, wanted)
   }
 
-  if quantity.source is :fraction(x) and is_worth_quoting(x) {
+  if exactly.fraction_to_give(quantity.source, exactly.in_paper) is some(x) {
     "{digits}, exactly {x}"
   } else {
     digits
   }
-}
-
-fn is_worth_quoting(x: Fraction) -> Bool {
-  not x.is_whole()
-    and x.numerator.abs().is_below(too_long_to_quote)
-    and x.denominator.is_below(too_long_to_quote)
 }
 
 // A line that's undefined or too large outranks one that's undecided.

@@ -14,7 +14,7 @@ test "a name stands for its true value, and stays exact" {
   expect answers(["a = sin(1)", "b = a - sin(1) to 3 sf"]) == ["0.84147...", "0 (3 sf)"]
 }
 
-test "a fraction is spelled out if neither of its numbers has over 12 digits" {
+test "a fraction is given exactly if neither of its numbers has over 12 digits" {
   expect answers(["a = -999999999999/2"]) == ["-499999999999.5, exactly -999999999999/2"]
   expect answers(["a = -1e12/3"]) == ["-333333333333.33333..."]
   expect answers(["a = 1e12/3 to 1 sf"]) == ["3e11 (1 sf)"]

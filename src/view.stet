@@ -4,9 +4,8 @@ import extra/tui { Key, Run, Style }
 import ./answer { Answer }
 import ./desk { Outcome, Request }
 import ./effort { Places, max_places }
+import ./exactly
 import ./sheet { Sheet }
-
-const max_fraction_bits = 200  // A longer fraction wouldn't fit beside its expression.
 
 const keys = "Up/Down PgUp/PgDn scroll   @N go to place N   Ctrl-P recall   Esc quit"
 const introduction = """
@@ -80,8 +79,7 @@ pub fn show(edit app: App, outcome: Outcome) {
 
 fn heading(expression: Str, outcome: Outcome) -> Text {
   if outcome is :answered(so_far)
-      and so_far.value.answer.fraction() is some(x)
-      and x.bit_length() <= max_fraction_bits {
+      and exactly.fraction_to_give(so_far.value.answer.source, exactly.in_heading) is some(x) {
     return "{expression} = {x} exactly"
   }
 

@@ -84,6 +84,13 @@ test "an exact answer says so, and doesn't scroll past its end" {
   expect body(screen.press(page_down)) == expected and body(screen.press("@5000\r")) == expected
 }
 
+test "the heading gives a fraction exactly if neither of its numbers has over 200 bits" {
+  var screen = calculator(columns: 130)
+  (number, is_given) = each(("(2^200 - 1)", true), ("2^200", false))
+  text = each("{number}/7", "-{number}/7", "7/{number}")
+  expect body(screen.press("{text}\r"))[0].ends_with(" exactly") == is_given
+}
+
 test "scrolling stops at a digit that's undecided, and keeps those before it" {
   var screen = calculator()
   first = body(screen.press("exp(ln(2^-300))\r"))

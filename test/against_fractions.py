@@ -45,6 +45,6 @@ rng = random.Random(1)
 for _ in range(400):
     text, truth = random_expression(rng, rng.randrange(1, 4), rng.getrandbits(100) + 1)
     power, places = rng.choice([1, 1, 2, -3] if truth else [1]), rng.choice([1, 17, 18, 19, 900])
-    # A long fraction is only spelled out if as many places are asked for.
+    # A long fraction is only given exactly if as many places are asked for.
     for count in (places, length(truth**power)):
         assert printed(f"{text}^{power}", count) == expected(truth**power, count), (text, power, count)

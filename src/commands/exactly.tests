@@ -20,7 +20,7 @@ test "a huge fraction is left out, unless I ask for as many digits" with scenari
   })
 }
 
-test "a fraction is spelled out just if neither of its numbers is over the limit" with scenarios {
+test "a fraction is given exactly just if neither of its numbers is over the limit" with scenarios {
   (option, places, limit) = each(
     ("", 50, 100),
     ("-d 0", 0, 100),
