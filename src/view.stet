@@ -32,6 +32,10 @@ pub type App {
   notice: Text = "",
 }
 
+// The part of an answer that's in view: this many rows, from row `top`. `has_end` says that the
+// answer will get no more digits.
+data Window { page: Sheet, has_end: Bool, top: Int, rows: Size }
+
 pub fn App.new() -> App { App {} }
 
 // Takes an expression, or @ and a place to go to.
@@ -59,11 +63,13 @@ pub fn show(edit app: App, outcome: Outcome) {
     }
   })
 
-  var shows_last_digit = false
+  var last_drawn: Int? = none
   if app.request is some(request) {
     ui.label(heading(request.expression, outcome), style: Style { bold: true })
     if outcome is :answered(so_far) {
-      shows_last_digit = digit_rows(edit app, so_far.value.answer)
+      ui.with_size((columns, rows) => {
+        last_drawn = show_digits(edit app, so_far.value.answer, columns, rows)
+      })
     } else {
       ui.spacer()
     }
@@ -72,7 +78,7 @@ pub fn show(edit app: App, outcome: Outcome) {
     ui.spacer()
   }
 
-  status(app, outcome, shows_last_digit)
+  status(app, outcome, last_drawn)
   ui.label(keys, style: quiet)
   if ui.is_pressed(:escape) { ui.quit() }
 }
@@ -86,56 +92,69 @@ fn heading(expression: Str, outcome: Outcome) -> Text {
   expression
 }
 
-// Says whether the last digit that's settled is in view.
-fn digit_rows(edit app: App, answer: Answer) -> Bool {
+// Fills a space of this size with the answer's digits, which the user can scroll. Returns the last
+// place that was drawn, if any was.
+fn show_digits(edit app: App, answer: Answer, columns: Size, rows: Size) -> Int? {
+  row_size = sheet.row_size(columns) else {
+    ui.label("Too narrow", style: alarm)
+    return none
+  }
+
   whole = answer.whole_part()
-  var shows_last_digit = false
-  ui.with_size((columns, rows) => {
-    row_size = sheet.row_size(columns) else return ui.label("Too narrow", style: alarm)
-    page = Sheet { whole, places: answer.places(), row_size }
-    has_end = answer.ending is not :goes_on
-    top = nearest_top(
-      page,
-      if app.top is some(place) { page.row_of(place) } else { page.first_row() },
-      rows,
-      has_end,
-    )
+  page = Sheet { whole, places: answer.places(), row_size }
+  window = Window(page, answer.ending is not :goes_on, app.top, rows)
+  app.ask_to_fill(window)
+  if take_scroll_key(rows) is some(distance) {
+    // The view runs again after each key, so this window's rows would never be seen.
+    app.scroll(window, distance)
+    return none
+  }
 
-    // The input would take Up and Down for its history.
-    var is_scrolled = false
-    ui.intercept_keys(event => {
-      :key(key, :plain) = event else return false
-      distance = scroll_distance(key, rows) else return false
-      app.top = page.first_place(nearest_top(page, top + distance, rows, has_end))
-      app.notice.clear()
-      is_scrolled = true
-      true
-    })
-
-    last_place = ((top + rows) * page.row_size).clamp(0, max_places)
-    if edit app.request is some(request) { request.places = last_place }
-
-    // The view runs again after each key, so these rows would never be seen.
-    if is_scrolled { return }
-
-    // A status that wraps leaves fewer rows, so one that depended on them could come and go.
-    if last_place == max_places and answer.has(max_places) and app.notice.is_empty() {
-      app.notice = "This is the limit: {max_places} places."
-    }
-
-    for row in top..min(top + rows, page.last_row() + 1) {
-      ui.styled_text(row_runs(page, row, app.marked), wraps: false)
-      shows_last_digit = row == page.last_row()
-    }
-  })
-
-  shows_last_digit
+  if window.last_place() == max_places and answer.has(max_places) { app.note_limit() }
+  draw_rows(window, app.marked)
 }
 
-// Returns the nearest row to `row` that can be at the top of a screen of this many rows.
-fn nearest_top(page: Sheet, row: Int, rows: Size, has_end: Bool) -> Int {
-  furthest = if has_end { page.last_row() - rows + 1 } else { page.row_of(max_places) }
-  max(min(row, furthest), page.first_row())
+// `top_place` is where the user has scrolled to, or none for the start of the answer.
+fn Window.new(page: Sheet, has_end: Bool, top_place: Int?, rows: Size) -> Window {
+  at_start = Window { page, has_end, top: page.first_row(), rows }
+  if top_place is some(place) { at_start.moved_to(page.row_of(place)) } else { at_start }
+}
+
+// Puts this row at the top, or else the nearest that can be there.
+fn Window.moved_to(self, row: Int) -> Window {
+  furthest = if @has_end { @page.last_row() - @rows + 1 } else { @page.row_of(max_places) }
+  Window { ..self, top: max(min(row, furthest), @page.first_row()) }
+}
+
+// Returns the last decimal place that the window needs in order to be full.
+fn Window.last_place(self) -> Places { ((@top + @rows) * @page.row_size).clamp(0, max_places) }
+
+fn App.ask_to_fill(edit self, window: Window) {
+  if edit @request is some(request) { request.places = window.last_place() }
+}
+
+fn App.scroll(edit self, window: Window, distance: Int) {
+  @top = window.page.first_place(window.moved_to(window.top + distance).top)
+  @notice.clear()
+}
+
+// This is a notice and not a status. A status that wraps leaves fewer rows, so one that depended on
+// them could come and go.
+fn App.note_limit(edit self) {
+  if @notice.is_empty() { @notice = "This is the limit: {max_places} places." }
+}
+
+// If a scrolling key was pressed, returns how many rows it moves down. It's intercepted because the
+// input would take Up and Down for its history.
+fn take_scroll_key(rows: Size) -> Int? {
+  var taken: Int? = none
+  ui.intercept_keys(event => {
+    :key(key, :plain) = event else return false
+    taken = scroll_distance(key, rows) else return false
+    true
+  })
+
+  taken
 }
 
 fn scroll_distance(key: Key, rows: Size) -> Int? {
@@ -146,6 +165,15 @@ fn scroll_distance(key: Key, rows: Size) -> Int? {
     :page_down => rows
     else => none
   }
+}
+
+// Returns the last place that was drawn, if any was.
+fn draw_rows(window: Window, marked: Places?) -> Int? {
+  page = window.page
+  end = min(window.top + window.rows, page.last_row() + 1)
+  if end <= window.top { return none }
+  for row in window.top..end { ui.styled_text(row_runs(page, row, marked), wraps: false) }
+  min(page.first_place(end) - 1, page.places.size)
 }
 
 fn row_runs(page: Sheet, row: Int, marked: Places?) -> List<Run> {
@@ -164,19 +192,23 @@ fn row_runs(page: Sheet, row: Int, marked: Places?) -> List<Run> {
   runs
 }
 
-fn status(app: App, outcome: Outcome, shows_last_digit: Bool) {
+fn status(app: App, outcome: Outcome, last_drawn: Int?) {
   if not app.notice.is_empty() { return ui.text(app.notice, style: alarm) }
   request = app.request else return
   match outcome {
     :pending => ui.spinner(title: "Working")
     :refused(refusal) => ui.text("{refusal}", style: alarm)
-    :answered(so_far) => match so_far.value.answer.ending {
-      :stuck(refusal) => ui.text("{refusal}", style: alarm)
-      :exact if shows_last_digit => ui.label("Exact: the digits end.")
-      :exact => ui.label("Exact: more digits below.")
-      :goes_on if so_far.value.answer.needs_work(request.places) => ui.spinner(title: "Working")
-      :goes_on =>
-        ui.label("{so_far.value.answer.places().size.with_noun("place", "places")} settled so far.")
-    }
+    :answered(so_far) => answer_status(so_far.value.answer, request.places, last_drawn)
+  }
+}
+
+fn answer_status(answer: Answer, wanted: Places, last_drawn: Int?) {
+  settled = answer.places().size
+  match answer.ending {
+    :stuck(refusal) => ui.text("{refusal}", style: alarm)
+    :exact if last_drawn == settled => ui.label("Exact: the digits end.")
+    :exact => ui.label("Exact: more digits below.")
+    :goes_on if answer.needs_work(wanted) => ui.spinner(title: "Working")
+    :goes_on => ui.label("{settled.with_noun("place", "places")} settled so far.")
   }
 }
