@@ -3,7 +3,8 @@
 import random
 from decimal import Decimal
 
-from plain import atan, check, pi, set_places, sin
+from plain import atan, cos, pi, set_places, sin, tan
+from program import check
 
 # Each of these takes positive numbers to a positive number, so they can be nested freely.
 UNARY = [
@@ -12,8 +13,8 @@ UNARY = [
     ("exp(sin({}) * 40)", lambda x: (sin(x) * 40).exp()),
     ("ln({})^2", lambda x: x.ln() ** 2),
     ("log({} + 1)", lambda x: (x + 1).log10()),
-    ("(1 + cos({}))", lambda x: 1 + sin(x + pi() / 2)),
-    ("tan({})^2", lambda x: (sin(x) / sin(x + pi() / 2)) ** 2),
+    ("(1 + cos({}))", lambda x: 1 + cos(x)),
+    ("tan({})^2", lambda x: tan(x) ** 2),
     ("atan({})", atan),
     ("acos(1 / (1 + {}))", lambda x: atan((x * x + 2 * x).sqrt())),
 ]
@@ -47,4 +48,4 @@ two = Decimal(2)
 check("pi", pi(), 5000)
 check("exp(pi * sqrt(163))", (pi() * Decimal(163).sqrt()).exp(), 5000)
 check("ln(2) - atan(sqrt(2))", two.ln() - atan(two.sqrt()), 5000)
-check("sin(10^40) / cos(2)", sin(Decimal(10) ** 40) / sin(two + pi() / 2), 5000)
+check("sin(10^40) / cos(2)", sin(Decimal(10) ** 40) / cos(two), 5000)

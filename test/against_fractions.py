@@ -5,7 +5,7 @@ import random
 import sys
 from fractions import Fraction
 
-from plain import printed
+from program import printed
 
 OPERATORS = {"+": operator.add, "-": operator.sub, "*": operator.mul, "/": operator.truediv}
 

@@ -3,15 +3,8 @@
 import re
 from decimal import Decimal
 
-from plain import atan, check, pi, set_places, sin
-
-
-def cos(x):
-    return sin(x + pi() / 2)
-
-
-def asin(x):
-    return atan(x / (1 - x * x).sqrt())
+from plain import acos, asin, atan, cos, pi, set_places, sin, tan
+from program import check
 
 
 def truth_of(expression):
@@ -19,8 +12,7 @@ def truth_of(expression):
     code = re.sub(r"\d+", r"Decimal(\g<0>)", expression).replace("^", "**")
     names = {"pi": pi(), "deg": pi() / 180, "e": Decimal(1).exp(), "Decimal": Decimal}
     names |= {"sqrt": Decimal.sqrt, "exp": Decimal.exp, "ln": Decimal.ln, "log": Decimal.log10}
-    names |= {"sin": sin, "cos": cos, "tan": lambda x: sin(x) / cos(x), "atan": atan}
-    names |= {"asin": asin, "acos": lambda x: pi() / 2 - asin(x)}
+    names |= {"sin": sin, "cos": cos, "tan": tan, "asin": asin, "acos": acos, "atan": atan}
     return eval(code, names)
 
 

@@ -6,9 +6,9 @@ right hash, it's the truth for the shorter ones, whose lengths take them through
 method.
 """
 import hashlib
-import os
-import subprocess
 from pathlib import Path
+
+from program import printed
 
 PLACES = 100_000
 
@@ -16,10 +16,9 @@ PLACES = 100_000
 EDGES = [*range(699, 702), *range(1399, 1402), *range(17_990, 18_070, 8)]
 
 
-def printed(expression, places):
-    command = [os.environ["PROGRAM"], "--digits", str(places), "--", expression]
-    line = subprocess.run(command, capture_output=True, check=True).stdout.splitlines()[0]
-    assert line.endswith(b"..."), (expression, places)
+def digits(expression, places):
+    line = printed(expression, places, max_seconds=None).splitlines()[0]
+    assert line.endswith("..."), (expression, places)
     return line[:-3]
 
 
@@ -35,7 +34,7 @@ records = Path(__file__).with_name("long_answers.txt").read_text().splitlines()
 assert records
 for offset, record in enumerate(records):
     expected, expression = record.split(" ", 1)
-    truth = printed(expression, PLACES)
-    assert hashlib.sha256(truth).hexdigest() == expected, expression
+    truth = digits(expression, PLACES)
+    assert hashlib.sha256(truth.encode()).hexdigest() == expected, expression
     for places in [*lengths(offset), *EDGES]:
-        assert printed(expression, places) == truth[: places - PLACES], (expression, places)
+        assert digits(expression, places) == truth[: places - PLACES], (expression, places)

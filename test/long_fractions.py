@@ -1,15 +1,15 @@
 #!/usr/bin/env python3
 """Times the built program on short expressions whose exact fractions are very long."""
 import os
-import subprocess
 from decimal import Decimal
 
 from plain import set_places
+from program import run
 
 
 def timed(*arguments):
     start = os.times().children_user
-    printed = subprocess.check_output([os.environ["PROGRAM"], *arguments], text=True)
+    printed = run(*arguments)
     return printed, os.times().children_user - start
 
 

@@ -1,31 +1,11 @@
 #!/usr/bin/env python3
 """Compares the built program's rounding, floors and papers with Python's decimal module, and times them."""
 import math
-import os
 import random
-import subprocess
-from decimal import ROUND_HALF_UP, Context, Decimal
-from pathlib import Path
+from decimal import Context, Decimal
 
-from plain import atan, pi, set_places, sin
-
-
-def rounded(x, count, unit):
-    if unit == "dp":
-        result = x.quantize(Decimal(1).scaleb(-count), ROUND_HALF_UP)
-        return f"{result if result else abs(result):f} ({count} dp)"
-    result = Context(prec=count, rounding=ROUND_HALF_UP).plus(x)
-    if Decimal("0.0001") <= abs(result) < 10**9:
-        return f"{result:.{max(count - 1 - result.adjusted(), 0)}f} ({count} sf)"
-    return f"{result:.{count - 1}e} ({count} sf)".replace("+", "")
-
-
-def answers(lines, *options):
-    Path("paper.txt").write_text("\n".join(lines))
-    command = [os.environ["PROGRAM"], *options, "--paper", "paper.txt"]
-    run = subprocess.run(command, capture_output=True, text=True, timeout=10)
-    assert run.returncode == 0, run.stderr
-    return [line.partition(" = ")[2].partition(", exactly")[0] for line in run.stdout.splitlines()]
+from plain import acos, asin, atan, cos, cut_off, pi, rounded, set_places, sin, tan
+from program import paper_answers
 
 
 def random_value(rng):
@@ -52,20 +32,20 @@ def random_question(rng):
 set_places(400)
 rng = random.Random(1)
 questions = [random_question(rng) for _ in range(20_000)]
-found = answers([f"q{n} = {text}" for n, (text, _) in enumerate(questions)])
+found = paper_answers([f"q{n} = {text}" for n, (text, _) in enumerate(questions)])
 for (text, expected), answer in zip(questions, found, strict=True):
     assert answer == expected, (text, answer, expected)
 
 # The model's seventh is only close, so it's rounded again to make a multiple of 7 come out whole.
 values = [random_value(rng) for _ in range(10_000)]
 for function in (math.floor, math.ceil):
-    found = answers([f"q{n} = {function.__name__}({text})" for n, (text, _) in enumerate(values)])
+    found = paper_answers([f"q{n} = {function.__name__}({text})" for n, (text, _) in enumerate(values)])
     for (text, truth), answer in zip(values, found, strict=True):
         assert answer == str(function(Context(prec=400).plus(truth))), (function, text, answer)
 
 # Written out, these would double in length at each step. The last two start as fractions that do.
 STEPS = [
-    ("(# + cos(#))/2", lambda x: (x + sin(x + pi() / 2)) / 2),
+    ("(# + cos(#))/2", lambda x: (x + cos(x)) / 2),
     ("# - (exp(#) - 2)/exp(#)", lambda x: x - (x.exp() - 2) / x.exp()),
     ("(# + 2/#)/2", lambda x: (x + 2 / x) / 2),
     ("3.7 * # * (1 - #)", lambda x: Decimal("3.7") * x * (1 - x)),
@@ -75,19 +55,11 @@ for template, step in STEPS:
     for n in range(100):
         lines.append(f"x{n + 1} = {template.replace('#', f'x{n}')}")
         truths.append(step(truths[-1]))
-    assert answers(lines, "--sf", "300") == [rounded(x, 300, "sf") for x in truths], template
+    assert paper_answers(lines, "--sf", "300") == [rounded(x, 300, "sf") for x in truths], template
 
 # This is only quick if the chain is worked out once, and not again for each of its steps.
 lines = ["x0 = 1"] + [f"x{n + 1} = (x{n} + cos(x{n}))/2" for n in range(100)]
-assert answers(lines, "--digits", "30000")[-1].startswith("0.73908513321516064165")
-
-
-def cut_off(x, places):
-    return f"{x:.{places + 50}f}"[:-50] + "..."
-
-
-def acos(x):
-    return pi() / 2 - atan(x / (1 - x * x).sqrt())
+assert paper_answers(lines, "--digits", "30000")[-1].startswith("0.73908513321516064165")
 
 
 def check_chain(start, template, step, count):
@@ -96,11 +68,11 @@ def check_chain(start, template, step, count):
     for n in range(1, count + 1):
         lines.append(f"x{n} = {template.replace('#', f'x{n - 1}').replace('@', str(n))}")
         truths.append(step(truths[-1], Decimal(n)))
-    assert answers(lines, "--dp", "2") == [rounded(x, 2, "dp") for x in truths], template
-    assert answers(lines, "--sf", "9")[2:] == [rounded(x, 9, "sf") for x in truths[2:]], template
+    assert paper_answers(lines, "--dp", "2") == [rounded(x, 2, "dp") for x in truths], template
+    assert paper_answers(lines, "--sf", "9")[2:] == [rounded(x, 9, "sf") for x in truths[2:]], template
 
     # The first two lines may be exact.
-    assert answers(lines)[2:] == [cut_off(x, 50) for x in truths[2:]], template
+    assert paper_answers(lines)[2:] == [cut_off(x, 50) for x in truths[2:]], template
     return rounded(truths[-1], 2, "dp")
 
 
@@ -123,9 +95,9 @@ PARTS = [
     ("sqrt(# + 3)", lambda x: (x + 3).sqrt()),
     ("cbrt(# + 2)", lambda x: (x + 2) ** (Decimal(1) / 3)),
     ("(2 + sin(#))", lambda x: 2 + sin(x)),
-    ("(2 + cos(#))", lambda x: 2 + sin(x + pi() / 2)),
-    ("tan(1/(# + 1))", lambda x: sin(1 / (x + 1)) / sin(1 / (x + 1) + pi() / 2)),
-    ("asin(1/(# + 2))", lambda x: pi() / 2 - acos(1 / (x + 2))),
+    ("(2 + cos(#))", lambda x: 2 + cos(x)),
+    ("tan(1/(# + 1))", lambda x: tan(1 / (x + 1))),
+    ("asin(1/(# + 2))", lambda x: asin(1 / (x + 2))),
     ("acos(1/(# + 2))", lambda x: acos(1 / (x + 2))),
     ("atan(#)", atan),
     ("(ceil(#)/(# + pi))", lambda x: math.ceil(x) / (x + pi())),

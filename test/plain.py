@@ -1,8 +1,5 @@
-"""What the scripts share: plain series in Python's decimal module, and running $PROGRAM."""
-import os
-import subprocess
-import time
-from decimal import Decimal, getcontext
+"""A plain model of the functions and of how answers are written, in Python's decimal module."""
+from decimal import ROUND_HALF_UP, Context, Decimal, getcontext
 from functools import cache
 
 
@@ -16,6 +13,14 @@ def sin(x):
     return total
 
 
+def cos(x):
+    return sin(x + pi() / 2)
+
+
+def tan(x):
+    return sin(x) / cos(x)
+
+
 def atan(x):
     for _ in range(20):
         x /= 1 + (1 + x * x).sqrt()
@@ -25,6 +30,14 @@ def atan(x):
         power *= -x * x
         k += 2
     return total * 2**20
+
+
+def asin(x):
+    return atan(x / (1 - x * x).sqrt())
+
+
+def acos(x):
+    return pi() / 2 - asin(x)
 
 
 @cache
@@ -37,16 +50,17 @@ def set_places(places):
     pi.cache_clear()
 
 
-def printed(expression, places):
-    start = time.monotonic()
-    command = [os.environ["PROGRAM"], "--digits", str(places), "--", expression]
-    run = subprocess.run(command, capture_output=True, text=True)
-    assert run.returncode == 0, (expression, places, run.stderr)
-    assert time.monotonic() - start < 5, f"{expression} was slow"
-    return run.stdout
+def cut_off(x, places):
+    """The digits of x have to go on past that place."""
+    whole, _, rest = f"{x:f}".partition(".")
+    return f"{whole}.{rest[:places]}..." if places else f"{whole}..."
 
 
-def check(expression, truth, places):
-    whole, _, rest = f"{truth:f}".partition(".")
-    expected = f"{whole}.{rest[:places]}" if places else whole
-    assert printed(expression, places) == f"{expected}...\n", (expression, places, truth)
+def rounded(x, count, unit):
+    if unit == "dp":
+        result = x.quantize(Decimal(1).scaleb(-count), ROUND_HALF_UP)
+        return f"{result if result else abs(result):f} ({count} dp)"
+    result = Context(prec=count, rounding=ROUND_HALF_UP).plus(x)
+    if Decimal("0.0001") <= abs(result) < 10**9:
+        return f"{result:.{max(count - 1 - result.adjusted(), 0)}f} ({count} sf)"
+    return f"{result:.{count - 1}e} ({count} sf)".replace("+", "")

@@ -8,12 +8,14 @@ import struct
 import subprocess
 import termios
 
+from program import PROGRAM
+
 # This is too small to show before place 20,000, and takes most of an hour to reach the limit.
 SLOW = " + " + "sin(" * 100 + "1" + ")" * 100 + " / 1e20000"
 
 keyboard, terminal = pty.openpty()
 fcntl.ioctl(terminal, termios.TIOCSWINSZ, struct.pack("4H", 24, 80, 0, 0))
-command = [os.environ["PROGRAM"], "--scroll", "pi" + SLOW]
+command = [PROGRAM, "--scroll", "pi" + SLOW]
 program = subprocess.Popen(command, stdin=terminal, stdout=terminal)
 os.close(terminal)
 
