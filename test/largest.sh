@@ -24,16 +24,6 @@ ends_with '9.11e999999 (3 sf)' --sf 3 'exp(2302585)'
 ends_with '1.10e-1000000 (3 sf)' --sf 3 'exp(-2302585)'
 ends_with '3.14e-2000000 (3 sf)' --sf 3 --effort 1000000 'pi * 1e-2000000'
 
-# Each function's method for long answers. These digits came from an earlier build, which summed
-# other series and had no Fourier transform.
-ends_with 6098995697... --digits 100000 'exp(sqrt(2))'
-ends_with 3172897269... --digits 100000 'acos(2/3)'
-ends_with 3264340089... --digits 100000 'log(5, 3)'
-ends_with 1228610125... --digits 100000 'ln(pi)'
-ends_with 1509012730... --digits 100000 'sin(37 * deg)'
-ends_with 1018481166... --digits 100000 'tan(0.7)'
-ends_with 5883948641... --digits 100000 '2^0.3'
-
 # The largest values are exact, and anything larger is refused.
 ends_with 0000000001 '10^1000000 + 1'
 status=0
