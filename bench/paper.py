@@ -3,12 +3,14 @@
 
     bench/paper.py OLD NEW
 
-Each answer is printed to 5,000 places, twenty times over, and then a dozen are scrolled a page at
-a time to place 100,000. The builds have to print the same answers.
+Each line's expression is printed alone to 5,000 places, twenty times over. Then those that are
+marked "scrolled" are scrolled a page at a time to place 100,000. The builds have to print the same
+answers.
 """
 import fcntl
 import os
 import pty
+import re
 import struct
 import subprocess
 import sys
@@ -16,14 +18,16 @@ import termios
 import time
 from pathlib import Path
 
-PAPER = Path(__file__).with_name("paper.txt").read_text().splitlines()
-SCROLLED = PAPER[0:38:3][1:]
+PAPER = Path(__file__).with_name("paper.txt").read_text()
+QUESTIONS = re.findall(r"^\w+ = (.*?)( +# scrolled)?$", PAPER, re.MULTILINE)
+PRINTED = [expression for expression, _ in QUESTIONS]
+SCROLLED = [expression for expression, mark in QUESTIONS if mark]
 PLACES_PER_PAGE = 18 * 50
 END_OF_FRAME = b"\x1b[?2026l"
 
 
 def print_paper(program):
-    runs = (subprocess.run([program, "-d", "5000", line], capture_output=True) for line in PAPER)
+    runs = (subprocess.run([program, "-d", "5000", line], capture_output=True) for line in PRINTED)
     return [(run.returncode, run.stdout, run.stderr) for run in runs]
 
 
