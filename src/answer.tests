@@ -1,5 +1,6 @@
 import sim
 import tasks
+import ./common { hidden_zero }
 
 fn start(edit reals: Reals, text: Str) -> Answer {
   quantity = quantities.evaluate(edit reals, quantities.parse(text))
@@ -38,8 +39,6 @@ test shown {
   "10^10^10", 5             => "too large: a value has over a million digits before the point"
   "1 +", 5                  => "can't read: column 4: expected a number, a name or ("
 }
-
-const hidden_zero = "(sin(1)^2 + cos(1)^2 - 1)"
 
 fn too_close(digits_before: Str, boundary: Str) -> Text {
   "{digits_before} undecided: the value is within 10^-110 of {boundary}, too close to tell which side it's on"

@@ -1,7 +1,6 @@
+import ./common { hidden_zero }
 import ./operands { Operand, ends }
 import ./quantities
-
-const hidden_zero = "(sin(1)^2 + cos(1)^2 - 1)"
 
 // Returns the floor and the ceiling.
 fn both(text: Str, effort: effort.Places = 100) -> Text {

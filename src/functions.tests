@@ -1,14 +1,11 @@
 import big { Integer }
+import ./common { is_close }
 import ./plain
 
 fn number(numerator: Int, denominator: Int = 1) -> Value { exact(Fraction(numerator, denominator)) }
 
 fn model(numerator: Int, denominator: Int) -> Integer {
   plain.over(plain.whole(numerator), plain.whole(denominator))
-}
-
-fn is_close(edit reals: Reals, x: Value, truth: Integer) -> Bool {
-  plain.holds(reals.enclose(to_real(edit reals, x), 100), truth)
 }
 
 test "sines, cosines and their inverses are right at every twelfth of pi" {

@@ -1,11 +1,11 @@
+import ./common { hidden_zero }
+
 fn answers(lines: [Str], usual: Style = :cut_off(5)) -> List<Text> {
   work_out(questions.parse(lines.join("\n")), usual, 100).map(outcome => match outcome {
     :answered(text) => copy text
     :refused(refusal) => "{refusal.verdict.label}"
   })
 }
-
-const hidden_zero = "(sin(1)^2 + cos(1)^2 - 1)"
 
 test "a name stands for its true value, and stays exact" {
   expect answers(["a = 2/3 to 1 sf", "b = 3 * a"]) == ["0.7 (1 sf), exactly 2/3", "2"]

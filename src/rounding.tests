@@ -1,3 +1,5 @@
+import ./common { hidden_zero }
+
 fn rounded(formula: Str, rounding: Rounding) -> Text {
   var reals = Reals(100)
   quantity = quantities.evaluate(edit reals, quantities.parse(formula))
@@ -87,8 +89,6 @@ test "rounding agrees with crossing out digits by hand" {
     }
   }
 }
-
-const hidden_zero = "(sin(1)^2 + cos(1)^2 - 1)"
 
 fn on_a_half(rounding: Rounding) -> Text {
   "undecided: the answer can't be told from a half, so it may round either way to {rounding}"

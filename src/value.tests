@@ -1,4 +1,5 @@
 import big { Integer }
+import ./common { is_close }
 import ./plain
 
 type Kind = fraction | pi | square_root | power_of_e | sine
@@ -31,10 +32,6 @@ fn Term.truth(self) -> Integer {
   }
 
   plain.over(factor.mul_int(@numerator), plain.whole(6))
-}
-
-fn is_close(edit reals: Reals, value: Value, truth: Integer) -> Bool {
-  plain.holds(reals.enclose(to_real(edit reals, value), 200), truth)
 }
 
 test "simplifying never changes a value" (a: Term, b: Term, c: Term) {
